@@ -1,0 +1,22 @@
+# Notes
+
+## Open questions
+- **Should a gap in the carton numbers stop a list from being final?** The spec only says that gaps
+  are flagged. A supplier may withdraw a carton that's already numbered, so a gap is a warning,
+  which the export repeats. A duplicate does stop it, since that carton isn't in one place.
+- **Does the carrier bill at the next weight break when that's cheaper?** The spec doesn't say. The
+  charge uses the break that the chargeable weight has reached, and the screen points out a cheaper
+  one above it.
+
+## Rules that must always hold
+1. Every carton is on one pallet or stands loose. Regrouping never loses a carton, repeats one, or
+   changes what's in it.
+2. Every gap and every duplicate in the carton numbers is flagged, and nothing else is.
+3. A carton's weight is counted once, however many products it holds.
+4. A list is never final unless every product's quantity exactly matches the invoice.
+5. The chargeable weight is the greater of the actual weight and the volume weight, rounded up to
+   the carrier's step.
+6. The totals on an exported list are exactly the sums of its lines.
+7. What I've entered isn't lost, and a file that can't be read is never written over.
+
+## Other rules
