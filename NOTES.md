@@ -20,3 +20,7 @@
 7. What I've entered isn't lost, and a file that can't be read is never written over.
 
 ## Other rules
+- A product is known by its code, which is one word with no commas. The letters a to z are put in
+  capitals.
+- A quantity is a whole number from 1 to 999,999,999.
+- Numbers are typed without commas, since 1,200 means 1.2 to some suppliers.

@@ -1,0 +1,3 @@
+# packlist
+
+A full-screen terminal program that checks a shipment's cartons against its invoice.

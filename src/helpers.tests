@@ -1,0 +1,21 @@
+// A clerk at a terminal that isn't there, for the tests of the screen.
+import extra/term_ui as ui
+import ./app { App }
+import ./view
+
+pub const up = "\x1b[A"
+pub const down = "\x1b[B"
+pub const escape = "\x1b"
+pub const clear = "\x15"  // Ctrl-U
+pub const save = "\x13"   // Ctrl-S
+
+pub data Desk { app: App, session: ui.Session }
+
+pub fn Desk.new() -> Desk { Desk { app: App {}, session: ui.Session.new((80, 24)) } }
+
+// Types the keys, and returns the screen, with each run of spaces cut down to one.
+pub fn Desk.press(edit self, keys: Str) -> Text {
+  @session.send_keys(keys)
+  frame = @session.render((edit provider) => with ui.View = edit provider { view.show(edit @app) })
+  frame.text().lines().map(line => line.words().list().join(" ")).join("\n")
+}
