@@ -24,3 +24,7 @@
   capitals.
 - A quantity is a whole number from 1 to 999,999,999.
 - Numbers are typed without commas, since 1,200 means 1.2 to some suppliers.
+- A size or a weight always needs its unit. A side is from 1 mm to 20 m, and a weight from 1 g to
+  50,000 kg, with up to three decimals.
+- Each side is converted to the nearest 0.1 mm, and each piece's weight to the nearest gram. A
+  piece's volume is rounded up to a whole cm³. Totals are exact sums of those.
