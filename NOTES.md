@@ -28,3 +28,5 @@
   50,000 kg, with up to three decimals.
 - Each side is converted to the nearest 0.1 mm, and each piece's weight to the nearest gram. A
   piece's volume is rounded up to a whole cm³. Totals are exact sums of those.
+- Carton numbers run from 1 to 999,999, with no letters. Each range that's typed becomes a row.
+- The weight that's entered is one carton's gross weight. Net weights aren't kept.

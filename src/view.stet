@@ -1,13 +1,19 @@
 // The screen as a whole, and its keys.
 import extra/term_ui as ui
-import ./app { App }
+import extra/tui { Style }
+import ./app { App, Tab }
 import ./form_view
 import ./tables
 
 // This runs again after every key or timer, so it changes the state only inside handlers.
 pub fn show(edit app: App) {
   ui.column(padding: (1, 0), () => {
-    app.selected = tables.invoice(app.shipment, app.selected)
+    tab_bar(edit app)
+    app.selected = match app.tab {
+      :cartons => tables.carton_table(app.shipment, app.selected)
+      :invoice => tables.invoice_table(app.shipment, app.selected)
+    }
+
     ui.key_help()
   })
 
@@ -16,4 +22,22 @@ pub fn show(edit app: App) {
   if ui.is_pressed(:char('d'), help: "delete") { app.delete_selected() }
   if ui.is_pressed(:char('q'), help: "quit") { ui.quit() }
   form_view.show(edit app)
+}
+
+fn tab_bar(edit app: App) {
+  ui.row(
+    gap: 1,
+    () => for tab in Tab.all {
+      is_showing = tab == app.tab
+      ui.row(width: :fit, () => {
+        ui.label(" {tab.key} {tab.title} ", style: Style {
+          color: :cyan,
+          bold: is_showing,
+          reverse: is_showing,
+        })
+
+        if ui.is_clicked() or ui.is_pressed(:char(tab.key)) { app.show_tab(tab) }
+      })
+    },
+  )
 }

@@ -1,0 +1,57 @@
+// The rows of the packing table. Each is a run of cartons that are packed alike.
+import unicode
+import ./invoice { Product, Quantity }
+import ./spans { Span }
+import ./typed { Refusal }
+import ./units { CubicCentimeters, Dimensions, Grams, Weight }
+
+pub data Item { product: Product, quantity: Quantity }
+pub type Contents = List<Item> where it.size > 0
+
+// The weight belongs to the carton and not to its items, so a mixed carton has only one.
+pub data Carton { contents: Contents, size: Dimensions, gross: Weight }
+
+pub data Row { numbers: Span, carton: Carton }
+
+pub fn Row.weight(self) -> Grams { i128(@numbers.count()) * @carton.gross.grams() }
+
+pub fn Row.volume(self) -> CubicCentimeters { @carton.size.volume() * @numbers.count() }
+
+pub fn describe_contents(contents: [Item]) -> Text {
+  contents.map(item => "{item.product} x {item.quantity}").join(", ")
+}
+
+// Reads "MUG-01 x 24, LID x 48", where the x can be left out.
+pub fn parse_contents(text: Str) -> Contents {
+  var items = List<Item>()
+  for part in text.split(',') {
+    item = parse_item(unicode.trim(part))
+    if items.any(earlier => earlier.product == item.product) {
+      fail Refusal { message: "{item.product} is named twice." }
+    }
+
+    items.push(item)
+  }
+
+  Contents.of(items) else panic("even an empty text has one part")
+}
+
+fn parse_item(text: Str) -> Item {
+  words = text.words().list()
+  (code, count) = match words {
+    [code, "x" | "X" | "×" | "*", count] => (code, count)
+    [code, count] => (code, count.trim_start_chars(ascii_set("xX*")))
+    else => fail Refusal {
+      message: "Type each product and how many, such as MUG-01 x 24, LID x 48.",
+    }
+  }
+
+  Item { product: invoice.parse_product(code), quantity: invoice.parse_quantity(count) }
+}
+
+expect describe_contents(parse_contents("mug-01 x 24,lid 48, box x2, x X 1"))
+  == "MUG-01 x 24, LID x 48, BOX x 2, X x 1"
+
+expect parse_contents(
+  each("", "mug", "mug x", "mug x 0", "24 x mug", "mug x 1,200", "mug 1, MUG 2")
+) fails Refusal { .. }

@@ -1,0 +1,24 @@
+// Writing totals for people to read.
+import ./units { CubicCentimeters, Grams }
+
+// Writes a count of hundredths, thousandths and so on exactly, as in 1234.500.
+pub fn fixed(units: i128, places: Size) -> Text {
+  require units >= 0
+
+  digits = "{units}".pad_start(places + 1, '0')
+  point = digits.size - places
+  "{digits[..point]}.{digits[point..]}"
+}
+
+pub fn count(number: i128) -> Text { "{number}".with_commas() }
+
+pub fn kilograms(weight: Grams) -> Text { fixed(weight, 3).without_trailing_zeros().with_commas() }
+
+// This rounds to the nearest liter, which is enough for the screen.
+pub fn cubic_meters(volume: CubicCentimeters) -> Text {
+  fixed((volume + 500) / 1000, 3).with_commas()
+}
+
+expect fixed(5, 3) == "0.005" and fixed(123_450, 2) == "1234.50"
+expect kilograms(1_234_500) == "1,234.5" and kilograms(100_000) == "100" and kilograms(0) == "0"
+expect cubic_meters(1_234_500) == "1.235"

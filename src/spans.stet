@@ -1,0 +1,51 @@
+// Carton numbers, and runs of them such as 11-20.
+import unicode
+import ./typed { Refusal }
+
+const max_carton_number = 999_999
+
+pub type CartonNumber = Int where 1 <= it <= max_carton_number
+
+// Both ends are included.
+pub data Span { first: CartonNumber, last: CartonNumber } where first <= last
+
+pub fn Span.count(self) -> Int { @last - @first + 1 }
+
+pub fn Span.text(self) -> Text {
+  if @first == @last { "{@first}" } else { "{@first}-{@last}" }
+}
+
+pub fn describe(spans: [Span]) -> Text { spans.map(span => span.text()).join(", ") }
+
+// Reads "1-10, 15". A dash that's pasted from a document may be an en dash.
+pub fn parse(text: Str) -> List<Span> {
+  var spans = List<Span>()
+  plain = text.replace("–", "-")
+  for part in plain.split(',') {
+    (start, end) = part.cut('-')
+    first = parse_number(start)
+    last = parse_number(end else start)
+    if first > last {
+      fail Refusal { message: "The range {first}-{last} runs backward." }
+    }
+
+    spans.push(Span { first, last })
+  }
+
+  spans
+}
+
+fn parse_number(text: Str) -> CartonNumber {
+  if unicode.trim(text).parse_digits(10) is some(digits)
+      and CartonNumber.of(digits) is some(number) {
+    return number
+  }
+
+  fail Refusal { message: "Type carton numbers from 1 to {max_carton_number}, such as 1-10, 15." }
+}
+
+expect describe(parse("001-010,15 , 20 – 20")) == "1-10, 15, 20"
+
+expect parse(
+  each("", "0", "5-", "-5", "9-3", "1-2-3", "1,,2", "A1", "1000000", "1 2")
+) fails Refusal { .. }
