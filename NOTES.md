@@ -30,3 +30,4 @@
   piece's volume is rounded up to a whole cm³. Totals are exact sums of those.
 - Carton numbers run from 1 to 999,999, with no letters. Each range that's typed becomes a row.
 - The weight that's entered is one carton's gross weight. Net weights aren't kept.
+- A product may be on several invoice lines, which are added up.

@@ -1,5 +1,6 @@
 // Shipments for tests, written as the clerk would type them.
 import ./cartons { Carton, Row }
+import ./invoice { InvoiceLine }
 import ./spans
 import ./units
 
@@ -17,4 +18,15 @@ pub fn rows(
   }
 
   spans.parse(numbers).map(span => Row { numbers: span, carton })
+}
+
+// Takes a list such as "MUG 240, LID 120".
+pub fn invoice_lines(text: Str) -> List<InvoiceLine> {
+  var lines = List<InvoiceLine>()
+  for part in text.split(',') {
+    item = cartons.parse_contents(part)[0]
+    lines.push(InvoiceLine { product: item.product, description: "", quantity: item.quantity })
+  }
+
+  lines
 }
