@@ -1,20 +1,35 @@
 // The state of the interface, and what the clerk can do to it. Nothing here draws or uses a port.
 import ./forms { FieldError, Form }
+import ./review { Review }
 import ./shipment { Shipment }
 
 pub table Tab | key: Char | title: Str {
-  cartons     | '1'       | "Cartons"
-  invoice     | '2'       | "Invoice"
+  invoice     | '1'       | "Invoice"
+  cartons     | '2'       | "Cartons"
+  checks      | '3'       | "Checks"
 }
 
-pub data App {
-  shipment: Shipment = Shipment {},
-  tab: Tab = :invoice,
+// The event loop copies this for each key, so its large parts are Frozen.
+pub type App {
+  pub readonly shipment: Frozen<Shipment>,
+  pub readonly review: Frozen<Review>,
+  pub readonly tab: Tab = :invoice,
   // The selected line of the tab that's showing.
-  selected: Size = 0,
-  form: Form? = none,
+  pub selected: Size = 0,
+  pub form: Form? = none,
   // Why the form wasn't accepted the last time that she tried to save it.
-  form_error: FieldError? = none,
+  pub form_error: FieldError? = none,
+}
+
+pub fn App.new(take shipment: Shipment) -> App {
+  review = Review.of(shipment)
+  App { shipment: Frozen.of(shipment), review: Frozen.of(review) }
+}
+
+// Every change to the shipment goes through here.
+fn App.commit(edit self, take shipment: Shipment) {
+  @review = Frozen.of(Review.of(shipment))
+  @shipment = Frozen.of(shipment)
 }
 
 pub fn App.show_tab(edit self, tab: Tab) {
@@ -27,6 +42,7 @@ pub fn App.add(edit self) {
   match @tab {
     :cartons => @open(forms.add_cartons())
     :invoice => @open(forms.add_invoice_line())
+    :checks => {}
   }
 }
 
@@ -35,24 +51,29 @@ pub fn App.edit_selected(edit self) {
     :cartons => @open(forms.edit_cartons(@selected, @shipment.rows.get(@selected) else return))
     :invoice =>
       @open(forms.edit_invoice_line(@selected, @shipment.invoice.get(@selected) else return))
+    :checks => {}
   }
 }
 
 pub fn App.delete_selected(edit self) {
+  var shipment = copy @shipment.value
   match @tab {
-    :cartons => if @selected < @shipment.rows.size { @shipment.rows.remove(@selected) }
-    :invoice => if @selected < @shipment.invoice.size { @shipment.invoice.remove(@selected) }
+    :invoice if @selected < shipment.invoice.size => shipment.invoice.remove(@selected)
+    :cartons if @selected < shipment.rows.size => shipment.rows.remove(@selected)
+    else => return
   }
+
+  @commit(shipment)
 }
 
 pub fn App.submit(edit self) {
   form = @form else return
-  change = form.change_to(@shipment) catch error {
+  change = form.change_to(@shipment.value) catch error {
     @form_error = error
     return
   }
 
   if change.line is some(line) { @selected = line }
-  @shipment = change.shipment
+  @commit(change.shipment)
   @form = none
 }

@@ -3,6 +3,7 @@ import extra/term_ui as ui
 import extra/tui { Style }
 import ./app { App }
 import ./forms { Form }
+import ./styles
 
 pub fn show(edit app: App) {
   edit form = app.form else return
@@ -13,9 +14,9 @@ pub fn show(edit app: App) {
     ui.column(height: :fixed(2), () => {
       focused = form.entries.first_where(entry => ui.has_focus(entry.field.name)) else return
       if app.form_error is some(error) and error.field == focused.field {
-        ui.text(error.message, style: Style { color: :red, bold: true })
+        ui.text(error.message, style: styles.bad)
       } else {
-        ui.text(focused.field.hint, style: Style { dim: true })
+        ui.text(focused.field.hint, style: styles.muted)
       }
     })
 

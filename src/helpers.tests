@@ -1,6 +1,7 @@
 // A clerk at a terminal that isn't there, for the tests of the screen.
 import extra/term_ui as ui
 import ./app { App }
+import ./shipment { Shipment }
 import ./view
 
 pub const up = "\x1b[A"
@@ -11,7 +12,9 @@ pub const save = "\x13"   // Ctrl-S
 
 pub data Desk { app: App, session: ui.Session }
 
-pub fn Desk.new() -> Desk { Desk { app: App {}, session: ui.Session.new((80, 24)) } }
+pub fn Desk.new() -> Desk {
+  Desk { app: App.new(Shipment {}), session: ui.Session.new((80, 24)) }
+}
 
 // Types the keys, and returns the screen, with each run of spaces cut down to one.
 pub fn Desk.press(edit self, keys: Str) -> Text {

@@ -11,8 +11,15 @@ pub data Span { first: CartonNumber, last: CartonNumber } where first <= last
 
 pub fn Span.count(self) -> Int { @last - @first + 1 }
 
+pub fn Span.overlaps(self, other: Span) -> Bool { @first <= other.last and other.first <= @last }
+
 pub fn Span.text(self) -> Text {
   if @first == @last { "{@first}" } else { "{@first}-{@last}" }
+}
+
+// Begins a sentence about these cartons.
+pub fn Span.subject(self) -> Text {
+  if @first == @last { "carton {@text()} is" } else { "cartons {@text()} are" }
 }
 
 pub fn describe(spans: [Span]) -> Text { spans.map(span => span.text()).join(", ") }

@@ -1,12 +1,13 @@
-// The tables. Each takes the row that was selected, and returns the one that is now.
+// The tables. Each returns the line that's selected now.
 import extra/term_ui as ui
-import extra/tui { Style }
+import ./app { App }
 import ./cartons { Row }
 import ./figures
-import ./shipment { Shipment }
+import ./review { Finding }
+import ./styles
 
 const carton_columns = [
-  ui.TableColumn { title: "Cartons", width: :fixed(9) },
+  ui.TableColumn { title: "Cartons", width: :fixed(11) },
   ui.TableColumn { title: "Count", width: :fixed(5), align: :right },
   ui.TableColumn { title: "In each carton" },
   ui.TableColumn { title: "Size", width: :fixed(14) },
@@ -14,22 +15,19 @@ const carton_columns = [
   ui.TableColumn { title: "Total kg", width: :fixed(9), align: :right },
 ]
 
-pub fn carton_table(shipment: Shipment, selected: Size) -> Size {
-  chosen = ui.table_list(
-    "cartons",
-    carton_columns,
-    shipment.rows.size,
-    selected,
-    (index, column) => {
-      ui.label(carton_cell(shipment.rows[index], column), align: carton_columns[column].align)
-    },
-  )
+pub fn carton_table(app: App) -> Size {
+  rows = app.shipment.rows
+  selected = ui.table_list("cartons", carton_columns, rows.size, app.selected, (index, column) => {
+    row = rows[index]
+    if column == 0 and app.review.numbering.duplicates.any(span => span.overlaps(row.numbers)) {
+      ui.label("✗ {row.numbers.text()}", style: styles.bad)
+    } else {
+      ui.label(carton_cell(row, column), align: carton_columns[column].align)
+    }
+  })
 
-  if shipment.rows.get(chosen) is some(row) {
-    ui.text(carton_detail(row), style: Style { dim: true })
-  }
-
-  chosen
+  if rows.get(selected) is some(row) { ui.text(carton_detail(row), style: styles.muted) }
+  selected
 }
 
 fn carton_cell(row: Row, column: Size) -> Text {
@@ -51,18 +49,43 @@ fn carton_detail(row: Row) -> Text {
 }
 
 const invoice_columns = [
-  ui.TableColumn { title: "Product", width: :fixed(16) },
+  ui.TableColumn { title: "Product", width: :fixed(14) },
   ui.TableColumn { title: "Description" },
-  ui.TableColumn { title: "Invoiced", width: :fixed(11), align: :right },
+  ui.TableColumn { title: "Quantity", width: :fixed(11), align: :right },
+  ui.TableColumn { title: "All packed", width: :fixed(11), align: :right },
+  ui.TableColumn { title: "Check", width: :fixed(15) },
 ]
 
-pub fn invoice_table(shipment: Shipment, selected: Size) -> Size {
-  ui.table_list("invoice", invoice_columns, shipment.invoice.size, selected, (index, column) => {
-    line = shipment.invoice[index]
+pub fn invoice_table(app: App) -> Size {
+  lines = app.shipment.invoice
+  ui.table_list("invoice", invoice_columns, lines.size, app.selected, (index, column) => {
+    line = lines[index]
+    tally = app.review.tallies[line.product]
     match column {
       0 => ui.label(line.product)
       1 => ui.label(line.description)
-      else => ui.label(line.quantity.with_commas(), align: :right)
+      2 => ui.label(line.quantity.with_commas(), align: :right)
+      3 => ui.label(figures.count(tally.packed), align: :right)
+      _ if tally.packed == tally.invoiced =>
+        ui.label("✓ {review.verdict(tally)}", style: styles.good)
+      else => ui.label("✗ {review.verdict(tally)}", style: styles.bad)
     }
   })
+}
+
+pub fn check_list(app: App) -> Size {
+  findings = app.review.findings
+  if findings.is_empty() { all_clear() }
+  ui.list("checks", findings.size, app.selected, index => finding_line(findings[index]))
+}
+
+pub fn all_clear() {
+  ui.label("✓ Every quantity matches the invoice, with no gaps or duplicates.", style: styles.good)
+}
+
+pub fn finding_line(finding: Finding) {
+  match finding.severity {
+    :error => ui.text("✗ {finding.message}", style: styles.bad)
+    :warning => ui.text("! {finding.message}", style: styles.warning)
+  }
 }

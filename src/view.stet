@@ -3,17 +3,24 @@ import extra/term_ui as ui
 import extra/tui { Style }
 import ./app { App, Tab }
 import ./form_view
+import ./review { Finding }
+import ./styles
 import ./tables
+
+const finding_rows = 3
 
 // This runs again after every key or timer, so it changes the state only inside handlers.
 pub fn show(edit app: App) {
   ui.column(padding: (1, 0), () => {
     tab_bar(edit app)
     app.selected = match app.tab {
-      :cartons => tables.carton_table(app.shipment, app.selected)
-      :invoice => tables.invoice_table(app.shipment, app.selected)
+      :invoice => tables.invoice_table(app)
+      :cartons => tables.carton_table(app)
+      :checks => tables.check_list(app)
     }
 
+    ui.separator()
+    if app.tab is not :checks { first_findings(app.review.findings) }
     ui.key_help()
   })
 
@@ -40,4 +47,13 @@ fn tab_bar(edit app: App) {
       })
     },
   )
+}
+
+fn first_findings(findings: [Finding]) {
+  if findings.is_empty() { return tables.all_clear() }
+  shown = if findings.size > finding_rows { finding_rows - 1 } else { findings.size }
+  for finding in findings[..shown] { tables.finding_line(finding) }
+  if shown < findings.size {
+    ui.label("  Press {Tab.checks.key} to see {findings.size - shown} more.", style: styles.muted)
+  }
 }

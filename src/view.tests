@@ -24,7 +24,7 @@ test "Esc closes a form and changes nothing" {
 
 test "cartons are listed in order, in the units that they came in" {
   var desk = Desk.new()
-  _ = desk.press("1a11-20\rmug 6, lid 12\r16x12x10in\r22lb\r")
+  _ = desk.press("2a11-20\rmug 6, lid 12\r16x12x10in\r22lb\r")
   screen = desk.press("a1-10\rmug 24\r40x30x25cm\r12.5kg\r")
   expect screen.contains("1-10 10 MUG x 24 40x30x25 cm 12.5 kg 125")
   expect screen.contains("11-20 10 MUG x 6, LID x 12 16x12x10 in 22 lb 99.79")
@@ -33,6 +33,25 @@ test "cartons are listed in order, in the units that they came in" {
 
 test "editing a row's numbers can split it" {
   var desk = Desk.new()
-  _ = desk.press("1a1-10\rmug 24\r40x30x25cm\r12.5kg\re{clear}7-10, 1-5{save}")
+  _ = desk.press("2a1-10\rmug 24\r40x30x25cm\r12.5kg\re{clear}7-10, 1-5{save}")
   expect desk.app.shipment.rows.map(row => row.numbers.text()) == ["1-5", "7-10"]
+}
+
+test "the checks follow each change" {
+  var desk = Desk.new()
+  expect desk.press("amug\r\r240\r").contains("MUG 240 0 ✗ 240 short")
+  expect desk.press("2a1-9\rmug 24\r40x30x25cm\r12kg\r").contains("✗ MUG is 24 short")
+
+  screen = desk.press("a9\rmug 24\r40x30x25cm\r12kg\r")
+  expect screen.contains("✗ 1-9 9") and screen.contains("carton 9 is listed more than once")
+  expect desk.press("e{clear}11{save}").contains("! Gap: carton 10 is not listed.")
+  expect desk.press("e{clear}10{save}").contains("✓ Every quantity matches")
+  expect desk.press("1").contains("MUG 240 240 ✓ matched")
+}
+
+test "findings that don't fit are on a tab of their own" {
+  var desk = Desk.new()
+  expect desk.press("2a2,4,6\rmug 1\r1x1x1m\r1kg\r")
+    .contains("Press {Tab.checks.key} to see 2 more")
+  expect desk.press("{Tab.checks.key}").contains("carton 5 is not listed")
 }
