@@ -31,3 +31,5 @@
 - Carton numbers run from 1 to 999,999, with no letters. Each range that's typed becomes a row.
 - The weight that's entered is one carton's gross weight. Net weights aren't kept.
 - A product may be on several invoice lines, which are added up.
+- Weight and volume are compared for the whole shipment, or for each piece if the carrier's terms
+  say so. The charge is rounded to the nearest cent, and is at least the carrier's minimum.

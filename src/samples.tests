@@ -1,5 +1,6 @@
 // Shipments for tests, written as the clerk would type them.
 import ./cartons { Carton, Row }
+import ./freight { Break, Carrier, Divisor }
 import ./invoice { InvoiceLine }
 import ./spans
 import ./units
@@ -29,4 +30,19 @@ pub fn invoice_lines(text: Str) -> List<InvoiceLine> {
   }
 
   lines
+}
+
+pub fn airline() -> Carrier {
+  Carrier {
+    divisor: Divisor { number: 6000, unit: :metric },
+    basis: :shipment,
+    step: units.parse_weight("0.5 kg"),
+    currency: "SGD",
+    rate: 5.20,
+    breaks: [
+      Break { weight: units.parse_weight("100 kg"), rate: 3.60 },
+      Break { weight: units.parse_weight("45 kg"), rate: 4.10 },
+    ],
+    minimum: 75,
+  }
 }

@@ -1,0 +1,142 @@
+// The carrier's terms, and what they make of a shipment's weight and volume.
+import ./units { CubicCentimeters, Grams, Weight }
+
+// With a divisor of 1, `cubic_centimeters` of space count as `grams`.
+pub table DivisorUnit | symbol: Str | cubic_centimeters: Int | grams: Int {
+  metric              | "cm3/kg"    | 1                      | 1_000
+  imperial            | "in3/lb"    | 16_387_064             | 453_592_370
+}
+
+pub type DivisorNumber = Int where 1 <= it <= 100_000
+pub data Divisor { number: DivisorNumber, unit: DivisorUnit }
+
+// Whether weight and volume are compared for the shipment as a whole, as airlines do, or for each
+// pallet and loose carton, as couriers do.
+pub type Basis = shipment | piece
+
+pub type TenThousandths = Decimal(4)
+pub type Rate = TenThousandths where 0 <= it <= 10_000_000
+pub type Hundredths = Decimal(2)
+pub type Money = Hundredths where 0 <= it <= 1_000_000_000
+pub type Cents = i128
+
+// From this weight up, the whole shipment is charged at this rate per kilogram.
+pub data Break { weight: Weight, rate: Rate }
+
+pub data Carrier {
+  divisor: Divisor,
+  basis: Basis,
+  step: Weight,
+  currency: Text,
+  rate: Rate,
+  breaks: List<Break>,
+  minimum: Money,
+}
+
+// Things that the carrier handles, all alike. The weight and the volume are of one of them.
+pub data Pieces { count: Size, weight: Grams, volume: CubicCentimeters }
+  where weight >= 0 and volume >= 0
+
+pub data Quote { actual: Grams, by_volume: Grams, chargeable: Grams, charge: Cents }
+
+// Says whether a weight is at least the exact equivalent of a volume. A cubic inch is 16.387064 cm³
+// and a pound is 453.59237 g.
+spec fn pays_for(grams: Int, volume: Int, divisor: Divisor) -> Bool {
+  match divisor.unit {
+    :metric => grams * divisor.number >= volume * 1000
+    :imperial => grams * divisor.number * 16_387_064 >= volume * 453_592_370
+  }
+}
+
+// Says whether `grams` is the first whole step that covers both the weight and the volume.
+spec fn is_chargeable(grams: Int, weight: Int, volume: Int, carrier: Carrier) -> Bool {
+  step = carrier.step.grams()
+  grams % step == 0
+    and grams >= weight
+    and pays_for(grams, volume, carrier.divisor)
+    and (grams - step < weight or not pays_for(grams - step, volume, carrier.divisor))
+}
+
+fn divide_up(amount: i128, by: i128) -> i128 {
+  require amount >= 0, by > 0
+  claim result >= 0 and (result - 1) * by < amount <= result * by
+
+  (amount + by - 1) / by
+}
+
+pub fn Divisor.weight_of(self, volume: CubicCentimeters) -> Grams {
+  require volume >= 0
+  claim result >= 0 and pays_for(result, volume, self) and not pays_for(result - 1, volume, self)
+
+  divide_up(volume * @unit.grams, i128(@number) * @unit.cubic_centimeters)
+}
+
+fn Carrier.chargeable(self, weight: Grams, volume: CubicCentimeters) -> Grams {
+  require weight >= 0, volume >= 0
+  claim is_chargeable(result, weight, volume, self)
+
+  step = @step.grams()
+  divide_up(max(weight, @divisor.weight_of(volume)), step) * step
+}
+
+pub fn total_weight(pieces: [Pieces]) -> Grams { pieces.sum(alike => alike.weight * alike.count) }
+
+pub fn total_volume(pieces: [Pieces]) -> CubicCentimeters {
+  pieces.sum(alike => alike.volume * alike.count)
+}
+
+pub fn Carrier.quote(self, pieces: [Pieces]) -> Quote {
+  claim result.actual == pieces.sum(alike => alike.weight * alike.count)
+  claim if @basis is :shipment {
+    is_chargeable(
+      result.chargeable,
+      result.actual,
+      pieces.sum(alike => alike.volume * alike.count),
+      self,
+    )
+  }
+
+  // On either basis, she never budgets for less than the scales will show.
+  claim result.chargeable >= result.actual
+
+  actual = total_weight(pieces)
+  volume = total_volume(pieces)
+  chargeable = match @basis {
+    :shipment => @chargeable(actual, volume)
+    :piece => @chargeable_by_piece(pieces)
+  }
+
+  Quote { actual, by_volume: @divisor.weight_of(volume), chargeable, charge: @charge(chargeable) }
+}
+
+fn Carrier.chargeable_by_piece(self, pieces: [Pieces]) -> Grams {
+  claim result >= pieces.sum(alike => alike.weight * alike.count)
+
+  var total: Grams = 0
+  for at, alike in pieces {
+    invariant total >= pieces[..at].sum(done => done.weight * done.count)
+
+    total += @chargeable(alike.weight, alike.volume) * alike.count
+  }
+
+  total
+}
+
+pub fn Carrier.rate_at(self, chargeable: Grams) -> Rate {
+  reached = @breaks.filter(tier => tier.weight.grams() <= chargeable)
+  highest = reached.max_by(tier => tier.weight.grams()) else return @rate
+  highest.rate
+}
+
+// Rounds to the nearest cent. With nothing to carry there's no minimum to pay.
+pub fn Carrier.charge(self, chargeable: Grams) -> Cents {
+  if chargeable == 0 { return 0 }
+  max((chargeable * @rate_at(chargeable).units + 50_000) / 100_000, @minimum.units)
+}
+
+// Returns the heavier break that costs least, if booking at its weight would be cheaper.
+pub fn Carrier.cheaper_break(self, quote: Quote) -> Break? {
+  heavier = @breaks.filter(tier => tier.weight.grams() > quote.chargeable)
+  best = try heavier.min_by(tier => @charge(tier.weight.grams()))
+  if @charge(best.weight.grams()) < quote.charge { best } else { none }
+}
