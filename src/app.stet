@@ -19,6 +19,8 @@ pub type App {
   pub form: Form? = none,
   // Why the form wasn't accepted the last time that she tried to save it.
   pub form_error: FieldError? = none,
+  // What the last key did.
+  pub notice: Text = "",
 }
 
 pub fn App.new(take shipment: Shipment) -> App {
@@ -28,6 +30,7 @@ pub fn App.new(take shipment: Shipment) -> App {
 
 // Every change to the shipment goes through here.
 fn App.commit(edit self, take shipment: Shipment) {
+  @notice = review.freight_effect(@shipment.value, shipment)
   @review = Frozen.of(Review.of(shipment))
   @shipment = Frozen.of(shipment)
 }
@@ -55,6 +58,8 @@ pub fn App.edit_selected(edit self) {
   }
 }
 
+pub fn App.edit_carrier(edit self) { @open(forms.edit_carrier(@shipment.carrier)) }
+
 pub fn App.delete_selected(edit self) {
   var shipment = copy @shipment.value
   match @tab {
@@ -76,4 +81,11 @@ pub fn App.submit(edit self) {
   if change.line is some(line) { @selected = line }
   @commit(change.shipment)
   @form = none
+}
+
+// Says what saving the form would do to the freight, once all of its fields can be read.
+pub fn App.preview(self) -> Text {
+  form = @form else return ""
+  change = form.change_to(@shipment.value) catch _ { return "" }
+  review.freight_effect(@shipment.value, change.shipment)
 }

@@ -6,6 +6,7 @@ import ./forms { Form }
 import ./styles
 
 pub fn show(edit app: App) {
+  preview = app.preview()
   edit form = app.form else return
   var is_submitted = false, is_canceled = false
   ui.dialog("form", copy form.title, width: :fixed(74), () => {
@@ -20,6 +21,7 @@ pub fn show(edit app: App) {
       }
     })
 
+    ui.label(preview, style: styles.accent)
     if ui.is_pressed(:char('s'), mods: :ctrl) { is_submitted = true }
     if ui.is_pressed(:escape) { is_canceled = true }
     ui.label("Enter next field, or save at the last  Ctrl-S save  Esc cancel")

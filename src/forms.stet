@@ -1,9 +1,11 @@
 // The forms that the clerk fills in: their fields, and what each does to the shipment.
 import unicode
 import ./cartons { Carton, Row }
+import ./freight { Carrier }
 import ./invoice { InvoiceLine }
 import ./shipment { Shipment }
 import ./spans
+import ./terms
 import ./typed { Refusal }
 import ./units
 
@@ -15,10 +17,17 @@ pub table Field | label: Str       | hint: Str {
   contents      | "In each carton" | "Such as MUG-01 x 24, or for a mixed carton MUG-01 x 6, LID x 12."
   size          | "Size of each"   | "Length x width x height in mm, cm, m, in or ft, such as 40x30x25 cm."
   gross         | "Weight of each" | "One whole carton's gross weight in g, kg, lb or oz, such as 12.5 kg."
+  divisor       | "Divisor"        | "From the carrier's quote, such as 6000, 5000 or 139 in3/lb."
+  basis         | "Compare by"     | "Type shipment to compare weight and volume in total, or piece to compare them for each pallet and loose carton."
+  step          | "Round up to"    | "The step in which the carrier bills, such as 0.5 kg or 1 kg."
+  currency      | "Currency"       | "Its three letters, such as SGD or USD."
+  rate          | "Rate per kg"    | "The rate below the first weight break, such as 5.20."
+  breaks        | "Weight breaks"  | "Optional. Rates from a weight up, such as 45 kg: 4.10, 100 kg: 3.60."
+  minimum       | "Minimum charge" | "Optional. The least that the carrier charges, such as 75."
 }
 
 // An index says which line is being edited, and none stands for a new one.
-pub type Purpose = invoice_line(Size?) | cartons(Size?)
+pub type Purpose = invoice_line(Size?) | cartons(Size?) | carrier
 
 pub data Entry { field: Field, text: Text = "" }
 pub data Form { title: Text, purpose: Purpose, entries: List<Entry> }
@@ -74,6 +83,23 @@ pub fn edit_cartons(index: Size, row: Row) -> Form {
   }
 }
 
+// The divisor and the rates start empty, since only the carrier can supply them.
+pub fn edit_carrier(carrier: Carrier?) -> Form {
+  Form {
+    title: "The carrier's terms",
+    purpose: :carrier,
+    entries: filled([
+      (:divisor, carrier.map(known => terms.divisor_text(known.divisor)) else ""),
+      (:rate, carrier.map(known => terms.rate_text(known.rate)) else ""),
+      (:breaks, carrier.map(known => terms.breaks_text(known.breaks)) else ""),
+      (:minimum, carrier.map(known => known.minimum.text()) else ""),
+      (:currency, carrier?.currency else "SGD"),
+      (:step, carrier.map(known => known.step.text()) else "0.5 kg"),
+      (:basis, (carrier?.basis else :shipment).name),
+    ]),
+  }
+}
+
 fn Form.text(self, field: Field) -> Str {
   entry = @entries.first_where(entry => entry.field == field)
     else panic("a form reads only its own fields")
@@ -91,6 +117,7 @@ pub fn Form.change_to(self, shipment: Shipment) -> Change {
   match @purpose {
     :invoice_line(index) => @put_invoice_line(edit change, index)
     :cartons(index) => @put_cartons(edit change, index)
+    :carrier => change.shipment.carrier = @read_carrier()
   }
 
   change
@@ -120,5 +147,17 @@ fn Form.put_cartons(self, edit change: Change, index: Size?) {
   if index is some(at) { change.shipment.rows.remove(at) }
   for numbers in ranges {
     change.line = change.shipment.add_row(Row { numbers, carton })
+  }
+}
+
+fn Form.read_carrier(self) -> Carrier {
+  Carrier {
+    divisor: @read(:divisor, terms.parse_divisor),
+    rate: @read(:rate, terms.parse_rate),
+    breaks: @read(:breaks, terms.parse_breaks),
+    minimum: @read(:minimum, terms.parse_minimum),
+    currency: @read(:currency, terms.parse_currency),
+    step: @read(:step, units.parse_weight),
+    basis: @read(:basis, terms.parse_basis),
   }
 }

@@ -7,7 +7,8 @@ pub table DivisorUnit | symbol: Str | cubic_centimeters: Int | grams: Int {
   imperial            | "in3/lb"    | 16_387_064             | 453_592_370
 }
 
-pub type DivisorNumber = Int where 1 <= it <= 100_000
+pub const max_divisor = 100_000
+pub type DivisorNumber = Int where 1 <= it <= max_divisor
 pub data Divisor { number: DivisorNumber, unit: DivisorUnit }
 
 // Whether weight and volume are compared for the shipment as a whole, as airlines do, or for each

@@ -3,6 +3,7 @@ import extra/term_ui as ui
 import extra/tui { Style }
 import ./app { App, Tab }
 import ./form_view
+import ./freight_view
 import ./review { Finding }
 import ./styles
 import ./tables
@@ -19,14 +20,22 @@ pub fn show(edit app: App) {
       :checks => tables.check_list(app)
     }
 
+    if app.tab is not :checks {
+      ui.separator()
+      first_findings(app.review.findings)
+    }
+
     ui.separator()
-    if app.tab is not :checks { first_findings(app.review.findings) }
+    freight_view.show(app.shipment.carrier, app.review.value)
+    ui.separator()
+    ui.label(app.notice, style: styles.accent)
     ui.key_help()
   })
 
   if ui.is_pressed(:char('a'), help: "add") { app.add() }
   if ui.is_pressed(:char('e'), help: "edit") or ui.is_pressed(:enter) { app.edit_selected() }
   if ui.is_pressed(:char('d'), help: "delete") { app.delete_selected() }
+  if ui.is_pressed(:char('c'), help: "carrier") { app.edit_carrier() }
   if ui.is_pressed(:char('q'), help: "quit") { ui.quit() }
   form_view.show(edit app)
 }

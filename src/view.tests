@@ -55,3 +55,22 @@ test "findings that don't fit are on a tab of their own" {
     .contains("Press {Tab.checks.key} to see 2 more")
   expect desk.press("{Tab.checks.key}").contains("carton 5 is not listed")
 }
+
+test "the freight is shown once the carrier's terms are in" {
+  var desk = Desk.new()
+  expect desk.press("2a1-10\rmug 24\r40x30x25cm\r4kg\r").contains("Press c to enter")
+
+  screen = desk.press("c6000\r5.2\r45kg: 4.1, 55kg: 3.6\r75{save}")
+  expect screen.contains("Actual 40 kg") and screen.contains("By volume 50 kg")
+  expect screen.contains("Chargeable 50 kg at 4.10 a kg = SGD 205.00")
+  expect screen.contains("Booked as 55 kg, it would cost only SGD 198.00.")
+  expect desk.press("c{save}").contains("Freight stays at 50 kg, SGD 205.00.")
+}
+
+test "a form shows its effect on the freight before it's saved" {
+  var desk = Desk.new()
+  _ = desk.press("c6000\r5{save}2a1-10\rmug 24\r40x30x25cm\r4kg\r")
+  expect desk.press("e\r\r{clear}40x30x21cm").contains("Freight: 50 → 42 kg, SGD 210.00 (-40.00).")
+  expect desk.press("\r{clear}6kg").contains("Freight: 50 → 60 kg, SGD 300.00 (+50.00).")
+  expect desk.press(escape).contains("Chargeable 50 kg")
+}
