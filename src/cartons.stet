@@ -11,7 +11,15 @@ pub type Contents = List<Item> where it.size > 0
 // The weight belongs to the carton and not to its items, so a mixed carton has only one.
 pub data Carton { contents: Contents, size: Dimensions, gross: Weight }
 
-pub data Row { numbers: Span, carton: Carton }
+pub const max_pallet_number = 9_999
+pub type PalletNumber = Int where 1 <= it <= max_pallet_number
+
+// Cartons that are on no pallet stand loose.
+pub data Row { numbers: Span, carton: Carton, pallet: PalletNumber? = none }
+
+pub fn place_name(pallet: PalletNumber?) -> Text {
+  if pallet is some(number) { "P{number}" } else { "loose" }
+}
 
 pub fn Row.weight(self) -> Grams { i128(@numbers.count()) * @carton.gross.grams() }
 

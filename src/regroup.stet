@@ -1,0 +1,108 @@
+// Moving cartons on and off pallets. A row is in one place, so moving part of one splits it.
+import ./cartons { Carton, PalletNumber, Row }
+import ./numbering { times_listed }
+import ./spans { Span }
+
+// One carton: its number, all that's known about it, and where it is.
+spec data Listing { number: Int, carton: Carton, place: PalletNumber? }
+
+spec fn has_carton(row: Row, listing: Listing) -> Bool {
+  row.numbers.first <= listing.number <= row.numbers.last and row.carton == listing.carton
+}
+
+spec fn times_found(rows: [Row], listing: Listing) -> Int {
+  rows.count(row => has_carton(row, listing) and row.pallet == listing.place)
+}
+
+// The cartons that were named belong at the destination, and the others where they were.
+spec fn times_wanted(rows: [Row], listing: Listing, span: Span, destination: PalletNumber?) -> Int {
+  is_named = span.first <= listing.number <= span.last
+  rows.count(
+    row => has_carton(row, listing)
+      and listing.place == if is_named { destination } else { row.pallet }
+  )
+}
+
+// Puts the cartons that have these numbers on a pallet, or makes them loose if it's none.
+pub fn moved(rows: [Row], span: Span, destination: PalletNumber?) -> List<Row> {
+  claim every listing: Listing {
+    times_found(result, listing) == times_wanted(rows, listing, span, destination)
+  }
+
+  // No carton is lost or repeated.
+  claim every number: Int { times_listed(result, number) == times_listed(rows, number) }
+  claim every row in result {
+    row.pallet == destination or any was in rows { was.pallet == row.pallet }
+  }
+
+  var parts = List<Row>()
+  for at, row in rows {
+    invariant every listing: Listing {
+      times_found(parts, listing) == times_wanted(rows[..at], listing, span, destination)
+    }
+
+    invariant every number: Int {
+      times_listed(parts, number) == times_listed(rows[..at], number)
+    }
+
+    invariant every part in parts {
+      part.pallet == destination or any was in rows { was.pallet == part.pallet }
+    }
+
+    parts.append(split(row, span, destination))
+  }
+
+  joined(parts.sorted_by(part => part.numbers.first))
+}
+
+fn split(row: Row, span: Span, destination: PalletNumber?) -> List<Row> {
+  if not row.numbers.overlaps(span) { return [row] }
+
+  first = max(row.numbers.first, span.first)
+  last = min(row.numbers.last, span.last)
+  var parts: List<Row> = [Row { ..row, numbers: Span { first, last }, pallet: destination }]
+  if row.numbers.first < first {
+    parts.push(Row { ..row, numbers: Span { first: row.numbers.first, last: first - 1 } })
+  }
+
+  if last < row.numbers.last {
+    parts.push(Row { ..row, numbers: Span { first: last + 1, last: row.numbers.last } })
+  }
+
+  parts
+}
+
+// Makes one row of neighbors that are alike and in the same place, so that moving cartons back
+// undoes a split.
+fn joined(rows: [Row]) -> List<Row> {
+  claim every listing: Listing { times_found(result, listing) == times_found(rows, listing) }
+  claim every number: Int { times_listed(result, number) == times_listed(rows, number) }
+  claim every row in result {
+    any was in rows { was.pallet == row.pallet }
+  }
+
+  var whole = List<Row>()
+  for at, row in rows {
+    invariant every listing: Listing {
+      times_found(whole, listing) == times_found(rows[..at], listing)
+    }
+
+    invariant every number: Int {
+      times_listed(whole, number) == times_listed(rows[..at], number)
+    }
+
+    if whole.last() is some(previous)
+        and previous.numbers.last + 1 == row.numbers.first
+        and previous.carton == row.carton
+        and previous.pallet == row.pallet {
+      whole[whole.size - 1] = Row {
+        ..row,
+        numbers: Span { first: previous.numbers.first, last: row.numbers.last },
+      }
+    } else {
+      whole.push(row)
+    }
+  }
+
+  whole
+}
