@@ -36,3 +36,5 @@
 - A divisor with no unit is in cm³/kg, but one below 1000 has to name its unit. Rates are per kg.
 - Moving part of a row splits it. After a move, neighboring rows that are alike and in the same
   place become one.
+- Until a loaded pallet is measured, its size is estimated. Its cartons stand upright in layers,
+  the tallest first, and one that's larger than the pallet overhangs it.

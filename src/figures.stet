@@ -14,6 +14,8 @@ pub fn count(number: i128) -> Text { "{number}".with_commas() }
 
 pub fn money(cents: i128) -> Text { fixed(cents, 2).with_commas() }
 
+pub fn centimeters(tenths: i128) -> Text { fixed(tenths, 2).without_trailing_zeros() }
+
 pub fn kilograms(weight: Grams) -> Text { fixed(weight, 3).without_trailing_zeros().with_commas() }
 
 // This rounds to the nearest liter, which is enough for the screen.

@@ -1,7 +1,8 @@
 // Shipments for tests, written as the clerk would type them.
-import ./cartons { Carton, Row }
+import ./cartons { Carton, PalletNumber, Row }
 import ./freight { Break, Carrier, Divisor }
 import ./invoice { InvoiceLine }
+import ./pallets { Pallet }
 import ./spans
 import ./units
 
@@ -45,4 +46,8 @@ pub fn airline() -> Carrier {
     ],
     minimum: 75,
   }
+}
+
+pub fn pallet(number: PalletNumber) -> Pallet {
+  Pallet { number, base: units.parse_dimensions("120x100x15cm"), tare: units.parse_weight("20kg") }
 }

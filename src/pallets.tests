@@ -1,0 +1,54 @@
+import ./cartons { Carton }
+import ./samples
+import ./spans { Span }
+
+fn estimated(load: [Row]) -> Text { samples.pallet(1).outline(load).text() }
+
+test "a layer that's begun counts in full" {
+  // Nine cartons of 40 x 30 cm fit on 120 x 100 cm.
+  expect estimated(samples.rows("1-9")) == "120x100x40"
+  expect estimated(samples.rows("1-10")) == "120x100x65"
+  expect estimated(samples.rows("1-18")) == "120x100x65"
+}
+
+test "cartons are turned if more fit that way" {
+  expect estimated(samples.rows("1-6", size: "50x40x25cm")) == "120x100x40"
+}
+
+test "short cartons fill out a layer of tall ones" {
+  tall = samples.rows("1-3", size: "40x30x50cm")
+  expect estimated(samples.rows("4-9") + tall) == "120x100x65"
+  expect estimated(samples.rows("4-10") + tall) == "120x100x90"
+}
+
+test "a long carton overhangs" {
+  expect estimated(samples.rows("1-2", size: "50x150x20cm")) == "150x100x35"
+}
+
+test "a measured size takes the place of the estimate" {
+  pallet = Pallet { ..samples.pallet(1), measured: units.parse_dimensions("48x40x50in") }
+  expect pallet.outline(samples.rows("1-9")).text() == "121.92x101.6x127"
+}
+
+fn rows_of(stacks: [(Dimensions, Span)]) -> List<Row> {
+  carton = samples.rows("1")[0].carton
+  stacks.map(((size, numbers)) => Row { numbers, carton: Carton { ..carton, size } })
+}
+
+fn exact_volume(box: Outline) -> i128 { box.height * box.length * box.width }
+
+test "an estimate always has room for the pallet and its cartons" (
+  pallet: Pallet,
+  stacks: List<(Dimensions, Span)>,
+) {
+  needed = stacks.sum(((size, numbers)) => exact_volume(Outline.of(size)) * numbers.count())
+  expect exact_volume(pallet.estimate(rows_of(stacks)))
+    >= needed + exact_volume(Outline.of(pallet.base))
+}
+
+test "an estimate doesn't depend on the order of the rows" (
+  pallet: Pallet,
+  stacks: List<(Dimensions, Span)>,
+) {
+  expect pallet.estimate(rows_of(stacks)) == pallet.estimate(rows_of(stacks.reversed()))
+}
