@@ -38,3 +38,5 @@
   place become one.
 - Until a loaded pallet is measured, its size is estimated. Its cartons stand upright in layers,
   the tallest first, and one that's larger than the pallet overhangs it.
+- A pallet adds its own weight and its whole loaded volume. An empty one isn't shipped. Deleting
+  one leaves its cartons loose.

@@ -64,7 +64,7 @@ pub fn App.delete_selected(edit self) {
   var shipment = copy @shipment.value
   match @tab {
     :invoice if @selected < shipment.invoice.size => shipment.invoice.remove(@selected)
-    :cartons if @selected < shipment.rows.size => shipment.rows.remove(@selected)
+    :cartons if @selected < shipment.rows.size => shipment.remove_row(@selected)
     else => return
   }
 

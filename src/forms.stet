@@ -144,7 +144,7 @@ fn Form.put_cartons(self, edit change: Change, index: Size?) {
     gross: @read(:gross, units.parse_weight),
   }
 
-  if index is some(at) { change.shipment.rows.remove(at) }
+  if index is some(at) { change.shipment.remove_row(at) }
   for numbers in ranges {
     change.line = change.shipment.add_row(Row { numbers, carton })
   }

@@ -13,7 +13,7 @@ pub const save = "\x13"   // Ctrl-S
 pub data Desk { app: App, session: ui.Session }
 
 pub fn Desk.new() -> Desk {
-  Desk { app: App.new(Shipment {}), session: ui.Session.new((80, 24)) }
+  Desk { app: App.new(Shipment.new()), session: ui.Session.new((80, 24)) }
 }
 
 // Types the keys, and returns the screen, with each run of spaces cut down to one.

@@ -31,7 +31,7 @@ fn run_on_screen(edit app: App) -> ui.Ending {
 
 fn main() -> u8 {
   _ = cli.read<Options>("packlist") catch e { return cli.report(e) }
-  var app = App.new(Shipment {})
+  var app = App.new(Shipment.new())
   ending = run_on_screen(edit app) catch e {
     return io.report(1, "packlist: can't use the terminal: {e}")
   }

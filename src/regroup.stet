@@ -55,6 +55,23 @@ pub fn moved(rows: [Row], span: Span, destination: PalletNumber?) -> List<Row> {
   joined(parts.sorted_by(part => part.numbers.first))
 }
 
+// Makes the cartons on one pallet loose.
+pub fn unloaded(rows: [Row], pallet: PalletNumber) -> List<Row> {
+  claim every listing: Listing {
+    times_found(result, listing) == rows.count(
+      row => has_carton(row, listing)
+        and listing.place == if row.pallet == pallet { none } else { row.pallet }
+    )
+  }
+
+  claim every number: Int { times_listed(result, number) == times_listed(rows, number) }
+  claim every row in result {
+    row.pallet is none or (row.pallet != pallet and any was in rows { was.pallet == row.pallet })
+  }
+
+  joined(rows.map(row => if row.pallet == pallet { Row { ..row, pallet: none } } else { row }))
+}
+
 fn split(row: Row, span: Span, destination: PalletNumber?) -> List<Row> {
   if not row.numbers.overlaps(span) { return [row] }
 

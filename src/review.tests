@@ -5,10 +5,10 @@ fn messages(shipment: Shipment) -> List<Text> {
 }
 
 test "each kind of mismatch is named, with errors before warnings" {
-  shipment = Shipment {
-    invoice: samples.invoice_lines("MUG 1200, LID 10, POT 5"),
-    rows: samples.rows("1-10, 10, 14", "MUG 24, LID 1, JUG 1"),
-  }
+  shipment = samples.shipment(
+    "MUG 1200, LID 10, POT 5",
+    samples.rows("1-10, 10, 14", "MUG 24, LID 1, JUG 1"),
+  )
 
   expect messages(shipment) == [
     "Duplicate: carton 10 is listed more than once.",
@@ -21,10 +21,7 @@ test "each kind of mismatch is named, with errors before warnings" {
 }
 
 test "a list that matches has no findings, but an empty one does" {
-  expect messages(Shipment {
-    invoice: samples.invoice_lines("MUG 240"),
-    rows: samples.rows("1-10"),
-  }) == []
+  expect messages(samples.shipment("MUG 240", samples.rows("1-10"))) == []
 
-  expect messages(Shipment {}) == ["No cartons are listed yet."]
+  expect messages(Shipment.new()) == ["No cartons are listed yet."]
 }

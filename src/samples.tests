@@ -3,6 +3,7 @@ import ./cartons { Carton, PalletNumber, Row }
 import ./freight { Break, Carrier, Divisor }
 import ./invoice { InvoiceLine }
 import ./pallets { Pallet }
+import ./shipment { Shipment }
 import ./spans
 import ./units
 
@@ -50,4 +51,11 @@ pub fn airline() -> Carrier {
 
 pub fn pallet(number: PalletNumber) -> Pallet {
   Pallet { number, base: units.parse_dimensions("120x100x15cm"), tare: units.parse_weight("20kg") }
+}
+
+pub fn shipment(invoiced: Str, packed: [Row]) -> Shipment {
+  var whole = Shipment.new()
+  whole.invoice = invoice_lines(invoiced)
+  for row in packed { _ = whole.add_row(row) }
+  whole
 }

@@ -1,0 +1,29 @@
+import ./samples
+
+fn weight_and_volume(shipment: Shipment) -> (Grams, i128) {
+  pieces = shipment.pieces()
+  (freight.total_weight(pieces), freight.total_volume(pieces))
+}
+
+test "a mixed carton's weight is counted once, loose or on a pallet" {
+  var shipment = samples.shipment("MUG 1", samples.rows("1-9", "MUG 6, LID 12, POT 1"))
+  expect weight_and_volume(shipment) == (90_000, 270_000)
+
+  _ = shipment.put_pallet(samples.pallet(1))
+  shipment.move(Span { first: 1, last: 9 }, 1)
+  expect weight_and_volume(shipment) == (110_000, 480_000)
+}
+
+test "an empty pallet isn't shipped" {
+  var shipment = samples.shipment("MUG 1", samples.rows("1-9"))
+  _ = shipment.put_pallet(samples.pallet(1))
+  expect weight_and_volume(shipment) == (90_000, 270_000)
+}
+
+test "removing a pallet leaves its cartons loose" {
+  var shipment = samples.shipment("MUG 1", samples.rows("1-9"))
+  _ = shipment.put_pallet(samples.pallet(1))
+  shipment.move(Span { first: 3, last: 4 }, 1)
+  shipment.remove_pallet(1)
+  expect shipment.rows == samples.rows("1-9") and shipment.pallets.is_empty()
+}
