@@ -6,7 +6,8 @@ import ./shipment { Shipment }
 pub table Tab | key: Char | title: Str {
   invoice     | '1'       | "Invoice"
   cartons     | '2'       | "Cartons"
-  checks      | '3'       | "Checks"
+  pallets     | '3'       | "Pallets"
+  checks      | '4'       | "Checks"
 }
 
 // The event loop copies this for each key, so its large parts are Frozen.
@@ -45,6 +46,7 @@ pub fn App.add(edit self) {
   match @tab {
     :cartons => @open(forms.add_cartons())
     :invoice => @open(forms.add_invoice_line())
+    :pallets => @add_pallet()
     :checks => {}
   }
 }
@@ -54,9 +56,26 @@ pub fn App.edit_selected(edit self) {
     :cartons => @open(forms.edit_cartons(@selected, @shipment.rows.get(@selected) else return))
     :invoice =>
       @open(forms.edit_invoice_line(@selected, @shipment.invoice.get(@selected) else return))
+    :pallets =>
+      @open(forms.edit_pallet(@shipment.value, @shipment.pallets.get(@selected) else return))
     :checks => {}
   }
 }
+
+// The numbers of the selected row, with which a form about moving cartons starts.
+fn App.selected_cartons(self) -> Text {
+  if @tab is :cartons and @shipment.rows.get(@selected) is some(row) {
+    row.numbers.text()
+  } else {
+    ""
+  }
+}
+
+pub fn App.add_pallet(edit self) {
+  @open(forms.add_pallet(@shipment.value, @selected_cartons()))
+}
+
+pub fn App.move_cartons(edit self) { @open(forms.move_cartons(@selected_cartons())) }
 
 pub fn App.edit_carrier(edit self) { @open(forms.edit_carrier(@shipment.carrier)) }
 
@@ -65,6 +84,8 @@ pub fn App.delete_selected(edit self) {
   match @tab {
     :invoice if @selected < shipment.invoice.size => shipment.invoice.remove(@selected)
     :cartons if @selected < shipment.rows.size => shipment.remove_row(@selected)
+    :pallets if @selected < shipment.pallets.size =>
+      shipment.remove_pallet(shipment.pallets[@selected].number)
     else => return
   }
 
@@ -78,6 +99,7 @@ pub fn App.submit(edit self) {
     return
   }
 
+  if form.purpose is :new_pallet { @show_tab(:pallets) }
   if change.line is some(line) { @selected = line }
   @commit(change.shipment)
   @form = none

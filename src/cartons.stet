@@ -11,7 +11,7 @@ pub type Contents = List<Item> where it.size > 0
 // The weight belongs to the carton and not to its items, so a mixed carton has only one.
 pub data Carton { contents: Contents, size: Dimensions, gross: Weight }
 
-pub const max_pallet_number = 9_999
+const max_pallet_number = 9_999
 pub type PalletNumber = Int where 1 <= it <= max_pallet_number
 
 // Cartons that are on no pallet stand loose.
@@ -24,6 +24,17 @@ pub fn place_name(pallet: PalletNumber?) -> Text {
 pub fn Row.weight(self) -> Grams { i128(@numbers.count()) * @carton.gross.grams() }
 
 pub fn Row.volume(self) -> CubicCentimeters { @carton.size.volume() * @numbers.count() }
+
+pub fn count(rows: [Row]) -> Int { rows.sum(row => row.numbers.count()) }
+
+pub fn describe_numbers(rows: [Row]) -> Text {
+  spans.describe(spans.merged(rows.map(row => row.numbers)))
+}
+
+// Reads "3" or "P3".
+pub fn parse_pallet_number(text: Str) -> PalletNumber {
+  typed.whole_number(text.lower_ascii().trim_prefix("p"), 1, max_pallet_number)
+}
 
 pub fn describe_contents(contents: [Item]) -> Text {
   contents.map(item => "{item.product} x {item.quantity}").join(", ")

@@ -1,10 +1,11 @@
 // The forms that the clerk fills in: their fields, and what each does to the shipment.
 import unicode
-import ./cartons { Carton, Row }
+import ./cartons { Carton, PalletNumber, Row }
 import ./freight { Carrier }
 import ./invoice { InvoiceLine }
+import ./pallets { Pallet }
 import ./shipment { Shipment }
-import ./spans
+import ./spans { Span }
 import ./terms
 import ./typed { Refusal }
 import ./units
@@ -24,10 +25,23 @@ pub table Field | label: Str       | hint: Str {
   rate          | "Rate per kg"    | "The rate below the first weight break, such as 5.20."
   breaks        | "Weight breaks"  | "Optional. Rates from a weight up, such as 45 kg: 4.10, 100 kg: 3.60."
   minimum       | "Minimum charge" | "Optional. The least that the carrier charges, such as 75."
+  pallet        | "Pallet number"  | "Such as 1, which is shown as P1."
+  load          | "Cartons on it"  | "Such as 1-20, 25. They're taken from wherever they are now."
+  base          | "Empty size"     | "The empty pallet's length x width x height, such as 120x100x15 cm."
+  tare          | "Empty weight"   | "Such as 20 kg."
+  measured      | "Loaded size"    | "As measured, with the pallet. Leave it empty to have it estimated."
+  moving        | "Move cartons"   | "A whole row, part of one or several, such as 6-10, 15."
+  destination   | "To pallet"      | "A pallet's number, or the word loose."
 }
 
 // An index says which line is being edited, and none stands for a new one.
-pub type Purpose = invoice_line(Size?) | cartons(Size?) | carrier
+pub type Purpose =
+  | invoice_line(Size?)
+  | cartons(Size?)
+  | carrier
+  | new_pallet
+  | pallet(PalletNumber)
+  | move
 
 pub data Entry { field: Field, text: Text = "" }
 pub data Form { title: Text, purpose: Purpose, entries: List<Entry> }
@@ -83,6 +97,43 @@ pub fn edit_cartons(index: Size, row: Row) -> Form {
   }
 }
 
+// A shipment's pallets are usually alike, so a new one starts as the last one did.
+pub fn add_pallet(shipment: Shipment, load: Str) -> Form {
+  last = shipment.pallets.last()
+  Form {
+    title: "Add a pallet",
+    purpose: :new_pallet,
+    entries: filled([
+      (:pallet, "{(last?.number else 0) + 1}"),
+      (:load, load),
+      (:base, last.map(pallet => pallet.base.text()) else ""),
+      (:tare, last.map(pallet => pallet.tare.text()) else ""),
+      (:measured, ""),
+    ]),
+  }
+}
+
+pub fn edit_pallet(shipment: Shipment, pallet: Pallet) -> Form {
+  Form {
+    title: "Edit pallet {cartons.place_name(pallet.number)}",
+    purpose: :pallet(pallet.number),
+    entries: filled([
+      (:load, cartons.describe_numbers(shipment.rows_at(pallet.number))),
+      (:base, pallet.base.text()),
+      (:tare, pallet.tare.text()),
+      (:measured, pallet.measured.map(size => size.text()) else ""),
+    ]),
+  }
+}
+
+pub fn move_cartons(numbers: Str) -> Form {
+  Form {
+    title: "Move cartons",
+    purpose: :move,
+    entries: filled([(:moving, numbers), (:destination, "")]),
+  }
+}
+
 // The divisor and the rates start empty, since only the carrier can supply them.
 pub fn edit_carrier(carrier: Carrier?) -> Form {
   Form {
@@ -118,6 +169,10 @@ pub fn Form.change_to(self, shipment: Shipment) -> Change {
     :invoice_line(index) => @put_invoice_line(edit change, index)
     :cartons(index) => @put_cartons(edit change, index)
     :carrier => change.shipment.carrier = @read_carrier()
+    :new_pallet =>
+      @put_pallet(edit change, @read(:pallet, text => parse_free_pallet(text, shipment)))
+    :pallet(number) => @put_pallet(edit change, number)
+    :move => @move(edit change.shipment)
   }
 
   change
@@ -135,7 +190,7 @@ fn Form.put_invoice_line(self, edit change: Change, index: Size?) {
   if index is some(at) { lines[at] = line } else { lines.push(line) }
 }
 
-// Each range that's typed becomes a row.
+// Each range that's typed becomes a row. New rows stand loose, and edited ones stay where they are.
 fn Form.put_cartons(self, edit change: Change, index: Size?) {
   ranges = @read(:numbers, spans.parse)
   carton = Carton {
@@ -144,9 +199,10 @@ fn Form.put_cartons(self, edit change: Change, index: Size?) {
     gross: @read(:gross, units.parse_weight),
   }
 
+  pallet = if index is some(at) { change.shipment.rows[at].pallet } else { none }
   if index is some(at) { change.shipment.remove_row(at) }
   for numbers in ranges {
-    change.line = change.shipment.add_row(Row { numbers, carton })
+    change.line = change.shipment.add_row(Row { numbers, carton, pallet })
   }
 }
 
@@ -160,4 +216,69 @@ fn Form.read_carrier(self) -> Carrier {
     step: @read(:step, units.parse_weight),
     basis: @read(:basis, terms.parse_basis),
   }
+}
+
+fn Form.put_pallet(self, edit change: Change, number: PalletNumber) {
+  edit shipment = change.shipment
+  load = if @text(:load).is_empty() {
+    []
+  } else {
+    @read(:load, text => parse_listed(text, shipment))
+  }
+
+  change.line = shipment.put_pallet(Pallet {
+    number,
+    base: @read(:base, units.parse_dimensions),
+    tare: @read(:tare, units.parse_weight),
+    measured: if @text(:measured).is_empty() {
+      none
+    } else {
+      @read(:measured, units.parse_dimensions)
+    },
+  })
+
+  // Loading the same numbers again would also fetch any duplicates of them from elsewhere.
+  if spans.describe(load) == cartons.describe_numbers(shipment.rows_at(number)) { return }
+  shipment.unload(number)
+  for span in load { shipment.move(span, number) }
+}
+
+fn Form.move(self, edit shipment: Shipment) {
+  ranges = @read(:moving, text => parse_listed(text, shipment))
+  destination = @read(:destination, text => parse_place(text, shipment))
+  for span in ranges { shipment.move(span, destination) }
+}
+
+// A range may cross a gap, but one with no cartons at all is a slip.
+fn parse_listed(text: Str, shipment: Shipment) -> List<Span> {
+  ranges = spans.parse(text)
+  for span in ranges {
+    if not shipment.rows.any(row => row.numbers.overlaps(span)) {
+      fail Refusal { message: "There's nothing to move: {span.subject()} not listed." }
+    }
+  }
+
+  ranges
+}
+
+fn parse_free_pallet(text: Str, shipment: Shipment) -> PalletNumber {
+  number = cartons.parse_pallet_number(text)
+  if shipment.has_place(number) {
+    fail Refusal { message: "There's already a pallet {number}." }
+  }
+
+  number
+}
+
+fn parse_place(text: Str, shipment: Shipment) -> PalletNumber? {
+  if text.lower_ascii() is "loose" | "l" { return none }
+  number = cartons.parse_pallet_number(text) catch _ {
+    fail Refusal { message: "Type a pallet's number, or the word loose." }
+  }
+
+  if not shipment.has_place(number) {
+    fail Refusal { message: "There's no pallet {number}. To add one, press Esc and then p." }
+  }
+
+  number
 }

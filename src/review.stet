@@ -1,7 +1,9 @@
 // All that's worked out from a shipment, and what the clerk should be told about it.
+import ./cartons { Row }
 import ./figures
-import ./freight { Quote }
+import ./freight { Pieces, Quote }
 import ./numbering { Numbering }
+import ./pallets { Outline, Pallet }
 import ./reconcile { Tally }
 import ./shipment { Shipment }
 import ./units { CubicCentimeters, Grams }
@@ -11,9 +13,30 @@ pub type Severity = error | warning
 
 pub data Finding { severity: Severity, message: Text }
 
+pub data LoadedPallet {
+  pallet: Pallet,
+  numbers: Text,
+  carton_count: Int,
+  cartons_volume: CubicCentimeters,
+  outline: Outline,
+  piece: Pieces,
+}
+
+fn LoadedPallet.of(pallet: Pallet, load: [Row]) -> LoadedPallet {
+  LoadedPallet {
+    pallet,
+    numbers: cartons.describe_numbers(load),
+    carton_count: cartons.count(load),
+    cartons_volume: load.sum(row => row.volume()),
+    outline: pallet.outline(load),
+    piece: shipment.loaded_piece(pallet, load),
+  }
+}
+
 pub data Review {
   tallies: Map<Text, Tally>,
   numbering: Numbering,
+  pallets: List<LoadedPallet>,
   weight: Grams,
   volume: CubicCentimeters,
   quote: Quote?,
@@ -25,6 +48,9 @@ pub fn Review.of(shipment: Shipment) -> Review {
   var review = Review {
     tallies: reconcile.tally(shipment.invoice, shipment.rows),
     numbering: numbering.check(shipment.rows),
+    pallets: shipment.pallets.map(
+      pallet => LoadedPallet.of(pallet, shipment.rows_at(pallet.number))
+    ),
     weight: freight.total_weight(pieces),
     volume: freight.total_volume(pieces),
     quote: shipment.quote(),
@@ -55,7 +81,16 @@ fn errors(shipment: Shipment, review: Review) -> List<Finding> {
 }
 
 fn warnings(review: Review) -> List<Finding> {
-  messages = review.numbering.gaps.map(span => "Gap: {span.subject()} not listed.")
+  var messages = review.numbering.gaps.map(span => "Gap: {span.subject()} not listed.")
+  for loaded in review.pallets {
+    name = cartons.place_name(loaded.pallet.number)
+    if loaded.carton_count == 0 {
+      messages.push("{name} is empty, so it's left out of the totals.")
+    } else if loaded.pallet.measured is not none and loaded.cartons_volume > loaded.piece.volume {
+      messages.push("{name}'s loaded size is too small to hold its cartons.")
+    }
+  }
+
   messages.map(message => Finding { severity: :warning, message })
 }
 

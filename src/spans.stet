@@ -24,6 +24,20 @@ pub fn Span.subject(self) -> Text {
 
 pub fn describe(spans: [Span]) -> Text { spans.map(span => span.text()).join(", ") }
 
+// Joins the spans that touch or overlap.
+pub fn merged(spans: [Span]) -> List<Span> {
+  var runs = List<Span>()
+  for span in spans.sorted_by(span => span.first) {
+    if runs.last() is some(previous) and span.first <= previous.last + 1 {
+      runs[runs.size - 1] = Span { first: previous.first, last: max(previous.last, span.last) }
+    } else {
+      runs.push(span)
+    }
+  }
+
+  runs
+}
+
 // Reads "1-10, 15". A dash that's pasted from a document may be an en dash.
 pub fn parse(text: Str) -> List<Span> {
   var spans = List<Span>()
@@ -51,6 +65,7 @@ fn parse_number(text: Str) -> CartonNumber {
   fail Refusal { message: "Type carton numbers from 1 to {max_carton_number}, such as 1-10, 15." }
 }
 
+expect describe(merged(parse("9, 1-5, 3, 6-7"))) == "1-7, 9"
 expect describe(parse("001-010,15 , 20 – 20")) == "1-10, 15, 20"
 
 expect parse(

@@ -3,7 +3,8 @@ import extra/term_ui as ui
 import ./app { App }
 import ./cartons { Row }
 import ./figures
-import ./review { Finding }
+import ./freight { Carrier }
+import ./review { Finding, LoadedPallet }
 import ./styles
 
 const carton_columns = [
@@ -13,6 +14,7 @@ const carton_columns = [
   ui.TableColumn { title: "Size", width: :fixed(14) },
   ui.TableColumn { title: "Each", width: :fixed(9), align: :right },
   ui.TableColumn { title: "Total kg", width: :fixed(9), align: :right },
+  ui.TableColumn { title: "On", width: :fixed(5) },
 ]
 
 pub fn carton_table(app: App) -> Size {
@@ -37,7 +39,8 @@ fn carton_cell(row: Row, column: Size) -> Text {
     2 => cartons.describe_contents(row.carton.contents)
     3 => row.carton.size.text()
     4 => row.carton.gross.text()
-    else => figures.kilograms(row.weight())
+    5 => figures.kilograms(row.weight())
+    else => cartons.place_name(row.pallet)
   }
 }
 
@@ -71,6 +74,58 @@ pub fn invoice_table(app: App) -> Size {
       else => ui.label("✗ {review.verdict(tally)}", style: styles.bad)
     }
   })
+}
+
+const pallet_columns = [
+  ui.TableColumn { title: "Pallet", width: :fixed(6) },
+  ui.TableColumn { title: "Count", width: :fixed(5), align: :right },
+  ui.TableColumn { title: "Cartons" },
+  ui.TableColumn { title: "Loaded size, cm", width: :fixed(26) },
+  ui.TableColumn { title: "Actual kg", width: :fixed(10), align: :right },
+  ui.TableColumn { title: "By volume", width: :fixed(10), align: :right },
+]
+
+pub fn pallet_table(app: App) -> Size {
+  pallets = app.review.pallets
+  selected = ui.table_list(
+    "pallets",
+    pallet_columns,
+    pallets.size,
+    app.selected,
+    (index, column) => {
+      ui.label(
+        pallet_cell(pallets[index], app.shipment.carrier, column),
+        align: pallet_columns[column].align,
+      )
+    },
+  )
+
+  loose = cartons.describe_numbers(app.shipment.rows_at(none))
+  ui.label("Loose cartons: {if loose.is_empty() { "none" } else { loose }}")
+  if pallets.get(selected) is some(loaded) and app.shipment.carrier is not none {
+    var without = copy app.shipment.value
+    without.unload(loaded.pallet.number)
+    effect = review.freight_effect(app.shipment.value, without)
+    ui.label(
+      "If {cartons.place_name(loaded.pallet.number)} went loose? {effect}",
+      style: styles.muted,
+    )
+  }
+
+  selected
+}
+
+fn pallet_cell(loaded: LoadedPallet, carrier: Carrier?, column: Size) -> Text {
+  match column {
+    0 => cartons.place_name(loaded.pallet.number)
+    1 => "{loaded.carton_count}"
+    2 => loaded.numbers
+    _ if loaded.carton_count == 0 => ""
+    3 => "{loaded.outline.text()} {if loaded.pallet.measured is none { "estimated" } else { "measured" }}"
+    4 => figures.kilograms(loaded.piece.weight)
+    else =>
+      carrier.map(known => figures.kilograms(known.divisor.weight_of(loaded.piece.volume))) else ""
+  }
 }
 
 pub fn check_list(app: App) -> Size {

@@ -17,6 +17,7 @@ pub fn show(edit app: App) {
     app.selected = match app.tab {
       :invoice => tables.invoice_table(app)
       :cartons => tables.carton_table(app)
+      :pallets => tables.pallet_table(app)
       :checks => tables.check_list(app)
     }
 
@@ -35,6 +36,8 @@ pub fn show(edit app: App) {
   if ui.is_pressed(:char('a'), help: "add") { app.add() }
   if ui.is_pressed(:char('e'), help: "edit") or ui.is_pressed(:enter) { app.edit_selected() }
   if ui.is_pressed(:char('d'), help: "delete") { app.delete_selected() }
+  if ui.is_pressed(:char('m'), help: "move") { app.move_cartons() }
+  if ui.is_pressed(:char('p'), help: "pallet") { app.add_pallet() }
   if ui.is_pressed(:char('c'), help: "carrier") { app.edit_carrier() }
   if ui.is_pressed(:char('q'), help: "quit") { ui.quit() }
   form_view.show(edit app)

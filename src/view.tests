@@ -1,3 +1,4 @@
+import ./cartons
 import ./helpers { Desk, clear, escape, save, up }
 
 test "an invoice line is added, edited and deleted" {
@@ -73,4 +74,54 @@ test "a form shows its effect on the freight before it's saved" {
   expect desk.press("e\r\r{clear}40x30x21cm").contains("Freight: 50 → 42 kg, SGD 210.00 (-40.00).")
   expect desk.press("\r{clear}6kg").contains("Freight: 50 → 60 kg, SGD 300.00 (+50.00).")
   expect desk.press(escape).contains("Chargeable 50 kg")
+}
+
+// 18 cartons that weigh 72 kg and count as 90 kg by volume, at 5.00 a kg.
+fn desk_with_cartons() -> Desk {
+  var desk = Desk.new()
+  _ = desk.press("amug\r\r432\rc6000\r5{save}2a1-18\rmug 24\r40x30x25cm\r4kg\r")
+  desk
+}
+
+fn places(desk: Desk) -> Text {
+  desk.app.shipment.rows
+    .map(row => "{row.numbers.text()} {cartons.place_name(row.pallet)}")
+    .join(", ")
+}
+
+test "regrouping cartons changes the freight" {
+  var desk = desk_with_cartons()
+  screen = desk.press("p\r\r120x100x15cm\r20kg\r\r")
+  expect screen.contains("P1 18 1-18 120x100x65 estimated 92 130")
+  expect screen.contains("Freight: 90 → 130 kg, SGD 650.00 (+200.00).")
+  expect screen.contains("If P1 went loose? Freight: 130 → 90 kg")
+
+  expect desk.press("m10-18\rloose").contains("Freight: 130 → 125 kg")
+  expect desk.press("\r").contains("Loose cartons: 10-18")
+  _ = desk.press("p\r5-12{save}")
+  expect places(desk) == "1-4 P1, 5-12 P2, 13-18 loose"
+  _ = desk.press("e{clear}1-6{save}")
+  expect places(desk) == "1-6 P2, 7-18 loose"
+  expect desk.press("").contains("! P1 is empty")
+  _ = desk.press("d")
+  expect places(desk) == "1-18 loose"
+}
+
+test "a move is refused if its cartons or its pallet don't exist" {
+  var desk = desk_with_cartons()
+  expect desk.press("m\r7\r").contains("There's no pallet 7")
+  expect desk.press("{clear}loose{up}{clear}19-20{save}").contains("cartons 19-20 are not listed")
+}
+
+test "two pallets can't have one number" {
+  var desk = desk_with_cartons()
+  expect desk.press("p\r\r120x100x15cm\r20kg\r\rp{clear}p1{save}")
+    .contains("There's already a pallet 1")
+}
+
+test "an edited row stays on its pallet, and a measured size that can't be right is flagged" {
+  var desk = desk_with_cartons()
+  expect desk.press("p\r\r120x100x15cm\r20kg\r120x100x70cm\r").contains("120x100x70 measured")
+  expect desk.press("2e{clear}1-30{save}").contains("P1's loaded size is too small")
+  expect places(desk) == "1-30 P1"
 }
