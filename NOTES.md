@@ -40,3 +40,4 @@
   the tallest first, and one that's larger than the pallet overhangs it.
 - A pallet adds its own weight and its whole loaded volume. An empty one isn't shipped. Deleting
   one leaves its cartons loose.
+- A measured size is kept when the pallet's load changes, and the clerk is reminded to update it.

@@ -31,7 +31,7 @@ pub fn App.new(take shipment: Shipment) -> App {
 
 // Every change to the shipment goes through here.
 fn App.commit(edit self, take shipment: Shipment) {
-  @notice = review.freight_effect(@shipment.value, shipment)
+  @notice = review.effect(@shipment.value, shipment)
   @review = Frozen.of(Review.of(shipment))
   @shipment = Frozen.of(shipment)
 }
@@ -109,5 +109,5 @@ pub fn App.submit(edit self) {
 pub fn App.preview(self) -> Text {
   form = @form else return ""
   change = form.change_to(@shipment.value) catch _ { return "" }
-  review.freight_effect(@shipment.value, change.shipment)
+  review.effect(@shipment.value, change.shipment)
 }

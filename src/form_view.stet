@@ -21,7 +21,7 @@ pub fn show(edit app: App) {
       }
     })
 
-    ui.label(preview, style: styles.accent)
+    ui.column(height: :fixed(2), () => ui.text(preview, style: styles.accent))
     if ui.is_pressed(:char('s'), mods: :ctrl) { is_submitted = true }
     if ui.is_pressed(:escape) { is_canceled = true }
     ui.label("Enter next field, or save at the last  Ctrl-S save  Esc cancel")

@@ -101,6 +101,22 @@ pub fn verdict(tally: Tally) -> Text {
   if tally.packed < tally.invoiced { "{difference} short" } else { "{difference} over" }
 }
 
+// Says what a change does to the freight, and warns of measurements that it leaves out of date.
+pub fn effect(before: Shipment, after: Shipment) -> Text {
+  stale = after.pallets.filter(
+    pallet => pallet.measured is not none
+      and before.pallets.has(pallet)
+      and has_new_load(before.rows_at(pallet.number), after.rows_at(pallet.number))
+  )
+  names = stale.map(pallet => cartons.place_name(pallet.number)).join(", ")
+  reminder = if stale.is_empty() { "" } else { "Update the loaded size of {names}. " }
+  reminder + freight_effect(before, after)
+}
+
+fn has_new_load(before: [Row], after: [Row]) -> Bool {
+  not after.is_empty() and before.sum(row => row.volume()) != after.sum(row => row.volume())
+}
+
 // Says what a change does to the freight, or nothing if there's no carrier.
 pub fn freight_effect(before: Shipment, after: Shipment) -> Text {
   (some(carrier), some(now)) = (after.carrier, after.quote()) else return ""

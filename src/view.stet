@@ -29,7 +29,7 @@ pub fn show(edit app: App) {
     ui.separator()
     freight_view.show(app.shipment.carrier, app.review.value)
     ui.separator()
-    ui.label(app.notice, style: styles.accent)
+    ui.text(app.notice, style: styles.accent)
     ui.key_help()
   })
 

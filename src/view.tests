@@ -125,3 +125,10 @@ test "an edited row stays on its pallet, and a measured size that can't be right
   expect desk.press("2e{clear}1-30{save}").contains("P1's loaded size is too small")
   expect places(desk) == "1-30 P1"
 }
+
+test "she's reminded when a measured pallet's load changes" {
+  var desk = desk_with_cartons()
+  expect not desk.press("p\r\r120x100x15cm\r20kg\r120x100x70cm\r").contains("Update")
+  expect desk.press("m10-18\rloose\r")
+    .contains("Update the loaded size of P1. Freight: 140 → 185 kg")
+}
