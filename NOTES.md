@@ -41,3 +41,4 @@
 - A pallet adds its own weight and its whole loaded volume. An empty one isn't shipped. Deleting
   one leaves its cartons loose.
 - A measured size is kept when the pallet's load changes, and the clerk is reminded to update it.
+- A list with no cartons can't be final. A final one can't be changed until it's reopened.

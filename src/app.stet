@@ -1,5 +1,6 @@
 // The state of the interface, and what the clerk can do to it. Nothing here draws or uses a port.
 import ./forms { FieldError, Form }
+import ./packing_list { PackingList }
 import ./review { Review }
 import ./shipment { Shipment }
 
@@ -12,7 +13,7 @@ pub table Tab | key: Char | title: Str {
 
 // The event loop copies this for each key, so its large parts are Frozen.
 pub type App {
-  pub readonly shipment: Frozen<Shipment>,
+  pub readonly list: Frozen<PackingList>,
   pub readonly review: Frozen<Review>,
   pub readonly tab: Tab = :invoice,
   // The selected line of the tab that's showing.
@@ -24,23 +25,47 @@ pub type App {
   pub notice: Text = "",
 }
 
-pub fn App.new(take shipment: Shipment) -> App {
-  review = Review.of(shipment)
-  App { shipment: Frozen.of(shipment), review: Frozen.of(review) }
+pub fn App.new(take list: PackingList) -> App {
+  review = Review.of(list.shipment)
+  App { list: Frozen.of(list), review: Frozen.of(review) }
 }
 
 // Every change to the shipment goes through here.
 fn App.commit(edit self, take shipment: Shipment) {
-  @notice = review.effect(@shipment.value, shipment)
+  if @list.is_final { return @refuse_as_final() }
+  @notice = review.effect(@list.shipment, shipment)
   @review = Frozen.of(Review.of(shipment))
-  @shipment = Frozen.of(shipment)
+  @list = Frozen.of(PackingList.draft(shipment))
+}
+
+fn App.refuse_as_final(edit self) { @notice = "The list is final. Press f to reopen it." }
+
+pub fn App.toggle_final(edit self) {
+  if @list.is_final {
+    @list = Frozen.of(PackingList.draft(copy @list.shipment))
+    @notice = "The list is a draft again."
+  } else if PackingList.final(@list.shipment) is some(list) {
+    @list = Frozen.of(list)
+    warnings = @review.count(:warning)
+    @notice = if warnings == 0 {
+      "The list is final."
+    } else {
+      "The list is final, with {warnings.with_noun("warning", "warnings")}."
+    }
+  } else {
+    @show_tab(:checks)
+    @notice = "The list can't be final until everything marked ✗ is put right."
+  }
 }
 
 pub fn App.show_tab(edit self, tab: Tab) {
   if tab != @tab { (@tab, @selected) = (tab, 0) }
 }
 
-pub fn App.open(edit self, take form: Form) { (@form, @form_error) = (form, none) }
+fn App.open(edit self, take form: Form) {
+  if @list.is_final { return @refuse_as_final() }
+  (@form, @form_error) = (form, none)
+}
 
 pub fn App.add(edit self) {
   match @tab {
@@ -53,34 +78,32 @@ pub fn App.add(edit self) {
 
 pub fn App.edit_selected(edit self) {
   match @tab {
-    :cartons => @open(forms.edit_cartons(@selected, @shipment.rows.get(@selected) else return))
+    :cartons => @open(forms.edit_cartons(@selected, @list.shipment.rows.get(@selected) else return))
     :invoice =>
-      @open(forms.edit_invoice_line(@selected, @shipment.invoice.get(@selected) else return))
+      @open(forms.edit_invoice_line(@selected, @list.shipment.invoice.get(@selected) else return))
     :pallets =>
-      @open(forms.edit_pallet(@shipment.value, @shipment.pallets.get(@selected) else return))
+      @open(forms.edit_pallet(@list.shipment, @list.shipment.pallets.get(@selected) else return))
     :checks => {}
   }
 }
 
 // The numbers of the selected row, with which a form about moving cartons starts.
 fn App.selected_cartons(self) -> Text {
-  if @tab is :cartons and @shipment.rows.get(@selected) is some(row) {
+  if @tab is :cartons and @list.shipment.rows.get(@selected) is some(row) {
     row.numbers.text()
   } else {
     ""
   }
 }
 
-pub fn App.add_pallet(edit self) {
-  @open(forms.add_pallet(@shipment.value, @selected_cartons()))
-}
+pub fn App.add_pallet(edit self) { @open(forms.add_pallet(@list.shipment, @selected_cartons())) }
 
 pub fn App.move_cartons(edit self) { @open(forms.move_cartons(@selected_cartons())) }
 
-pub fn App.edit_carrier(edit self) { @open(forms.edit_carrier(@shipment.carrier)) }
+pub fn App.edit_carrier(edit self) { @open(forms.edit_carrier(@list.shipment.carrier)) }
 
 pub fn App.delete_selected(edit self) {
-  var shipment = copy @shipment.value
+  var shipment = copy @list.shipment
   match @tab {
     :invoice if @selected < shipment.invoice.size => shipment.invoice.remove(@selected)
     :cartons if @selected < shipment.rows.size => shipment.remove_row(@selected)
@@ -94,7 +117,7 @@ pub fn App.delete_selected(edit self) {
 
 pub fn App.submit(edit self) {
   form = @form else return
-  change = form.change_to(@shipment.value) catch error {
+  change = form.change_to(@list.shipment) catch error {
     @form_error = error
     return
   }
@@ -108,6 +131,6 @@ pub fn App.submit(edit self) {
 // Says what saving the form would do to the freight, once all of its fields can be read.
 pub fn App.preview(self) -> Text {
   form = @form else return ""
-  change = form.change_to(@shipment.value) catch _ { return "" }
-  review.effect(@shipment.value, change.shipment)
+  change = form.change_to(@list.shipment) catch _ { return "" }
+  review.effect(@list.shipment, change.shipment)
 }

@@ -1,6 +1,7 @@
 // A clerk at a terminal that isn't there, for the tests of the screen.
 import extra/term_ui as ui
 import ./app { App }
+import ./packing_list { PackingList }
 import ./shipment { Shipment }
 import ./view
 
@@ -13,7 +14,7 @@ pub const save = "\x13"   // Ctrl-S
 pub data Desk { app: App, session: ui.Session }
 
 pub fn Desk.new() -> Desk {
-  Desk { app: App.new(Shipment.new()), session: ui.Session.new((80, 24)) }
+  Desk { app: App.new(PackingList.draft(Shipment.new())), session: ui.Session.new((80, 24)) }
 }
 
 // Types the keys, and returns the screen, with each run of spaces cut down to one.

@@ -7,6 +7,7 @@ import screen_io { ScreenIo }
 import terminal
 import extra/term_ui as ui
 import ./app { App }
+import ./packing_list { PackingList }
 import ./shipment { Shipment }
 import ./view
 
@@ -31,7 +32,7 @@ fn run_on_screen(edit app: App) -> ui.Ending {
 
 fn main() -> u8 {
   _ = cli.read<Options>("packlist") catch e { return cli.report(e) }
-  var app = App.new(Shipment.new())
+  var app = App.new(PackingList.draft(Shipment.new()))
   ending = run_on_screen(edit app) catch e {
     return io.report(1, "packlist: can't use the terminal: {e}")
   }

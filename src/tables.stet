@@ -18,7 +18,7 @@ const carton_columns = [
 ]
 
 pub fn carton_table(app: App) -> Size {
-  rows = app.shipment.rows
+  rows = app.list.shipment.rows
   selected = ui.table_list("cartons", carton_columns, rows.size, app.selected, (index, column) => {
     row = rows[index]
     if column == 0 and app.review.numbering.duplicates.any(span => span.overlaps(row.numbers)) {
@@ -60,7 +60,7 @@ const invoice_columns = [
 ]
 
 pub fn invoice_table(app: App) -> Size {
-  lines = app.shipment.invoice
+  lines = app.list.shipment.invoice
   ui.table_list("invoice", invoice_columns, lines.size, app.selected, (index, column) => {
     line = lines[index]
     tally = app.review.tallies[line.product]
@@ -94,18 +94,18 @@ pub fn pallet_table(app: App) -> Size {
     app.selected,
     (index, column) => {
       ui.label(
-        pallet_cell(pallets[index], app.shipment.carrier, column),
+        pallet_cell(pallets[index], app.list.shipment.carrier, column),
         align: pallet_columns[column].align,
       )
     },
   )
 
-  loose = cartons.describe_numbers(app.shipment.rows_at(none))
+  loose = cartons.describe_numbers(app.list.shipment.rows_at(none))
   ui.label("Loose cartons: {if loose.is_empty() { "none" } else { loose }}")
-  if pallets.get(selected) is some(loaded) and app.shipment.carrier is not none {
-    var without = copy app.shipment.value
+  if pallets.get(selected) is some(loaded) and app.list.shipment.carrier is not none {
+    var without = copy app.list.shipment
     without.unload(loaded.pallet.number)
-    effect = review.freight_effect(app.shipment.value, without)
+    effect = review.freight_effect(app.list.shipment, without)
     ui.label(
       "If {cartons.place_name(loaded.pallet.number)} went loose? {effect}",
       style: styles.muted,

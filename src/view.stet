@@ -13,7 +13,12 @@ const finding_rows = 3
 // This runs again after every key or timer, so it changes the state only inside handlers.
 pub fn show(edit app: App) {
   ui.column(padding: (1, 0), () => {
-    tab_bar(edit app)
+    ui.row(() => {
+      tab_bar(edit app)
+      ui.spacer()
+      status(app)
+    })
+
     app.selected = match app.tab {
       :invoice => tables.invoice_table(app)
       :cartons => tables.carton_table(app)
@@ -27,7 +32,7 @@ pub fn show(edit app: App) {
     }
 
     ui.separator()
-    freight_view.show(app.shipment.carrier, app.review.value)
+    freight_view.show(app.list.shipment.carrier, app.review.value)
     ui.separator()
     ui.text(app.notice, style: styles.accent)
     ui.key_help()
@@ -39,6 +44,10 @@ pub fn show(edit app: App) {
   if ui.is_pressed(:char('m'), help: "move") { app.move_cartons() }
   if ui.is_pressed(:char('p'), help: "pallet") { app.add_pallet() }
   if ui.is_pressed(:char('c'), help: "carrier") { app.edit_carrier() }
+  if ui.is_pressed(:char('f'), help: if app.list.is_final { "reopen" } else { "final" }) {
+    app.toggle_final()
+  }
+
   if ui.is_pressed(:char('q'), help: "quit") { ui.quit() }
   form_view.show(edit app)
 }
@@ -59,6 +68,17 @@ fn tab_bar(edit app: App) {
       })
     },
   )
+}
+
+fn status(app: App) {
+  errors = app.review.count(:error)
+  if app.list.is_final {
+    ui.label(" FINAL ", style: Style { ..styles.good, bold: true, reverse: true })
+  } else if errors == 0 {
+    ui.label("DRAFT, ready", style: styles.good)
+  } else {
+    ui.label("DRAFT, {errors} to fix", style: styles.warning)
+  }
 }
 
 fn first_findings(findings: [Finding]) {

@@ -7,7 +7,7 @@ test "an invoice line is added, edited and deleted" {
   expect desk.press("alid\r\r5\r").contains("LID 5")
   expect desk.press("{up}e{clear}cup{save}").contains("CUP Stoneware mug 1,200")
   _ = desk.press("d")
-  expect desk.app.shipment.invoice.map(line => line.product) == ["LID"]
+  expect desk.app.list.shipment.invoice.map(line => line.product) == ["LID"]
 }
 
 test "a form that's refused stays open, at the field to mend" {
@@ -20,7 +20,7 @@ test "a form that's refused stays open, at the field to mend" {
 test "Esc closes a form and changes nothing" {
   var desk = Desk.new()
   _ = desk.press("amug\r\r5{escape}")
-  expect desk.app.form is none and desk.app.shipment.invoice.is_empty()
+  expect desk.app.form is none and desk.app.list.shipment.invoice.is_empty()
 }
 
 test "cartons are listed in order, in the units that they came in" {
@@ -29,13 +29,14 @@ test "cartons are listed in order, in the units that they came in" {
   screen = desk.press("a1-10\rmug 24\r40x30x25cm\r12.5kg\r")
   expect screen.contains("1-10 10 MUG x 24 40x30x25 cm 12.5 kg 125")
   expect screen.contains("11-20 10 MUG x 6, LID x 12 16x12x10 in 22 lb 99.79")
-  expect desk.app.shipment.rows.map(row => row.numbers.first) == [1, 11] and desk.app.selected == 0
+  expect desk.app.list.shipment.rows.map(row => row.numbers.first) == [1, 11]
+    and desk.app.selected == 0
 }
 
 test "editing a row's numbers can split it" {
   var desk = Desk.new()
   _ = desk.press("2a1-10\rmug 24\r40x30x25cm\r12.5kg\re{clear}7-10, 1-5{save}")
-  expect desk.app.shipment.rows.map(row => row.numbers.text()) == ["1-5", "7-10"]
+  expect desk.app.list.shipment.rows.map(row => row.numbers.text()) == ["1-5", "7-10"]
 }
 
 test "the checks follow each change" {
@@ -84,7 +85,7 @@ fn desk_with_cartons() -> Desk {
 }
 
 fn places(desk: Desk) -> Text {
-  desk.app.shipment.rows
+  desk.app.list.shipment.rows
     .map(row => "{row.numbers.text()} {cartons.place_name(row.pallet)}")
     .join(", ")
 }
@@ -131,4 +132,21 @@ test "she's reminded when a measured pallet's load changes" {
   expect not desk.press("p\r\r120x100x15cm\r20kg\r120x100x70cm\r").contains("Update")
   expect desk.press("m10-18\rloose\r")
     .contains("Update the loaded size of P1. Freight: 140 → 185 kg")
+}
+
+test "a list is marked final only when it matches" {
+  var desk = desk_with_cartons()
+  screen = desk.press("e{clear}1-17{save}f")
+  expect screen.contains("can't be final") and screen.contains("DRAFT, 1 to fix")
+  expect desk.press("2e{clear}2-19{save}f").contains("The list is final, with 1 warning.")
+  expect desk.press("").contains("FINAL")
+}
+
+test "a final list can't be changed until it's reopened" {
+  var desk = desk_with_cartons()
+  _ = desk.press("f")
+  before = copy desk.app.list
+  expect desk.press(each("a", "e", "d", "m", "p", "c")).contains("Press f to reopen it")
+  expect desk.app.list == before and desk.app.form is none
+  expect desk.press("fd").contains("No cartons are listed yet")
 }
