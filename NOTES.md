@@ -42,3 +42,4 @@
   one leaves its cartons loose.
 - A measured size is kept when the pallet's load changes, and the clerk is reminded to update it.
 - A list with no cartons can't be final. A final one can't be changed until it's reopened.
+- Undo goes back through the last 100 changes since the program was started.

@@ -4,6 +4,8 @@ import ./packing_list { PackingList }
 import ./review { Review }
 import ./shipment { Shipment }
 
+const undo_steps = 100
+
 pub table Tab | key: Char | title: Str {
   invoice     | '1'       | "Invoice"
   cartons     | '2'       | "Cartons"
@@ -15,6 +17,8 @@ pub table Tab | key: Char | title: Str {
 pub type App {
   pub readonly list: Frozen<PackingList>,
   pub readonly review: Frozen<Review>,
+  // The versions that undo goes back through, with the latest last.
+  earlier: List<Frozen<PackingList>> = [],
   pub readonly tab: Tab = :invoice,
   // The selected line of the tab that's showing.
   pub selected: Size = 0,
@@ -34,18 +38,35 @@ pub fn App.new(take list: PackingList) -> App {
 fn App.commit(edit self, take shipment: Shipment) {
   if @list.is_final { return @refuse_as_final() }
   @notice = review.effect(@list.shipment, shipment)
-  @review = Frozen.of(Review.of(shipment))
-  @list = Frozen.of(PackingList.draft(shipment))
+  if shipment != @list.shipment { @advance_to(PackingList.draft(shipment)) }
+}
+
+fn App.advance_to(edit self, take list: PackingList) {
+  if @earlier.size == undo_steps { @earlier.remove(0) }
+  @earlier.push(@list)
+  @review = Frozen.of(Review.of(list.shipment))
+  @list = Frozen.of(list)
+}
+
+pub fn App.undo(edit self) {
+  list = @earlier.pop() else {
+    @notice = "There's nothing to undo."
+    return
+  }
+
+  @notice = "Undone. {review.freight_effect(@list.shipment, list.shipment)}"
+  @review = Frozen.of(Review.of(list.shipment))
+  @list = list
 }
 
 fn App.refuse_as_final(edit self) { @notice = "The list is final. Press f to reopen it." }
 
 pub fn App.toggle_final(edit self) {
   if @list.is_final {
-    @list = Frozen.of(PackingList.draft(copy @list.shipment))
+    @advance_to(PackingList.draft(copy @list.shipment))
     @notice = "The list is a draft again."
   } else if PackingList.final(@list.shipment) is some(list) {
-    @list = Frozen.of(list)
+    @advance_to(list)
     warnings = @review.count(:warning)
     @notice = if warnings == 0 {
       "The list is final."
@@ -113,6 +134,7 @@ pub fn App.delete_selected(edit self) {
   }
 
   @commit(shipment)
+  if not @list.is_final { @notice = "Deleted. Press u to undo. {@notice}" }
 }
 
 pub fn App.submit(edit self) {

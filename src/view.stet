@@ -41,6 +41,7 @@ pub fn show(edit app: App) {
   if ui.is_pressed(:char('a'), help: "add") { app.add() }
   if ui.is_pressed(:char('e'), help: "edit") or ui.is_pressed(:enter) { app.edit_selected() }
   if ui.is_pressed(:char('d'), help: "delete") { app.delete_selected() }
+  if ui.is_pressed(:char('u'), help: "undo") { app.undo() }
   if ui.is_pressed(:char('m'), help: "move") { app.move_cartons() }
   if ui.is_pressed(:char('p'), help: "pallet") { app.add_pallet() }
   if ui.is_pressed(:char('c'), help: "carrier") { app.edit_carrier() }

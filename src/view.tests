@@ -150,3 +150,13 @@ test "a final list can't be changed until it's reopened" {
   expect desk.app.list == before and desk.app.form is none
   expect desk.press("fd").contains("No cartons are listed yet")
 }
+
+test "undo goes back a change at a time, and marking a list final is one" {
+  var desk = desk_with_cartons()
+  before = copy desk.app.list
+  _ = desk.press("p\r\r120x100x15cm\r20kg\r\r")
+  expect desk.press("2d").contains("Press u to undo")
+  expect desk.press("ufu").contains("DRAFT, ready") and places(desk) == "1-18 P1"
+  expect desk.press("u").contains("Undone. Freight: 130 → 90 kg") and desk.app.list == before
+  expect desk.press("uuuu").contains("There's nothing to undo.")
+}
