@@ -43,3 +43,6 @@
 - A measured size is kept when the pallet's load changes, and the clerk is reminded to update it.
 - A list with no cartons can't be final. A final one can't be changed until it's reopened.
 - Undo goes back through the last 100 changes since the program was started.
+- Only one run at a time can have a shipment's folder open.
+- If a save fails, the screen says so and it's tried again every two seconds. Work that's still
+  unsaved at the end is printed.

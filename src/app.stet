@@ -13,12 +13,16 @@ pub table Tab | key: Char | title: Str {
   checks      | '4'       | "Checks"
 }
 
+// Whether the file holds the list as it is now. A failure has its reason.
+pub type Saving = saved | due | failed(Text)
+
 // The event loop copies this for each key, so its large parts are Frozen.
 pub type App {
   pub readonly list: Frozen<PackingList>,
   pub readonly review: Frozen<Review>,
   // The versions that undo goes back through, with the latest last.
   earlier: List<Frozen<PackingList>> = [],
+  pub saving: Saving = :saved,
   pub readonly tab: Tab = :invoice,
   // The selected line of the tab that's showing.
   pub selected: Size = 0,
@@ -44,8 +48,13 @@ fn App.commit(edit self, take shipment: Shipment) {
 fn App.advance_to(edit self, take list: PackingList) {
   if @earlier.size == undo_steps { @earlier.remove(0) }
   @earlier.push(@list)
+  @switch_to(Frozen.of(list))
+}
+
+fn App.switch_to(edit self, take list: Frozen<PackingList>) {
   @review = Frozen.of(Review.of(list.shipment))
-  @list = Frozen.of(list)
+  @list = list
+  @saving = :due
 }
 
 pub fn App.undo(edit self) {
@@ -55,8 +64,7 @@ pub fn App.undo(edit self) {
   }
 
   @notice = "Undone. {review.freight_effect(@list.shipment, list.shipment)}"
-  @review = Frozen.of(Review.of(list.shipment))
-  @list = list
+  @switch_to(list)
 }
 
 fn App.refuse_as_final(edit self) { @notice = "The list is final. Press f to reopen it." }

@@ -1,27 +1,51 @@
-// packlist
+// packlist FOLDER
 //
-// Checks a shipment's cartons against its invoice, on a full screen.
+// Checks a shipment's cartons against its invoice, on a full screen. The shipment is saved in
+// FOLDER at each change.
 import cli
 import io
 import screen_io { ScreenIo }
 import terminal
 import extra/term_ui as ui
 import ./app { App }
-import ./packing_list { PackingList }
-import ./shipment { Shipment }
+import ./storage
 import ./view
 
-// Checks a packing list against its invoice.
-data Options is cli.Cli {}
+// Checks a packing list against its invoice, and keeps it in FOLDER.
+data Options { folder: cli.File }
+
+Options is cli.Cli { folder as "FOLDER" }
 
 // How long the program has to finish after a signal such as SIGTERM.
 const time_to_stop = 5s
+const retry_interval = 2s
+
+type Failure { message: LogLine }
+
+fn save(folder: Path, edit app: App) {
+  storage.save(folder, app.list.value)
+  app.saving = :saved
+}
+
+// She can go on working while the disk is full, and the save is tried again.
+fn autosave(folder: Path, edit app: App) {
+  is_due = match app.saving {
+    :saved => false
+    :due => true
+    :failed(_) => ui.every("retry", retry_interval)
+  }
+
+  if is_due {
+    save(folder, edit app) catch e { app.saving = :failed("{e}") }
+  }
+}
 
 // Takes over the terminal, runs the view until it ends, and then puts the terminal back.
-fn run_on_screen(edit app: App) -> ui.Ending {
+fn run_on_screen(folder: Path, edit app: App) -> ui.Ending {
   (ending, received) = terminal.full_screen(time_to_stop, screen => with ScreenIo = screen.io() {
     ui.run(edit app, (edit draft, edit provider) => with ui.View = edit provider {
       view.show(edit draft)
+      autosave(folder, edit draft)
     })
   })
 
@@ -30,14 +54,46 @@ fn run_on_screen(edit app: App) -> ui.Ending {
   ending
 }
 
-fn main() -> u8 {
-  _ = cli.read<Options>("packlist") catch e { return cli.report(e) }
-  var app = App.new(PackingList.draft(Shipment.new()))
-  ending = run_on_screen(edit app) catch e {
-    return io.report(1, "packlist: can't use the terminal: {e}")
+// Two runs on one shipment would each save over the other's changes.
+fn lock_folder(folder: Path) -> io.Lock {
+  io.make_folders(folder)
+  io.lock("{folder}/", 0s)
+}
+
+fn run(folder: Path) -> ui.Ending {
+  _lock = lock_folder(folder) catch e {
+    if e.reason is :busy {
+      fail Failure { message: "that shipment is open in another window" }
+    }
+
+    fail Failure { message: "can't use that folder: {e}" }
   }
 
-  // Save the user's work however it ended, but act on what they chose only after a quit.
+  list = storage.load(folder) catch e { fail Failure { message: "can't read shipment.json: {e}" } }
+  var app = App.new(list)
+  ending = run_on_screen(folder, edit app) catch e {
+    save_or_print(folder, edit app)
+    fail Failure { message: "can't use the terminal: {e}" }
+  }
+
+  save_or_print(folder, edit app)
+  ending
+}
+
+fn save_or_print(folder: Path, edit app: App) {
+  if app.saving is :saved { return }
+  save(folder, edit app) catch e {
+    Console.print(storage.encode(app.list.value))
+    fail Failure { message: "can't save shipment.json, so it's printed above: {e}" }
+  }
+}
+
+fn main() -> u8 {
+  options = cli.read<Options>("packlist") catch e { return cli.report(e) }
+  ending = run(options.folder.path()) catch failure {
+    return io.report(1, "packlist: {failure.message}")
+  }
+
   match ending {
     :quit => 0
     :interrupted => 130  // as a shell reports Ctrl-C

@@ -1,37 +1,97 @@
-// These tests run the real main on a fake terminal. Time is simulated, so waiting takes no time.
-import sockets { FakeSignals }
-import system { FakeEnv, FakeLog, FakeStdin, FakeStdout }
-import unix { FakeTerminal }
+// These tests run the real main on a simulated machine, with a terminal and a disk.
+import extra/tui
+import server/scenarios { HostProcess, becomes_true, run_command, start_command }
 
-with Env = FakeEnv.new(),
-  Log = FakeLog.new(),
-  Signals = FakeSignals.new(),
-  Stdin = FakeStdin { input: [], stays_open: true },
-  Stdout, Console = FakeStdout.new(),
-  Terminal = FakeTerminal.new()
+const add_mugs = "amug\r\r1200\r"
 
-test "q quits, and the terminal is put back" {
-  // If the q were lost, the program would rightly keep running.
-  run_as_written()
-  Stdin.after(2s, "q")
-  expect main() == 0 and Terminal.mode is :normal
-  expect Stdout.out.contains("Product")
+fn on_machine(scene: fn()) { scenarios.run(main, autostart: false, scene) }
+
+fn shows(program: HostProcess, text: Str) -> Bool {
+  becomes_true(5s, () => {
+    var pane = tui.Pane.new(80, 24, 0)
+    _ = pane.push(program.terminal_output().bytes)
+    pane.frame(0).text().contains(text)
+  })
 }
 
-test "Ctrl-C isn't a success" {
-  run_as_written()
-  Stdin.after(1s, "\x03")
-  expect main() == 130
+fn press(program: HostProcess, keys: Str, expected: Str) {
+  program.type_text(keys)
+  expect shows(program, expected)
 }
 
-test "the terminal is put back after SIGTERM" {
-  run_as_written()  // If the signal were lost, the program would rightly keep running.
-  Signals.after(1s, :term)
-  _ = main()
-  expect Terminal.mode is :normal and Signals.exit_signal == :term
+fn start() -> HostProcess {
+  program = start_command("job", has_terminal: true)
+  expect shows(program, "Product")
+  program
 }
 
-test "it says so if there's no terminal" {
-  Terminal.attached = false
-  expect main() == 1 and Log.lines.any(line => line.contains("can't use the terminal"))
+test "a change that's on the screen is there after any ending" with scenarios {
+  on_machine(() => {
+    program = start()
+    press(program, add_mugs, "1,200")
+    match each("quit", "interrupt", "term", "kill", "power") {
+      "quit" => {
+        program.type_text("q")
+        expect program.wait_for_exit(5s) == 0
+      }
+      "interrupt" => {
+        program.type_text("\x03")
+        expect program.wait_for_exit(5s) == 130
+      }
+      "term" => program.signal(:term)
+      "kill" => program.signal(:kill)
+      else => scenarios.power_loss()
+    }
+
+    scenarios.wait(10s)
+    expect shows(start(), "1,200")
+  })
+}
+
+test "a second run on the same shipment is turned away" with scenarios {
+  on_machine(() => {
+    first = start()
+    second = start_command("job", has_terminal: true)
+    second.type_text("alid\r\r5\r")
+    press(first, add_mugs, "1,200")
+    expect second.wait_for_exit(5s) == 1
+    saved = scenarios.read_file("job/shipment.json") else panic("it wasn't saved")
+    expect saved.contains("MUG") and not saved.contains("LID")
+  })
+}
+
+test "a file that can't be read is left alone" with scenarios {
+  scenarios.run(main, autostart: false, files: [("job/shipment.json", "shopping list")], () => {
+    program = start_command("job", has_terminal: true)
+    program.type_text(add_mugs)
+    expect program.wait_for_exit(5s) == 1
+    expect scenarios.read_file("job/shipment.json") == "shopping list"
+  })
+}
+
+test "a save that fails is shown, and tried again" with scenarios {
+  on_machine(() => {
+    program = start()
+    scenarios.set_disk_fault(:full)
+    press(program, add_mugs, "Not saved")
+    scenarios.set_disk_fault(:ok)
+    expect becomes_true(5s, () => scenarios.read_file("job/shipment.json") is not none)
+  })
+}
+
+test "work that still can't be saved at the end is printed" with scenarios {
+  on_machine(() => {
+    program = start()
+    scenarios.set_disk_fault(:full)
+    program.type_text("{add_mugs}q")
+    expect program.wait_for_exit(5s) == 1
+    expect program.terminal_output().contains(`"quantity": 1200`)
+  })
+}
+
+test "it says so if there's no terminal" with scenarios {
+  on_machine(() => {
+    result = run_command("job")
+    expect result.exit_code == 1 and result.stderr.contains("can't use the terminal")
+  })
 }

@@ -1,4 +1,5 @@
 // All that the clerk has entered about one shipment.
+import json { Json }
 import ./cartons { PalletNumber, Row }
 import ./freight { Carrier, Pieces, Quote }
 import ./invoice { InvoiceLine }
@@ -15,12 +16,16 @@ pub type Shipment {
   pub carrier: Carrier? = none,
 }
   // Every row stands loose, or is on exactly one of the pallets.
+  // allow(slow-guard): a shipment has few pallets.
   claim every row in @rows {
     row.pallet is none or any pallet in @pallets { row.pallet == pallet.number }
   }
+  // allow(slow-guard): a shipment has few pallets.
   claim every i in 0..@pallets.size {
     every j in 0..i { @pallets[i].number != @pallets[j].number }
   }
+
+pub Shipment is Json
 
 pub fn Shipment.new() -> Shipment { Shipment {} }
 

@@ -34,6 +34,7 @@ pub fn show(edit app: App) {
     ui.separator()
     freight_view.show(app.list.shipment.carrier, app.review.value)
     ui.separator()
+    if app.saving is :failed(reason) { ui.text("Not saved: {reason}", style: styles.bad) }
     ui.text(app.notice, style: styles.accent)
     ui.key_help()
   })

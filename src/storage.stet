@@ -1,0 +1,36 @@
+// The shipment's file, which is JSON.
+import io
+import json { Json }
+import ./packing_list { PackingList }
+import ./shipment { Shipment }
+
+// What's read is tested against Shipment's claims, but being final has to be earned again.
+data Saved { is_final: Bool, shipment: Shipment }
+Saved is Json { is_saved = true }
+
+pub data NotReady {}
+
+NotReady is Shown {
+  fn text(self) -> LogLine { "it's marked final, but it doesn't pass the checks" }
+}
+
+pub fn encode(list: PackingList) -> Text {
+  json.pretty(json.encode(Saved { is_final: list.is_final, shipment: list.shipment })) + "\n"
+}
+
+fn decode(bytes: [u8]) -> PackingList {
+  saved = json.decode_saved<Saved>(bytes)
+  if not saved.is_final { return PackingList.draft(saved.shipment) }
+  PackingList.final(saved.shipment) else fail NotReady {}
+}
+
+// A folder with no file holds a new shipment.
+pub fn load(folder: Path) -> PackingList {
+  bytes = io.read("{folder}/shipment.json") catch io.Error { reason: :missing, .. } {
+    return PackingList.draft(Shipment.new())
+  }
+
+  decode(bytes)
+}
+
+pub fn save(folder: Path, list: PackingList) { io.save("{folder}/shipment.json", encode(list)) }

@@ -1,0 +1,38 @@
+import ./samples
+import ./spans { Span }
+
+fn sample() -> Shipment {
+  var whole =
+    samples.shipment("MUG 240", samples.rows("1-10", size: "16in x 30 x 25cm", gross: "22.5lb"))
+  whole.carrier = samples.airline()
+  _ = whole.put_pallet(samples.pallet(7))
+  whole.move(Span { first: 1, last: 5 }, 7)
+  whole
+}
+
+fn final_file() -> Text { encode(PackingList.final(sample()) else panic("it matches")) }
+
+test "a final list reads back as it was" {
+  list = decode(final_file())
+  expect list.is_final and list.shipment == sample()
+}
+
+test "any draft reads back as it was" (whole: Shipment) {
+  expect decode(encode(PackingList.draft(whole))) == PackingList.draft(whole)
+}
+
+test "editing the file can't make a list final that doesn't match" {
+  expect decode(final_file().replace("240", "241")) fails NotReady {}
+}
+
+test "a file that breaks a rule is refused" {
+  (from, to) = each(
+    (`"pallet": 7`, `"pallet": 8`),
+    (`"first": 6`, `"first": 11`),
+    ("22.500", "0"),
+    ("22.500", "999999"),
+    (`"MUG"`, `"mug"`),
+    (`"is_final"`, `"later": 1, "is_final"`),
+  )
+  expect decode(final_file().replace(from, to)) fails json.Error { .. }
+}
