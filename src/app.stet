@@ -129,6 +129,8 @@ pub fn App.add_pallet(edit self) { @open(forms.add_pallet(@list.shipment, @selec
 
 pub fn App.move_cartons(edit self) { @open(forms.move_cartons(@selected_cartons())) }
 
+pub fn App.edit_details(edit self) { @open(forms.edit_details(@list.shipment.details)) }
+
 pub fn App.edit_carrier(edit self) { @open(forms.edit_carrier(@list.shipment.carrier)) }
 
 pub fn App.delete_selected(edit self) {

@@ -4,34 +4,37 @@ import ./cartons { Carton, PalletNumber, Row }
 import ./freight { Carrier }
 import ./invoice { InvoiceLine }
 import ./pallets { Pallet }
-import ./shipment { Shipment }
+import ./shipment { Details, Shipment }
 import ./spans { Span }
 import ./terms
 import ./typed { Refusal }
 import ./units
 
-pub table Field | label: Str       | hint: Str {
-  product       | "Product"        | "The product's code, such as MUG-01."
-  description   | "Description"    | "Optional. It's printed on the exported list."
-  quantity      | "Quantity"       | "How many the invoice bills for."
-  numbers       | "Carton numbers" | "Cartons that are all packed alike, such as 1-20, or 1-10, 15."
-  contents      | "In each carton" | "Such as MUG-01 x 24, or for a mixed carton MUG-01 x 6, LID x 12."
-  size          | "Size of each"   | "Length x width x height in mm, cm, m, in or ft, such as 40x30x25 cm."
-  gross         | "Weight of each" | "One whole carton's gross weight in g, kg, lb or oz, such as 12.5 kg."
-  divisor       | "Divisor"        | "From the carrier's quote, such as 6000, 5000 or 139 in3/lb."
-  basis         | "Compare by"     | "Type shipment to compare weight and volume in total, or piece to compare them for each pallet and loose carton."
-  step          | "Round up to"    | "The step in which the carrier bills, such as 0.5 kg or 1 kg."
-  currency      | "Currency"       | "Its three letters, such as SGD or USD."
-  rate          | "Rate per kg"    | "The rate below the first weight break, such as 5.20."
-  breaks        | "Weight breaks"  | "Optional. Rates from a weight up, such as 45 kg: 4.10, 100 kg: 3.60."
-  minimum       | "Minimum charge" | "Optional. The least that the carrier charges, such as 75."
-  pallet        | "Pallet number"  | "Such as 1, which is shown as P1."
-  load          | "Cartons on it"  | "Such as 1-20, 25. They're taken from wherever they are now."
-  base          | "Empty size"     | "The empty pallet's length x width x height, such as 120x100x15 cm."
-  tare          | "Empty weight"   | "Such as 20 kg."
-  measured      | "Loaded size"    | "As measured, with the pallet. Leave it empty to have it estimated."
-  moving        | "Move cartons"   | "A whole row, part of one or several, such as 6-10, 15."
-  destination   | "To pallet"      | "A pallet's number, or the word loose."
+pub table Field  | label: Str       | hint: Str {
+  product        | "Product"        | "The product's code, such as MUG-01."
+  description    | "Description"    | "Optional. It's printed on the exported list."
+  quantity       | "Quantity"       | "How many the invoice bills for."
+  numbers        | "Carton numbers" | "Cartons that are all packed alike, such as 1-20, or 1-10, 15."
+  contents       | "In each carton" | "Such as MUG-01 x 24, or for a mixed carton MUG-01 x 6, LID x 12."
+  size           | "Size of each"   | "Length x width x height in mm, cm, m, in or ft, such as 40x30x25 cm."
+  gross          | "Weight of each" | "One whole carton's gross weight in g, kg, lb or oz, such as 12.5 kg."
+  divisor        | "Divisor"        | "From the carrier's quote, such as 6000, 5000 or 139 in3/lb."
+  basis          | "Compare by"     | "Type shipment to compare weight and volume in total, or piece to compare them for each pallet and loose carton."
+  step           | "Round up to"    | "The step in which the carrier bills, such as 0.5 kg or 1 kg."
+  currency       | "Currency"       | "Its three letters, such as SGD or USD."
+  rate           | "Rate per kg"    | "The rate below the first weight break, such as 5.20."
+  breaks         | "Weight breaks"  | "Optional. Rates from a weight up, such as 45 kg: 4.10, 100 kg: 3.60."
+  minimum        | "Minimum charge" | "Optional. The least that the carrier charges, such as 75."
+  pallet         | "Pallet number"  | "Such as 1, which is shown as P1."
+  load           | "Cartons on it"  | "Such as 1-20, 25. They're taken from wherever they are now."
+  base           | "Empty size"     | "The empty pallet's length x width x height, such as 120x100x15 cm."
+  tare           | "Empty weight"   | "Such as 20 kg."
+  measured       | "Loaded size"    | "As measured, with the pallet. Leave it empty to have it estimated."
+  moving         | "Move cartons"   | "A whole row, part of one or several, such as 6-10, 15."
+  destination    | "To pallet"      | "A pallet's number, or the word loose."
+  invoice_number | "Invoice number" | "Optional. It heads the exported list."
+  shipper        | "Shipper"        | "Optional. Who is sending the goods."
+  consignee      | "Consignee"      | "Optional. Who is to receive them."
 }
 
 // An index says which line is being edited, and none stands for a new one.
@@ -42,6 +45,7 @@ pub type Purpose =
   | new_pallet
   | pallet(PalletNumber)
   | move
+  | details
 
 pub data Entry { field: Field, text: Text = "" }
 pub data Form { title: Text, purpose: Purpose, entries: List<Entry> }
@@ -134,6 +138,18 @@ pub fn move_cartons(numbers: Str) -> Form {
   }
 }
 
+pub fn edit_details(details: Details) -> Form {
+  Form {
+    title: "The list's heading",
+    purpose: :details,
+    entries: filled([
+      (:invoice_number, details.invoice_number),
+      (:shipper, details.shipper),
+      (:consignee, details.consignee),
+    ]),
+  }
+}
+
 // The divisor and the rates start empty, since only the carrier can supply them.
 pub fn edit_carrier(carrier: Carrier?) -> Form {
   Form {
@@ -173,6 +189,11 @@ pub fn Form.change_to(self, shipment: Shipment) -> Change {
       @put_pallet(edit change, @read(:pallet, text => parse_free_pallet(text, shipment)))
     :pallet(number) => @put_pallet(edit change, number)
     :move => @move(edit change.shipment)
+    :details => change.shipment.details = Details {
+      invoice_number: @text(:invoice_number),
+      shipper: @text(:shipper),
+      consignee: @text(:consignee),
+    }
   }
 
   change

@@ -9,7 +9,11 @@ import ./regroup
 import ./spans { Span }
 import ./units { Grams }
 
+// What the exported list says at its top.
+pub data Details { invoice_number: Text = "", shipper: Text = "", consignee: Text = "" }
+
 pub type Shipment {
+  pub details: Details = Details {},
   pub invoice: List<InvoiceLine> = [],
   pub readonly rows: List<Row> = [],
   pub readonly pallets: List<Pallet> = [],

@@ -15,7 +15,12 @@ pub fn show(edit app: App) {
   ui.column(padding: (1, 0), () => {
     ui.row(() => {
       tab_bar(edit app)
-      ui.spacer()
+      ui.label(
+        "{app.list.shipment.details.invoice_number}  ",
+        style: styles.strong,
+        align: :right,
+        width: :fill,
+      )
       status(app)
     })
 
@@ -46,6 +51,7 @@ pub fn show(edit app: App) {
   if ui.is_pressed(:char('m'), help: "move") { app.move_cartons() }
   if ui.is_pressed(:char('p'), help: "pallet") { app.add_pallet() }
   if ui.is_pressed(:char('c'), help: "carrier") { app.edit_carrier() }
+  if ui.is_pressed(:char('h'), help: "heading") { app.edit_details() }
   if ui.is_pressed(:char('f'), help: if app.list.is_final { "reopen" } else { "final" }) {
     app.toggle_final()
   }

@@ -146,7 +146,7 @@ test "a final list can't be changed until it's reopened" {
   var desk = desk_with_cartons()
   _ = desk.press("f")
   before = copy desk.app.list
-  expect desk.press(each("a", "e", "d", "m", "p", "c")).contains("Press f to reopen it")
+  expect desk.press(each("a", "e", "d", "m", "p", "c", "h")).contains("Press f to reopen it")
   expect desk.app.list == before and desk.app.form is none
   expect desk.press("fd").contains("No cartons are listed yet")
 }
@@ -159,4 +159,10 @@ test "undo goes back a change at a time, and marking a list final is one" {
   expect desk.press("ufu").contains("DRAFT, ready") and places(desk) == "1-18 P1"
   expect desk.press("u").contains("Undone. Freight: 130 → 90 kg") and desk.app.list == before
   expect desk.press("uuuu").contains("There's nothing to undo.")
+}
+
+test "the invoice's number heads the screen" {
+  var desk = Desk.new()
+  expect desk.press("hINV-7\rAcme\r\r").contains("INV-7 DRAFT")
+  expect desk.press("h").contains("Shipper Acme")
 }
