@@ -46,3 +46,5 @@
 - Only one run at a time can have a shipment's folder open.
 - If a save fails, the screen says so and it's tried again every two seconds. Work that's still
   unsaved at the end is printed.
+- The export is metric. It gives the chargeable weight but no prices, since the consignee sees it.
+  A draft can be exported, and says that it's a draft and what's wrong with it.
