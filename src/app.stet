@@ -23,6 +23,8 @@ pub type App {
   // The versions that undo goes back through, with the latest last.
   earlier: List<Frozen<PackingList>> = [],
   pub saving: Saving = :saved,
+  // The view has no access to files, so it leaves an export for main to write.
+  pub is_export_due: Bool = false,
   pub readonly tab: Tab = :invoice,
   // The selected line of the tab that's showing.
   pub selected: Size = 0,

@@ -40,12 +40,24 @@ fn autosave(folder: Path, edit app: App) {
   }
 }
 
+fn export(folder: Path, edit app: App) {
+  app.is_export_due = false
+  storage.save_exports(folder, app.list.value) catch e {
+    app.notice = "The export failed: {e}"
+    return
+  }
+
+  kind = if app.list.is_final { "the final list" } else { "a draft" }
+  app.notice = "Exported {kind} as packing-list.csv and packing-list.txt."
+}
+
 // Takes over the terminal, runs the view until it ends, and then puts the terminal back.
 fn run_on_screen(folder: Path, edit app: App) -> ui.Ending {
   (ending, received) = terminal.full_screen(time_to_stop, screen => with ScreenIo = screen.io() {
     ui.run(edit app, (edit draft, edit provider) => with ui.View = edit provider {
       view.show(edit draft)
       autosave(folder, edit draft)
+      if draft.is_export_due { export(folder, edit draft) }
     })
   })
 

@@ -95,3 +95,17 @@ test "it says so if there's no terminal" with scenarios {
     expect result.exit_code == 1 and result.stderr.contains("can't use the terminal")
   })
 }
+
+test "x exports the list, and says if it couldn't" with scenarios {
+  on_machine(() => {
+    program = start()
+    press(program, "{add_mugs}2a1-50\rmug 24\r40x30x25cm\r4kg\rfx", "Exported the final list")
+    for name in ["job/packing-list.csv", "job/packing-list.txt"] {
+      exported = scenarios.read_file(name) else panic("it wasn't written")
+      expect exported.contains("(FINAL)") and exported.contains("200.000")
+    }
+
+    scenarios.set_disk_fault(:full)
+    press(program, "x", "The export failed")
+  })
+}

@@ -1,6 +1,7 @@
-// The shipment's file, which is JSON.
+// The files in a shipment's folder: the shipment itself, which is JSON, and its exports.
 import io
 import json { Json }
+import ./export
 import ./packing_list { PackingList }
 import ./shipment { Shipment }
 
@@ -34,3 +35,8 @@ pub fn load(folder: Path) -> PackingList {
 }
 
 pub fn save(folder: Path, list: PackingList) { io.save("{folder}/shipment.json", encode(list)) }
+
+pub fn save_exports(folder: Path, list: PackingList) {
+  io.save("{folder}/packing-list.csv", export.to_csv(list))
+  io.save("{folder}/packing-list.txt", export.to_text(list))
+}

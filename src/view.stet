@@ -56,6 +56,7 @@ pub fn show(edit app: App) {
     app.toggle_final()
   }
 
+  if ui.is_pressed(:char('x'), help: "export") { app.is_export_due = true }
   if ui.is_pressed(:char('q'), help: "quit") { ui.quit() }
   form_view.show(edit app)
 }
