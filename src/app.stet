@@ -28,6 +28,8 @@ pub type App {
   pub readonly tab: Tab = :invoice,
   // The selected line of the tab that's showing.
   pub selected: Size = 0,
+  // The line that was selected when she left each of the others.
+  left_at: Map<Tab, Size> = Map(),
   pub form: Form? = none,
   // Why the form wasn't accepted the last time that she tried to save it.
   pub form_error: FieldError? = none,
@@ -90,7 +92,8 @@ pub fn App.toggle_final(edit self) {
 }
 
 pub fn App.show_tab(edit self, tab: Tab) {
-  if tab != @tab { (@tab, @selected) = (tab, 0) }
+  @left_at[@tab] = @selected
+  (@tab, @selected) = (tab, @left_at.get(tab) else 0)
 }
 
 fn App.open(edit self, take form: Form) {

@@ -1,6 +1,6 @@
 // The screen as a whole, and its keys.
 import extra/term_ui as ui
-import extra/tui { Style }
+import extra/tui { Run, Style }
 import ./app { App, Tab }
 import ./form_view
 import ./freight_view
@@ -13,24 +13,8 @@ const finding_rows = 3
 // This runs again after every key or timer, so it changes the state only inside handlers.
 pub fn show(edit app: App) {
   ui.column(padding: (1, 0), () => {
-    ui.row(() => {
-      tab_bar(edit app)
-      ui.label(
-        "{app.list.shipment.details.invoice_number}  ",
-        style: styles.strong,
-        align: :right,
-        width: :fill,
-      )
-      status(app)
-    })
-
-    app.selected = match app.tab {
-      :invoice => tables.invoice_table(app)
-      :cartons => tables.carton_table(app)
-      :pallets => tables.pallet_table(app)
-      :checks => tables.check_list(app)
-    }
-
+    top_line(edit app)
+    table_of_tab(edit app)
     if app.tab is not :checks {
       ui.separator()
       first_findings(app.review.findings)
@@ -41,24 +25,70 @@ pub fn show(edit app: App) {
     ui.separator()
     if app.saving is :failed(reason) { ui.text("Not saved: {reason}", style: styles.bad) }
     ui.text(app.notice, style: styles.accent)
-    ui.key_help()
+    keys(edit app)
   })
 
-  if ui.is_pressed(:char('a'), help: "add") { app.add() }
-  if ui.is_pressed(:char('e'), help: "edit") or ui.is_pressed(:enter) { app.edit_selected() }
-  if ui.is_pressed(:char('d'), help: "delete") { app.delete_selected() }
-  if ui.is_pressed(:char('u'), help: "undo") { app.undo() }
-  if ui.is_pressed(:char('m'), help: "move") { app.move_cartons() }
-  if ui.is_pressed(:char('p'), help: "pallet") { app.add_pallet() }
-  if ui.is_pressed(:char('c'), help: "carrier") { app.edit_carrier() }
-  if ui.is_pressed(:char('h'), help: "heading") { app.edit_details() }
-  if ui.is_pressed(:char('f'), help: if app.list.is_final { "reopen" } else { "final" }) {
-    app.toggle_final()
+  form_view.show(edit app)
+}
+
+fn keys(edit app: App) {
+  ui.row(gap: 2, () => {
+    if shortcut('a', "add") { app.add() }
+    if shortcut('e', "edit") or ui.is_pressed(:enter) { app.edit_selected() }
+    if shortcut('d', "delete") { app.delete_selected() }
+    if shortcut('u', "undo") { app.undo() }
+    if shortcut('m', "move cartons") { app.move_cartons() }
+    if shortcut('p', "new pallet") { app.add_pallet() }
+  })
+
+  ui.row(gap: 2, () => {
+    if shortcut('c', "carrier") { app.edit_carrier() }
+    if shortcut('h', "heading") { app.edit_details() }
+    if shortcut('f', if app.list.is_final { "reopen" } else { "mark final" }) { app.toggle_final() }
+    if shortcut('x', "export") { app.is_export_due = true }
+    if shortcut('q', "quit") { ui.quit() }
+  })
+}
+
+// Shows a key and what it does, and returns true when it's pressed. Caps Lock is often on for
+// typing product codes, so either case will do.
+fn shortcut(key: Char, help: Str) -> Bool {
+  ui.styled_text(
+    [Run { text: "{key}", style: styles.strong }, Run { text: " {help}", style: styles.muted }],
+    wraps: false,
+  )
+  ui.is_pressed(:char(key)) or ui.is_pressed(:char(key.upper_ascii()))
+}
+
+fn top_line(edit app: App) {
+  ui.row(() => {
+    tab_bar(edit app)
+    reference = "{app.list.shipment.details.invoice_number}  "
+    ui.label(reference, style: styles.strong, align: :right, width: :fill)
+    status(app)
+  })
+}
+
+fn table_of_tab(edit app: App) {
+  app.selected = match app.tab {
+    :invoice => tables.invoice_table(app)
+    :cartons => tables.carton_table(app)
+    :pallets => tables.pallet_table(app)
+    :checks => tables.check_list(app)
   }
 
-  if ui.is_pressed(:char('x'), help: "export") { app.is_export_due = true }
-  if ui.is_pressed(:char('q'), help: "quit") { ui.quit() }
-  form_view.show(edit app)
+  shipment = app.list.shipment
+  hint = match app.tab {
+    :invoice if shipment.invoice.is_empty() =>
+      "Press a to add each line of the invoice, and then 2 for the cartons."
+    :cartons if shipment.rows.is_empty() =>
+      "Press a to add a range of cartons that are packed alike."
+    :pallets if shipment.pallets.is_empty() =>
+      "Press a to add a pallet, and see what it does to the freight."
+    else => return
+  }
+
+  ui.label(hint, style: styles.accent)
 }
 
 fn tab_bar(edit app: App) {

@@ -166,3 +166,15 @@ test "the invoice's number heads the screen" {
   expect desk.press("hINV-7\rAcme\r\r").contains("INV-7 DRAFT")
   expect desk.press("h").contains("Shipper Acme")
 }
+
+test "an empty table says what to do, and the keys work with Caps Lock on" {
+  var desk = Desk.new()
+  expect desk.press("").contains("Press a to add each line of the invoice")
+  expect not desk.press("AMUG\r\r5\r").contains("Press a to add")
+}
+
+test "a tab keeps its selected line while she looks at another" {
+  var desk = desk_with_cartons()
+  _ = desk.press("a19\rmug 1\r1x1x1m\r1kg\r1")
+  expect desk.press("2e").contains("Edit cartons 19")
+}
