@@ -222,6 +222,8 @@ fn Form.put_cartons(self, edit change: Change, index: Size?) {
 
   pallet = if index is some(at) { change.shipment.rows[at].pallet } else { none }
   if index is some(at) { change.shipment.remove_row(at) }
+
+  // allow(slow-guard): the pallet's number is looked up once for each range that was typed.
   for numbers in ranges {
     change.line = change.shipment.add_row(Row { numbers, carton, pallet })
   }
@@ -261,12 +263,16 @@ fn Form.put_pallet(self, edit change: Change, number: PalletNumber) {
   // Loading the same numbers again would also fetch any duplicates of them from elsewhere.
   if spans.describe(load) == cartons.describe_numbers(shipment.rows_at(number)) { return }
   shipment.unload(number)
+
+  // allow(slow-guard): the pallet's number is looked up once for each range that was typed.
   for span in load { shipment.move(span, number) }
 }
 
 fn Form.move(self, edit shipment: Shipment) {
   ranges = @read(:moving, text => parse_listed(text, shipment))
   destination = @read(:destination, text => parse_place(text, shipment))
+
+  // allow(slow-guard): the pallet's number is looked up once for each range that was typed.
   for span in ranges { shipment.move(span, destination) }
 }
 
