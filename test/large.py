@@ -1,0 +1,79 @@
+#!/usr/bin/env python3
+"""Runs the built program, $PROGRAM, on a list that uses every carton number, with the heaviest and
+largest cartons that it allows. Checks the exported totals against Python's exact arithmetic."""
+import csv
+import fcntl
+import json
+import os
+import pty
+import struct
+import subprocess
+import termios
+import threading
+import time
+
+CARTONS, PER_ROW, PALLETS, PRODUCTS = 999_999, 200, 500, 1000
+
+
+def size(length, width, height, unit):
+    sides = {"length": length, "width": width, "height": height}
+    return {name: {"amount": amount, "unit": unit} for name, amount in sides.items()}
+
+
+rows, invoice = [], []
+for index, first in enumerate(range(1, CARTONS + 1, PER_ROW)):
+    last = min(first + PER_ROW - 1, CARTONS)
+    codes = [f"A-{index % PRODUCTS}", f"B-{index % PRODUCTS}"]
+    carton = {
+        "contents": [{"product": code, "quantity": 4_999_999} for code in codes],
+        "size": size(20, 20, 20, "meter"),
+        "gross": {"amount": 50_000, "unit": "kilogram"},
+    }
+    rows.append({"numbers": {"first": first, "last": last}, "carton": carton, "pallet": index % PALLETS + 1})
+    for code in codes:
+        invoice.append({"product": code, "description": "", "quantity": 4_999_999 * (last - first + 1)})
+
+base, tare = size(120, 100, 15, "centimeter"), {"amount": 20, "unit": "kilogram"}
+pallets = [{"number": number, "base": base, "tare": tare} for number in range(1, PALLETS + 1)]
+os.mkdir("job")
+with open("job/shipment.json", "w") as file:
+    json.dump({"is_final": False, "shipment": {"invoice": invoice, "rows": rows, "pallets": pallets}}, file)
+
+keyboard, terminal = pty.openpty()
+fcntl.ioctl(terminal, termios.TIOCSWINSZ, struct.pack("4H", 40, 120, 0, 0))
+started = time.monotonic()
+program = subprocess.Popen([os.environ["PROGRAM"], "job"], stdin=terminal, stdout=terminal)
+os.close(terminal)
+watchdog = threading.Timer(120, program.kill)
+watchdog.daemon = True
+watchdog.start()
+
+screen = b""
+while b"Product" not in screen:
+    screen += os.read(keyboard, 65536)
+
+# Enter the costliest terms, take some cartons off their pallets, mark it final, export and quit.
+os.write(keyboard, b"c1 cm3/kg\r10000000\x13" + b"3m101-300\rloose\r" + b"fxq")
+try:
+    while os.read(keyboard, 65536):
+        pass
+except OSError:
+    pass  # On Linux, this is how a read says that the program has closed the terminal.
+
+assert program.wait() == 0
+print(f"{len(rows)} rows in {time.monotonic() - started:.1f} s")
+
+with open("job/packing-list.csv", encoding="utf-8-sig", newline="") as file:
+    lines = list(csv.reader(file))
+assert lines[0] == ["PACKING LIST (FINAL)"], lines[0]
+
+# Each carton is a layer of its own, and overhangs a base that's 15 cm high.
+kilograms = CARTONS * 50_000 + PALLETS * 20
+cubic_meters = CARTONS * 8_000 + PALLETS * 60
+quantity = str(CARTONS * 2 * 4_999_999)
+cartons, shipped, products = [line for line in lines if line[:1] == ["Total"]]
+assert (cartons[3], cartons[6]) == (str(CARTONS), quantity), cartons
+assert shipped[6:] == [f"{kilograms}.000", f"{cubic_meters}.000000"], shipped
+assert products[2:] == [quantity, quantity], products
+assert ["loose", "No. 101-300", "200"] in [line[:3] for line in lines]
+assert lines[-1][-1] == f"{cubic_meters * 1_000_000}.000", lines[-1]
