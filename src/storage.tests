@@ -1,5 +1,8 @@
+import ./review { Review }
 import ./samples
 import ./spans { Span }
+
+const example: [u8] = embed "../examples/tableware/shipment.json"
 
 fn sample() -> Shipment {
   var whole =
@@ -35,4 +38,12 @@ test "a file that breaks a rule is refused" {
     (`"is_final"`, `"later": 1, "is_final"`),
   )
   expect decode(final_file().replace(from, to)) fails json.Error { .. }
+}
+
+test "the README's example has the faults that it says" {
+  expect Review.of(decode(example).shipment).findings.map(finding => finding.message) == [
+    "Duplicate: carton 50 is listed more than once.",
+    "COSY-04 is 50 short: 350 packed, 400 invoiced.",
+    "Gap: carton 60 is not listed.",
+  ]
 }
