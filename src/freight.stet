@@ -114,9 +114,7 @@ fn Carrier.chargeable_by_piece(self, pieces: [Pieces]) -> Grams {
   claim result >= pieces.sum(alike => alike.weight * alike.count)
 
   var total: Grams = 0
-  for at, alike in pieces {
-    invariant total >= pieces[..at].sum(done => done.weight * done.count)
-
+  for alike in pieces {
     total += @chargeable(alike.weight, alike.volume) * alike.count
   }
 

@@ -72,6 +72,9 @@ fn find_duplicates(rows: [Row]) -> List<Span> {
   for at, row in rows {
     invariant every earlier in rows[..at] { earlier.numbers.last <= highest }
     invariant highest == 0 or any earlier in rows[..at] { earlier.numbers.last == highest }
+
+    // The earlier rows start no later than this one, so one of them covers all from here to
+    // `highest`.
     invariant every number: Int {
       is_flagged(duplicates, number) == (times_listed(rows[..at], number) > 1)
     }

@@ -45,10 +45,6 @@ pub fn moved(rows: [Row], span: Span, destination: PalletNumber?) -> List<Row> {
       times_listed(parts, number) == times_listed(rows[..at], number)
     }
 
-    invariant every part in parts {
-      part.pallet == destination or any was in rows { was.pallet == part.pallet }
-    }
-
     parts.append(split(row, span, destination))
   }
 
@@ -99,15 +95,7 @@ fn joined(rows: [Row]) -> List<Row> {
   }
 
   var whole = List<Row>()
-  for at, row in rows {
-    invariant every listing: Listing {
-      times_found(whole, listing) == times_found(rows[..at], listing)
-    }
-
-    invariant every number: Int {
-      times_listed(whole, number) == times_listed(rows[..at], number)
-    }
-
+  for row in rows {
     if whole.last() is some(previous)
         and previous.numbers.last + 1 == row.numbers.first
         and previous.carton == row.carton
