@@ -48,16 +48,56 @@ fn to_grams(amount: Amount, unit: WeightUnit) -> Int {
   Int((i128(amount.units) * unit.nanograms + 500_000_000_000) / 1_000_000_000_000)
 }
 
-pub fn Length.tenths(self) -> Side { to_tenths(@amount, @unit) }
+// Says whether `whole` is the whole number that's nearest to a fraction. A half rounds up.
+pub spec fn is_nearest(whole: Int, numerator: Int, denominator: Int) -> Bool {
+  (2 * whole - 1) * denominator <= 2 * numerator < (2 * whole + 1) * denominator
+}
 
-pub fn Weight.grams(self) -> PieceWeight { to_grams(@amount, @unit) }
+pub fn Length.tenths(self) -> Side {
+  // This gives each unit's definition again, so that a slip in the table can't go unnoticed. An
+  // inch is 25.4 mm, and a foot is 12 inches.
+  claim match @unit {
+    :millimeter => is_nearest(result, @amount.units * 10, 1000)
+    :centimeter => is_nearest(result, @amount.units * 10 * 10, 1000)
+    :meter => is_nearest(result, @amount.units * 1000 * 10, 1000)
+    :inch => is_nearest(result, @amount.units * 254, 1000)
+    :foot => is_nearest(result, @amount.units * 12 * 254, 1000)
+  }
+
+  to_tenths(@amount, @unit)
+}
+
+pub fn Weight.grams(self) -> PieceWeight {
+  // 100,000 pounds are 45,359,237 g, and a pound is 16 ounces.
+  claim match @unit {
+    :gram => is_nearest(result, @amount.units, 1000)
+    :kilogram => result == @amount.units
+    :pound => is_nearest(result, @amount.units * 45_359_237, 1000 * 100_000)
+    :ounce => is_nearest(result, @amount.units * 45_359_237, 1000 * 100_000 * 16)
+  }
+
+  to_grams(@amount, @unit)
+}
+
+// The cm³ in a box whose sides are in tenths of a millimeter, with any part of one counted whole.
+pub spec fn space_in(length: Int, width: Int, height: Int) -> Int {
+  (length * width * height).ceil_div(100 * 100 * 100)
+}
+
+pub spec fn volume_of(size: Dimensions) -> Int {
+  space_in(size.length.tenths(), size.width.tenths(), size.height.tenths())
+}
 
 // Takes tenths of a millimeter, and rounds up, so that nothing has no volume.
 pub fn box_volume(length: Side, width: Side, height: i128) -> CubicCentimeters {
+  claim if height > 0 { result == space_in(length, width, height) and result > 0 }
+
   (height * length * width + 999_999) / 1_000_000
 }
 
 pub fn Dimensions.volume(self) -> CubicCentimeters {
+  claim result == volume_of(self) and result > 0
+
   box_volume(@length.tenths(), @width.tenths(), @height.tenths())
 }
 
