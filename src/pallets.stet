@@ -35,24 +35,58 @@ pub fn Pallet.outline(self, load: [Row]) -> Outline {
   if @measured is some(size) { Outline.of(size) } else { @estimate(load) }
 }
 
+spec fn exact_space(size: Dimensions) -> Int {
+  size.length.tenths() * size.width.tenths() * size.height.tenths()
+}
+
+spec fn stack_space(stack: (Outline, Int)) -> Int {
+  stack.0.length * stack.0.width * stack.0.height * stack.1
+}
+
 // Stacks the cartons upright in layers, the tallest first. Shorter cartons fill out a layer that
 // taller ones began, and a carton that's larger than the pallet overhangs it.
 pub fn Pallet.estimate(self, load: [Row]) -> Outline {
+  claim never panics
+
+  // She's never quoted for less space than the pallet and its cartons fill.
+  claim result.length * result.width * result.height
+    >= exact_space(@base) + load.sum(row => exact_space(row.carton.size) * row.numbers.count())
+
   var stacks = load.map(row => (Outline.of(row.carton.size).lengthwise(), row.numbers.count()))
   stacks.sort_by(((box, _)) => (-box.height, box.length, box.width))
+  prove every stack in stacks { 0 < stack.0.height <= 200_000 and 1 <= stack.1 <= 999_999 }
 
   var outline = Outline.of(@base).lengthwise()
-  for (box, _) in stacks {
+  for at, (box, _) in stacks {
+    invariant every stack in stacks[..at] {
+      stack.0.length <= outline.length and stack.0.width <= outline.width
+    }
+
+    invariant outline.length >= max(@base.length.tenths(), @base.width.tenths())
+    invariant outline.width >= min(@base.length.tenths(), @base.width.tenths())
+
     outline.length = max(outline.length, box.length)
     outline.width = max(outline.width, box.width)
   }
 
   // The top layer has `free` of its `places` left, for cartons like the last that was added.
   var free = 0, places = 1
-  for (box, count) in stacks {
+  spec area = outline.length * outline.width
+  spec var top = 200_000
+  for at, (box, count) in stacks {
+    spec spare =
+      area * outline.height - exact_space(@base) - stacks[..at].sum(stack => stack_space(stack))
+
+    invariant 0 <= free < places <= 400_000_000 and outline.height <= (at + 1) * 200_000_000_000
+
+    // The space that nothing fills yet is at least the free share of the top layer.
+    invariant spare >= 0 and spare * places >= free * area * top
+
     per_layer = cartons_per_layer(outline, box)
     room = free * per_layer / places
     layers = max(count - room, 0).ceil_div(per_layer)
+    proof one_more_stack(spare, area, top, free, places, box, count, per_layer, room, layers)
+    spec top = box.height
     outline.height += box.height * layers
     free = room + layers * per_layer - count
     places = per_layer
@@ -61,8 +95,37 @@ pub fn Pallet.estimate(self, load: [Row]) -> Outline {
   outline
 }
 
+proof fn one_more_stack(
+  spare: Int,
+  area: Int,
+  top: Int,
+  free: Int,
+  places: Int,
+  box: Outline,
+  count: Int,
+  per_layer: Int,
+  room: Int,
+  layers: Int,
+) {
+  require 0 <= free < places, spare * places >= free * area * top
+  require count > 0, box.height <= top, per_layer > 0, per_layer * (box.length * box.width) <= area
+  require room == free * per_layer / places, layers == max(count - room, 0).ceil_div(per_layer)
+
+  spec now_free = room + layers * per_layer - count
+  spec now_spare = spare + layers * area * box.height - box.length * box.width * box.height * count
+  claim 0 <= room < per_layer and 0 <= layers <= count and 0 <= now_free < per_layer
+  claim now_spare * per_layer >= now_free * area * box.height
+  claim now_spare >= 0
+
+  prove area > 0
+  prove 0 <= room < per_layer and room * places <= free * per_layer
+}
+
 // All the cartons in a layer face the same way, whichever way fits more.
 fn cartons_per_layer(floor: Outline, box: Outline) -> Int {
+  claim result <= 400_000_000 and result * (box.length * box.width) <= floor.length * floor.width
+  claim if box.length <= floor.length and box.width <= floor.width { result >= 1 }
+
   along = (floor.length / box.length) * (floor.width / box.width)
   across = (floor.length / box.width) * (floor.width / box.length)
   max(along, across)

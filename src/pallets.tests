@@ -52,3 +52,50 @@ test "an estimate doesn't depend on the order of the rows" (
 ) {
   expect pallet.estimate(rows_of(stacks)) == pallet.estimate(rows_of(stacks.reversed()))
 }
+
+type Centimeters = Int where 10 <= it <= 150
+type Few = Int where 1 <= it <= 40
+data Boxes { length: Centimeters, width: Centimeters, height: Centimeters, count: Few }
+
+// Counts how many fit along one side, by laying them end to end.
+fn fitting(side: Int, space: Int) -> Int {
+  var count = 0
+  while (count + 1) * side <= space { count += 1 }
+  count
+}
+
+// The claims only say that an estimate isn't too small. This says what it comes to.
+test "an estimate is what stacking the cartons one at a time comes to" (kinds: List<Boxes>) {
+  var load = List<Row>(), length = 120, width = 100
+  for kind in kinds {
+    load += samples.rows("1-{kind.count}", size: "{kind.length}x{kind.width}x{kind.height}cm")
+    length = max(length, max(kind.length, kind.width))
+    width = max(width, min(kind.length, kind.width))
+  }
+
+  tallest_first = kinds.sorted_by(
+    kind => (-kind.height, max(kind.length, kind.width), min(kind.length, kind.width))
+  )
+  var height = 15, free = 0, places = 1
+  for kind in tallest_first {
+    full_layer = max(
+      fitting(kind.length, length) * fitting(kind.width, width),
+      fitting(kind.width, length) * fitting(kind.length, width),
+    )
+
+    // They get the same share of a layer's places as the cartons before them left free.
+    (free, places) = (fitting(places, free * full_layer), full_layer)
+    for _ in 0..kind.count {
+      if free == 0 { (height, free) = (height + kind.height, full_layer) }
+      free -= 1
+    }
+  }
+
+  expect estimated(load) == "{length}x{width}x{height}"
+}
+
+test "splitting a row doesn't change an estimate" (size: Dimensions, first: Few, second: Few) {
+  whole = rows_of([(size, Span { first: 1, last: first + second })])
+  parts = rows_of([(size, Span { first: 1, last: first }), (size, Span { first: 1, last: second })])
+  expect estimated(parts) == estimated(whole)
+}
