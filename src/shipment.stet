@@ -7,7 +7,7 @@ import ./numbering { times_listed }
 import ./pallets { Pallet }
 import ./regroup
 import ./spans { Span }
-import ./units { Grams }
+import ./units { Grams, space_in, volume_of }
 
 // What the exported list says at its top.
 pub data Details { invoice_number: Text = "", shipper: Text = "", consignee: Text = "" }
@@ -92,10 +92,10 @@ pub fn Shipment.rows_at(self, place: PalletNumber?) -> List<Row> {
   @rows.filter(row => row.pallet == place)
 }
 
+spec fn count_of(row: Row) -> Int { row.numbers.last - row.numbers.first + 1 }
+
 // A row's weight is its count of cartons times the weight of one, whatever they hold.
-spec fn weight_of(row: Row) -> Int {
-  (row.numbers.last - row.numbers.first + 1) * row.carton.gross.grams()
-}
+spec fn weight_of(row: Row) -> Int { count_of(row) * row.carton.gross.grams() }
 
 spec fn tare_if_used(pallet: Pallet, rows: [Row]) -> Int {
   if rows.any(row => row.pallet == pallet.number) { pallet.tare.grams() } else { 0 }
@@ -119,27 +119,81 @@ proof fn one_more_pallet(rows: [Row], all: [Pallet], at: Int) {
   if rows.size > 0 { one_more_pallet(rows[..rows.size - 1], all, at) }
 }
 
+// A pallet takes up its measured size, or else its estimated one. Its cartons are inside that.
+pub spec fn loaded_volume(pallet: Pallet, load: [Row]) -> Int {
+  opaque
+
+  require load.size <= 1 << 48
+
+  if pallet.measured is some(size) { return volume_of(size) }
+  estimate = pallet.estimate(load)
+  space_in(estimate.length, estimate.width, estimate.height)
+}
+
+pub spec fn Shipment.load_of(self, pallet: Pallet) -> [Row] {
+  @rows.filter(row => row.pallet == pallet.number)
+}
+
+spec fn Shipment.volume_if_used(self, pallet: Pallet) -> Int {
+  if @load_of(pallet).size > 0 { loaded_volume(pallet, @load_of(pallet)) } else { 0 }
+}
+
+spec fn Shipment.loose_volume(self) -> Int {
+  @rows.filter(row => row.pallet is none).sum(row => volume_of(row.carton.size) * count_of(row))
+}
+
+pub spec fn Shipment.shipped_weight(self) -> Int {
+  @rows.sum(row => weight_of(row)) + @pallets.sum(pallet => tare_if_used(pallet, @rows))
+}
+
+pub spec fn Shipment.shipped_volume(self) -> Int {
+  @loose_volume() + @pallets.sum(pallet => @volume_if_used(pallet))
+}
+
 // What the carrier is handed: the loose cartons, and each pallet that has something on it.
 pub fn Shipment.pieces(self) -> List<Pieces> {
   // Each carton and each pallet is weighed once.
-  claim result.sum(alike => alike.weight * alike.count)
-    == @rows.sum(row => weight_of(row)) + @pallets.sum(pallet => tare_if_used(pallet, @rows))
+  claim result.sum(alike => alike.weight * alike.count) == @shipped_weight()
 
-  var pieces = @rows_at(none).map(row => loose_pieces(row))
+  // Each loose carton and each loaded pallet is measured once.
+  claim result.sum(alike => alike.volume * alike.count) == @shipped_volume()
+
+  loose = @rows_at(none)
+  var pieces = loose.map(row => loose_pieces(row))
+  prove loose == @rows.filter(row => row.pallet is none)
+  prove every i in 0..loose.size {
+    pieces[i].volume * pieces[i].count == volume_of(loose[i].carton.size) * count_of(loose[i])
+  }
+
+  prove pieces.sum(alike => alike.volume * alike.count)
+    == loose.sum(row => volume_of(row.carton.size) * count_of(row))
   for at, pallet in @pallets {
     invariant pieces.sum(alike => alike.weight * alike.count)
       == weight_so_far(@rows, @pallets[..at])
         + @pallets[..at].sum(done => tare_if_used(done, @rows))
+    invariant pieces.sum(alike => alike.volume * alike.count)
+      == @loose_volume() + @pallets[..at].sum(done => @volume_if_used(done))
 
     proof one_more_pallet(@rows, @pallets, at)
     load = @rows_at(pallet.number)
-    if not load.is_empty() { pieces.push(loaded_piece(pallet, load)) }
+    prove load == @load_of(pallet)
+    prove load.is_empty() == not @rows.any(row => row.pallet == pallet.number)
+    if not load.is_empty() {
+      piece = loaded_piece(pallet, load)
+      prove piece.volume * piece.count == @volume_if_used(pallet)
+      prove piece.weight * piece.count
+        == load.sum(row => weight_of(row)) + tare_if_used(pallet, @rows)
+      pieces.push(piece)
+    }
   }
 
   pieces
 }
 
 pub fn loose_pieces(row: Row) -> Pieces {
+  claim result.count == count_of(row) and result.weight == row.carton.gross.grams()
+  claim result.volume == volume_of(row.carton.size)
+
   Pieces {
     count: row.numbers.count(),
     weight: row.carton.gross.grams(),
@@ -149,6 +203,7 @@ pub fn loose_pieces(row: Row) -> Pieces {
 
 pub fn loaded_piece(pallet: Pallet, load: [Row]) -> Pieces {
   claim result.count == 1 and result.weight == load.sum(row => weight_of(row)) + pallet.tare.grams()
+  claim result.volume == loaded_volume(pallet, load)
 
   cartons_weight: Grams = load.sum(row => row.weight())
   Pieces {
