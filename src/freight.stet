@@ -49,6 +49,14 @@ spec fn pays_for(grams: Int, volume: Int, divisor: Divisor) -> Bool {
   }
 }
 
+pub spec fn is_volume_weight(grams: Int, volume: Int, divisor: Divisor) -> Bool {
+  pays_for(grams, volume, divisor) and not pays_for(grams - 1, volume, divisor)
+}
+
+spec fn are_dense(pieces: [Pieces], divisor: Divisor) -> Bool {
+  every alike in pieces { pays_for(alike.weight, alike.volume, divisor) }
+}
+
 // Says whether `grams` is the first whole step that covers both the weight and the volume.
 spec fn is_chargeable(grams: Int, weight: Int, volume: Int, carrier: Carrier) -> Bool {
   step = carrier.step.grams()
@@ -56,6 +64,24 @@ spec fn is_chargeable(grams: Int, weight: Int, volume: Int, carrier: Carrier) ->
     and grams >= weight
     and pays_for(grams, volume, carrier.divisor)
     and (grams - step < weight or not pays_for(grams - step, volume, carrier.divisor))
+}
+
+// The one weight that `is_chargeable` allows, as a number that claims can add up.
+pub spec fn billed(weight: Int, volume: Int, carrier: Carrier) -> Int {
+  opaque
+
+  claim is_chargeable(result, weight, volume, carrier)
+
+  by_volume = match carrier.divisor.unit {
+    :metric => (volume * 1000).ceil_div(carrier.divisor.number)
+    :imperial => (volume * 453_592_370).ceil_div(carrier.divisor.number * 16_387_064)
+  }
+
+  max(weight, by_volume).ceil_div(carrier.step.grams()) * carrier.step.grams()
+}
+
+pub spec fn billed_one_by_one(pieces: [Pieces], carrier: Carrier) -> Int {
+  pieces.sum(alike => billed(alike.weight, alike.volume, carrier) * alike.count)
 }
 
 fn divide_up(amount: i128, by: i128) -> i128 {
@@ -67,7 +93,7 @@ fn divide_up(amount: i128, by: i128) -> i128 {
 
 pub fn Divisor.weight_of(self, volume: CubicCentimeters) -> Grams {
   require volume >= 0
-  claim result >= 0 and pays_for(result, volume, self) and not pays_for(result - 1, volume, self)
+  claim result >= 0 and is_volume_weight(result, volume, self)
 
   divide_up(volume * @unit.grams, i128(@number) * @unit.cubic_centimeters)
 }
@@ -75,6 +101,7 @@ pub fn Divisor.weight_of(self, volume: CubicCentimeters) -> Grams {
 fn Carrier.chargeable(self, weight: Grams, volume: CubicCentimeters) -> Grams {
   require weight >= 0, volume >= 0
   claim is_chargeable(result, weight, volume, self)
+  claim result == billed(weight, volume, self)
 
   step = @step.grams()
   divide_up(max(weight, @divisor.weight_of(volume)), step) * step
@@ -88,6 +115,11 @@ pub fn total_volume(pieces: [Pieces]) -> CubicCentimeters {
 
 pub fn Carrier.quote(self, pieces: [Pieces]) -> Quote {
   claim result.actual == pieces.sum(alike => alike.weight * alike.count)
+  claim is_volume_weight(
+    result.by_volume,
+    pieces.sum(alike => alike.volume * alike.count),
+    @divisor,
+  )
   claim if @basis is :shipment {
     is_chargeable(
       result.chargeable,
@@ -97,8 +129,16 @@ pub fn Carrier.quote(self, pieces: [Pieces]) -> Quote {
     )
   }
 
-  // On either basis, she never budgets for less than the scales will show.
+  claim if @basis is :piece { result.chargeable == billed_one_by_one(pieces, self) }
+
+  // On either basis, she never budgets for less than the scales will show, or than the space costs.
   claim result.chargeable >= result.actual
+  claim result.chargeable >= result.by_volume
+
+  // If nothing is bulky, she pays for less than one step more than each piece weighs.
+  claim if @basis is :piece and are_dense(pieces, @divisor) {
+    result.chargeable <= result.actual + (@step.grams() - 1) * pieces.sum(alike => alike.count)
+  }
 
   actual = total_weight(pieces)
   volume = total_volume(pieces)
@@ -111,10 +151,26 @@ pub fn Carrier.quote(self, pieces: [Pieces]) -> Quote {
 }
 
 fn Carrier.chargeable_by_piece(self, pieces: [Pieces]) -> Grams {
+  claim result == billed_one_by_one(pieces, self)
   claim result >= pieces.sum(alike => alike.weight * alike.count)
+  claim pays_for(result, pieces.sum(alike => alike.volume * alike.count), @divisor)
+  claim if are_dense(pieces, @divisor) {
+    result
+      <= pieces.sum(alike => alike.weight * alike.count)
+        + (@step.grams() - 1) * pieces.sum(alike => alike.count)
+  }
 
   var total: Grams = 0
-  for alike in pieces {
+  for at, alike in pieces {
+    invariant total == billed_one_by_one(pieces[..at], self)
+    invariant total >= pieces[..at].sum(done => done.weight * done.count)
+    invariant pays_for(total, pieces[..at].sum(done => done.volume * done.count), @divisor)
+    invariant if are_dense(pieces, @divisor) {
+      total
+        <= pieces[..at].sum(done => done.weight * done.count)
+          + (@step.grams() - 1) * pieces[..at].sum(done => done.count)
+    }
+
     total += @chargeable(alike.weight, alike.volume) * alike.count
   }
 

@@ -21,6 +21,14 @@ test "dense cartons offset light ones, unless the carrier charges by the piece" 
   expect Carrier { ..airline(), basis: :piece }.quote([dense, light]).chargeable == 175_000
 }
 
+test "piece by piece, each is rounded up by itself, and not as part of its row" {
+  courier = Carrier { ..airline(), basis: :piece }
+  expect courier.quote([Pieces { count: 10, weight: 5_001, volume: 30_000 }]).chargeable == 55_000
+  expect courier.quote([Pieces { count: 10, weight: 5_000, volume: 30_000 }]).chargeable == 50_000
+  expect courier.quote([Pieces { count: 10, weight: 5_000, volume: 30_001 }]).chargeable == 55_000
+  expect courier.quote([]) == Quote { actual: 0, by_volume: 0, chargeable: 0, charge: 0 }
+}
+
 test "a divisor can be in cubic inches to the pound" {
   // A cubic meter is 61,023.744 in³, so at 139 it counts as 439.0197 lb.
   expect Divisor { number: 139, unit: :imperial }.weight_of(1_000_000) == 199_137
