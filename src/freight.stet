@@ -1,5 +1,5 @@
 // The carrier's terms, and what they make of a shipment's weight and volume.
-import ./units { CubicCentimeters, Grams, Weight }
+import ./units { CubicCentimeters, Grams, Weight, is_nearest }
 
 // With a divisor of 1, `cubic_centimeters` of space count as `grams`.
 pub table DivisorUnit | symbol: Str | cubic_centimeters: Int | grams: Int {
@@ -84,6 +84,30 @@ pub spec fn billed_one_by_one(pieces: [Pieces], carrier: Carrier) -> Int {
   pieces.sum(alike => billed(alike.weight, alike.volume, carrier) * alike.count)
 }
 
+// Says whether a rate is that of the heaviest break that's reached, or the base rate if none is.
+spec fn is_rate_for(rate: Rate, grams: Int, carrier: Carrier) -> Bool {
+  if every tier in carrier.breaks { tier.weight.grams() > grams } { return rate == carrier.rate }
+  any tier in carrier.breaks {
+    tier.rate == rate and tier.weight.grams() <= grams and every other in carrier.breaks {
+      other.weight.grams() <= tier.weight.grams() or other.weight.grams() > grams
+    }
+  }
+}
+
+// Says whether `cents` is the weight times its rate to the nearest cent, or the minimum if that's
+// more. A rate is in hundredths of a cent for 1000 g.
+pub spec fn is_price(cents: Int, grams: Grams, carrier: Carrier) -> Bool {
+  if grams == 0 { return cents == 0 }
+  rate = carrier.rate_at(grams)
+  exact = grams * rate.units
+  is_rate_for(rate, grams, carrier)
+    and if exact < carrier.minimum.units * 100 * 1000 {
+      cents == carrier.minimum.units
+    } else {
+      is_nearest(cents, exact, 100 * 1000)
+    }
+}
+
 fn divide_up(amount: i128, by: i128) -> i128 {
   require amount >= 0, by > 0
   claim result >= 0 and (result - 1) * by < amount <= result * by
@@ -130,6 +154,7 @@ pub fn Carrier.quote(self, pieces: [Pieces]) -> Quote {
   }
 
   claim if @basis is :piece { result.chargeable == billed_one_by_one(pieces, self) }
+  claim is_price(result.charge, result.chargeable, self)
 
   // On either basis, she never budgets for less than the scales will show, or than the space costs.
   claim result.chargeable >= result.actual
@@ -178,6 +203,8 @@ fn Carrier.chargeable_by_piece(self, pieces: [Pieces]) -> Grams {
 }
 
 pub fn Carrier.rate_at(self, chargeable: Grams) -> Rate {
+  claim is_rate_for(result, chargeable, self)
+
   reached = @breaks.filter(tier => tier.weight.grams() <= chargeable)
   highest = reached.max_by(tier => tier.weight.grams()) else return @rate
   highest.rate
@@ -185,6 +212,11 @@ pub fn Carrier.rate_at(self, chargeable: Grams) -> Rate {
 
 // Rounds to the nearest cent. With nothing to carry there's no minimum to pay.
 pub fn Carrier.charge(self, chargeable: Grams) -> Cents {
+  claim if chargeable >= 0 { is_price(result, chargeable, self) }
+
+  // She never budgets for less than the minimum, however the breaks are set.
+  claim if chargeable > 0 { result >= @minimum.units }
+
   if chargeable == 0 { return 0 }
   max((chargeable * @rate_at(chargeable).units + 50_000) / 100_000, @minimum.units)
 }

@@ -39,6 +39,16 @@ test "a break applies from its own weight, and the minimum applies to any shipme
     == [0, 75_00, 231_40, 184_50, 407_95, 360_00]
 }
 
+test "the breaks can be in any order or unit, and a heavier one can cost more" {
+  breaks = [
+    Break { weight: units.parse_weight("100 lb"), rate: 9 },
+    Break { weight: units.parse_weight("45 kg"), rate: 0 },
+  ]
+  carrier = Carrier { ..airline(), breaks: each(breaks, breaks.reversed()) }
+  expect [44_999, 45_000, 45_358, 45_359].map(grams => carrier.charge(grams))
+    == [233_99, 75_00, 75_00, 408_23]
+}
+
 test "half a cent rounds up" {
   expect Carrier { ..airline(), rate: 1.01, minimum: 0 }.charge(500) == 51
 }
