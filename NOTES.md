@@ -34,6 +34,7 @@
 - Weight and volume are compared for the whole shipment, or for each piece if the carrier's terms
   say so. The charge is rounded to the nearest cent, and is at least the carrier's minimum.
 - A divisor with no unit is in cm³/kg, but one below 1000 has to name its unit. Rates are per kg.
+- A cheaper, heavier break is priced as it would be billed, with its weight rounded up to the step.
 - Moving part of a row splits it. After a move, neighboring rows that are alike and in the same
   place become one.
 - Until a loaded pallet is measured, its size is estimated. Its cartons stand upright in layers,

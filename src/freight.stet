@@ -221,9 +221,29 @@ pub fn Carrier.charge(self, chargeable: Grams) -> Cents {
   max((chargeable * @rate_at(chargeable).units + 50_000) / 100_000, @minimum.units)
 }
 
+// What a lighter shipment costs if it's booked at a break's weight, which is rounded up to the step
+// like any other.
+pub fn Carrier.charge_at(self, tier: Break) -> Cents {
+  claim is_price(result, @chargeable(tier.weight.grams(), 0), self)
+
+  @charge(@chargeable(tier.weight.grams(), 0))
+}
+
 // Returns the heavier break that costs least, if booking at its weight would be cheaper.
 pub fn Carrier.cheaper_break(self, quote: Quote) -> Break? {
+  // She's never told of a saving that she wouldn't get.
+  claim if result is some(best) {
+    @breaks.has(best) and best.weight.grams() > quote.chargeable and @charge_at(best) < quote.charge
+  }
+
+  // No heavier break costs less than the one that she's told of, or than the quote if there's none.
+  claim every tier in @breaks {
+    if tier.weight.grams() > quote.chargeable {
+      @charge_at(tier) >= if result is some(best) { @charge_at(best) } else { quote.charge }
+    }
+  }
+
   heavier = @breaks.filter(tier => tier.weight.grams() > quote.chargeable)
-  best = try heavier.min_by(tier => @charge(tier.weight.grams()))
-  if @charge(best.weight.grams()) < quote.charge { best } else { none }
+  best = try heavier.min_by(tier => @charge_at(tier))
+  if @charge_at(best) < quote.charge { best } else { none }
 }

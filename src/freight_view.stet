@@ -36,7 +36,7 @@ pub fn show(carrier: Carrier?, review: Review) {
   })
 
   if agreed.cheaper_break(quote) is some(tier) {
-    cost = figures.money(agreed.charge(tier.weight.grams()))
+    cost = figures.money(agreed.charge_at(tier))
     ui.label(
       "Booked as {tier.weight.text()}, it would cost only {agreed.currency} {cost}.",
       style: styles.good,

@@ -71,6 +71,18 @@ test "the freight is shown once the carrier's terms are in" {
   expect desk.press("c{save}").contains("Freight stays at 50 kg, SGD 205.00.")
 }
 
+test "a break that's between two steps is priced as the carrier would bill it" {
+  // 100 lb is 45.359 kg, which is billed as 46 kg.
+  var desk = Desk.new()
+  _ = desk.press("2a1\rmug 24\r40x30x25cm\r45kg\r")
+  screen = desk.press("c6000\r5\r100 lb: 4.95\r\r\r{clear}1kg{save}")
+  expect screen.contains("Chargeable 45 kg at 5.00 a kg = SGD 225.00")
+  expect not screen.contains("Booked as")
+  expect desk.press("c\r\r{clear}100 lb: 4{save}")
+    .contains("Booked as 100 lb, it would cost only SGD 184.00.")
+  expect desk.press("e\r\r\r{clear}100 lb{save}").contains("46 kg at 4.00 a kg = SGD 184.00")
+}
+
 test "a form shows its effect on the freight before it's saved" {
   var desk = Desk.new()
   _ = desk.press("c6000\r5{save}2a1-10\rmug 24\r40x30x25cm\r4kg\r")
