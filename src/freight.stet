@@ -58,7 +58,7 @@ spec fn are_dense(pieces: [Pieces], divisor: Divisor) -> Bool {
 }
 
 // Says whether `grams` is the first whole step that covers both the weight and the volume.
-spec fn is_chargeable(grams: Int, weight: Int, volume: Int, carrier: Carrier) -> Bool {
+pub spec fn is_chargeable(grams: Int, weight: Int, volume: Int, carrier: Carrier) -> Bool {
   step = carrier.step.grams()
   grams % step == 0
     and grams >= weight

@@ -1,7 +1,11 @@
 // All that the clerk has entered about one shipment.
+part proofs/shipment
+
 import json { Json }
 import ./cartons { PalletNumber, Row }
-import ./freight { Carrier, Pieces, Quote }
+import ./freight {
+  Carrier, Pieces, Quote, billed, billed_one_by_one, is_chargeable, is_price, is_volume_weight,
+}
 import ./invoice { InvoiceLine }
 import ./numbering { times_listed }
 import ./pallets { Pallet }
@@ -101,24 +105,6 @@ spec fn tare_if_used(pallet: Pallet, rows: [Row]) -> Int {
   if rows.any(row => row.pallet == pallet.number) { pallet.tare.grams() } else { 0 }
 }
 
-// The weight of the cartons that are loose or on one of these pallets.
-spec fn weight_so_far(rows: [Row], done: [Pallet]) -> Int {
-  rows.sum(row => if row.pallet is none or done.any(pallet => row.pallet == pallet.number) {
-    weight_of(row)
-  } else {
-    0
-  })
-}
-
-proof fn one_more_pallet(rows: [Row], all: [Pallet], at: Int) {
-  require 0 <= at < all.size, every i in 0..at { all[i].number != all[at].number }
-  claim weight_so_far(rows, all[..at + 1])
-    == weight_so_far(rows, all[..at])
-      + rows.filter(row => row.pallet == all[at].number).sum(row => weight_of(row))
-
-  if rows.size > 0 { one_more_pallet(rows[..rows.size - 1], all, at) }
-}
-
 // A pallet takes up its measured size, or else its estimated one. Its cartons are inside that.
 pub spec fn loaded_volume(pallet: Pallet, load: [Row]) -> Int {
   opaque
@@ -150,6 +136,45 @@ pub spec fn Shipment.shipped_volume(self) -> Int {
   @loose_volume() + @pallets.sum(pallet => @volume_if_used(pallet))
 }
 
+pub spec fn loaded_weight(pallet: Pallet, load: [Row]) -> Int {
+  load.sum(row => weight_of(row)) + pallet.tare.grams()
+}
+
+spec fn Shipment.billed_if_used(self, pallet: Pallet, carrier: Carrier) -> Int {
+  load = @load_of(pallet)
+  if load.size > 0 {
+    billed(loaded_weight(pallet, load), loaded_volume(pallet, load), carrier)
+  } else {
+    0
+  }
+}
+
+spec fn Shipment.billed_loose(self, carrier: Carrier) -> Int {
+  @rows
+    .filter(row => row.pallet is none)
+    .sum(
+      row => billed(row.carton.gross.grams(), volume_of(row.carton.size), carrier) * count_of(row)
+    )
+}
+
+spec fn Shipment.billed_by_piece(self, carrier: Carrier) -> Int {
+  @billed_loose(carrier) + @pallets.sum(pallet => @billed_if_used(pallet, carrier))
+}
+
+// Says whether a quote is what the carrier's terms make of these cartons and pallets. With no
+// carrier, there's no quote.
+pub spec fn Shipment.is_quoted_by(self, offered: Quote?) -> Bool {
+  carrier = @carrier else return offered is none
+  quote = offered else return false
+  quote.actual == @shipped_weight()
+    and is_volume_weight(quote.by_volume, @shipped_volume(), carrier.divisor)
+    and is_price(quote.charge, quote.chargeable, carrier)
+    and match carrier.basis {
+      :shipment => is_chargeable(quote.chargeable, @shipped_weight(), @shipped_volume(), carrier)
+      :piece => quote.chargeable == @billed_by_piece(carrier)
+    }
+}
+
 // What the carrier is handed: the loose cartons, and each pallet that has something on it.
 pub fn Shipment.pieces(self) -> List<Pieces> {
   // Each carton and each pallet is weighed once.
@@ -158,31 +183,22 @@ pub fn Shipment.pieces(self) -> List<Pieces> {
   // Each loose carton and each loaded pallet is measured once.
   claim result.sum(alike => alike.volume * alike.count) == @shipped_volume()
 
-  loose = @rows_at(none)
-  var pieces = loose.map(row => loose_pieces(row))
-  prove loose == @rows.filter(row => row.pallet is none)
-  prove every i in 0..loose.size {
-    pieces[i].volume * pieces[i].count == volume_of(loose[i].carton.size) * count_of(loose[i])
+  // Each of them is a piece of its own, with its own weight and volume.
+  claim if @carrier is some(carrier) {
+    billed_one_by_one(result, carrier) == @billed_by_piece(carrier)
   }
 
-  prove pieces.sum(alike => alike.volume * alike.count)
-    == loose.sum(row => volume_of(row.carton.size) * count_of(row))
+  var pieces = @rows_at(none).map(row => loose_pieces(row))
+  proof loose_rows_add_up(self, pieces)
   for at, pallet in @pallets {
-    invariant pieces.sum(alike => alike.weight * alike.count)
-      == weight_so_far(@rows, @pallets[..at])
-        + @pallets[..at].sum(done => tare_if_used(done, @rows))
-    invariant pieces.sum(alike => alike.volume * alike.count)
-      == @loose_volume() + @pallets[..at].sum(done => @volume_if_used(done))
+    invariant @adds_up_to(pieces, at)
 
-    proof one_more_pallet(@rows, @pallets, at)
     load = @rows_at(pallet.number)
-    prove load == @load_of(pallet)
-    prove load.is_empty() == not @rows.any(row => row.pallet == pallet.number)
-    if not load.is_empty() {
+    if load.is_empty() {
+      proof empty_pallet_adds_nothing(self, pieces, at)
+    } else {
       piece = loaded_piece(pallet, load)
-      prove piece.volume * piece.count == @volume_if_used(pallet)
-      prove piece.weight * piece.count
-        == load.sum(row => weight_of(row)) + tare_if_used(pallet, @rows)
+      proof loaded_pallet_adds_a_piece(self, pieces, at, piece)
       pieces.push(piece)
     }
   }
@@ -202,7 +218,7 @@ pub fn loose_pieces(row: Row) -> Pieces {
 }
 
 pub fn loaded_piece(pallet: Pallet, load: [Row]) -> Pieces {
-  claim result.count == 1 and result.weight == load.sum(row => weight_of(row)) + pallet.tare.grams()
+  claim result.count == 1 and result.weight == loaded_weight(pallet, load)
   claim result.volume == loaded_volume(pallet, load)
 
   cartons_weight: Grams = load.sum(row => row.weight())
@@ -214,6 +230,8 @@ pub fn loaded_piece(pallet: Pallet, load: [Row]) -> Pieces {
 }
 
 pub fn Shipment.quote(self) -> Quote? {
+  claim @is_quoted_by(result)
+
   carrier = try @carrier
   carrier.quote(@pieces())
 }
