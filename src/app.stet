@@ -36,6 +36,8 @@ pub type App {
   // What the last key did.
   pub notice: Text = "",
 }
+  // The figures and the checks on the screen are never those of an earlier version.
+  claim identical(@review.value, Review.of(@list.shipment))
 
 pub fn App.new(take list: PackingList) -> App {
   review = Review.of(list.shipment)

@@ -6,7 +6,7 @@ import ./shipment { Shipment }
 pub type PackingList { pub readonly shipment: Shipment, pub readonly is_final: Bool = false }
   claim if @is_final { is_ready(@shipment) }
 
-spec fn is_ready(shipment: Shipment) -> Bool {
+pub spec fn is_ready(shipment: Shipment) -> Bool {
   shipment.rows.size > 0
     and (every product: Text {
       packed_total(shipment.rows, product) == invoiced_total(shipment.invoice, product)

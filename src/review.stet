@@ -3,10 +3,11 @@ import ./cartons { Row }
 import ./figures
 import ./freight { Pieces, Quote }
 import ./numbering { Numbering }
+import ./packing_list { is_ready }
 import ./pallets { Outline, Pallet }
 import ./reconcile { Tally }
-import ./shipment { Shipment }
-import ./units { CubicCentimeters, Grams }
+import ./shipment { Shipment, loaded_volume, loaded_weight }
+import ./units { CubicCentimeters, Grams, space_in }
 
 // An error keeps the list from being final, and a warning doesn't.
 pub type Severity = error | warning
@@ -22,7 +23,19 @@ pub data LoadedPallet {
   piece: Pieces,
 }
 
+spec fn LoadedPallet.describes(self, pallet: Pallet, load: [Row]) -> Bool {
+  require load.size <= 1 << 48
+
+  @pallet == pallet
+    and @carton_count == load.sum(row => row.numbers.last - row.numbers.first + 1)
+    and @piece.weight == loaded_weight(pallet, load)
+    and @piece.volume == loaded_volume(pallet, load)
+    and @piece.volume == space_in(@outline.length, @outline.width, @outline.height)
+}
+
 fn LoadedPallet.of(pallet: Pallet, load: [Row]) -> LoadedPallet {
+  claim result.describes(pallet, load)
+
   LoadedPallet {
     pallet,
     numbers: cartons.describe_numbers(load),
@@ -44,6 +57,17 @@ pub data Review {
 }
 
 pub fn Review.of(shipment: Shipment) -> Review {
+  claim result.weight == shipment.shipped_weight() and result.volume == shipment.shipped_volume()
+  claim shipment.is_quoted_by(result.quote)
+  claim result.tallies == reconcile.tally(shipment.invoice, shipment.rows)
+  claim result.numbering == numbering.check(shipment.rows)
+  claim result.pallets.size == shipment.pallets.size and every at, pallet in shipment.pallets {
+    result.pallets[at].describes(pallet, shipment.load_of(pallet))
+  }
+
+  // She's shown an error exactly when the list can't be final.
+  claim (result.count(:error) == 0) == is_ready(shipment)
+
   pieces = shipment.pieces()
   var review = Review {
     tallies: reconcile.tally(shipment.invoice, shipment.rows),
@@ -56,6 +80,10 @@ pub fn Review.of(shipment: Shipment) -> Review {
     quote: shipment.quote(),
   }
 
+  prove if review.numbering.duplicates.first() is some(span) {
+    numbering.times_listed(shipment.rows, span.first) > 1
+  }
+
   review.findings = errors(shipment, review) + warnings(review)
   review
 }
@@ -65,13 +93,25 @@ pub fn Review.count(self, severity: Severity) -> Size {
 }
 
 fn errors(shipment: Shipment, review: Review) -> List<Finding> {
+  claim every finding in result { finding.severity is :error }
+  claim result.is_empty()
+    == (shipment.rows.size > 0
+      and review.numbering.duplicates.is_empty()
+      and review.tallies.all((_, tally) => tally.packed == tally.invoiced))
+
   var messages = List<Text>()
   if shipment.rows.is_empty() { messages.push("No cartons are listed yet.") }
   for span in review.numbering.duplicates {
     messages.push("Duplicate: {span.subject()} listed more than once.")
   }
 
+  spec was_clear = messages.is_empty()
   for product, tally in review.tallies {
+    invariant messages.is_empty()
+      == (was_clear and every code, totals in review.tallies {
+        _rest.has(code) or totals.packed == totals.invoiced
+      })
+
     if tally.packed == tally.invoiced { continue }
     counts = "{figures.count(tally.packed)} packed, {figures.count(tally.invoiced)} invoiced"
     messages.push("{product} is {verdict(tally)}: {counts}.")
@@ -81,6 +121,8 @@ fn errors(shipment: Shipment, review: Review) -> List<Finding> {
 }
 
 fn warnings(review: Review) -> List<Finding> {
+  claim every finding in result { finding.severity is :warning }
+
   var messages = review.numbering.gaps.map(span => "Gap: {span.subject()} not listed.")
   for loaded in review.pallets {
     name = cartons.place_name(loaded.pallet.number)
