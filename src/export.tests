@@ -7,7 +7,7 @@ fn sample() -> Shipment {
   var whole = samples.shipment("MUG 234, LID 36", rows)
   whole.carrier = samples.airline()
   _ = whole.put_pallet(samples.pallet(1))
-  whole.move(Span { first: 1, last: 9 }, 1)
+  whole.move([Span { first: 1, last: 9 }], 1)
   whole
 }
 
@@ -93,7 +93,7 @@ test "the columns add up, and the sections agree with each other and with what w
   }
 
   for number in 1..=2 { _ = whole.put_pallet(samples.pallet(number)) }
-  for (span, place) in moves { whole.move(span, cartons.PalletNumber.of(place)) }
+  for (span, place) in moves { whole.move([span], cartons.PalletNumber.of(place)) }
   cells = csv.rows(to_csv(PackingList.draft(whole)), ',')
 
   count = entered.sum(row => row.numbers.count())

@@ -4,6 +4,7 @@ import ./cartons { Carton, PalletNumber, Row }
 import ./freight { Carrier }
 import ./invoice { InvoiceLine }
 import ./pallets { Pallet }
+import ./regroup
 import ./shipment { Details, Shipment }
 import ./spans { Span }
 import ./terms
@@ -263,17 +264,22 @@ fn Form.put_pallet(self, edit change: Change, number: PalletNumber) {
   // Loading the same numbers again would also fetch any duplicates of them from elsewhere.
   if spans.describe(load) == cartons.describe_numbers(shipment.rows_at(number)) { return }
   shipment.unload(number)
-
-  // allow(slow-guard): the pallet's number is looked up once for each range that was typed.
-  for span in load { shipment.move(span, number) }
+  shipment.move(load, number)
 }
 
 fn Form.move(self, edit shipment: Shipment) {
+  claim if succeeds {
+    regroup.is_move(
+      old shipment.rows,
+      shipment.rows,
+      spans.parse(@text(:moving)),
+      parse_place(@text(:destination), old shipment),
+    )
+  }
+
   ranges = @read(:moving, text => parse_listed(text, shipment))
   destination = @read(:destination, text => parse_place(text, shipment))
-
-  // allow(slow-guard): the pallet's number is looked up once for each range that was typed.
-  for span in ranges { shipment.move(span, destination) }
+  shipment.move(ranges, destination)
 }
 
 // A range may cross a gap, but one with no cartons at all is a slip.

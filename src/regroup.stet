@@ -1,7 +1,7 @@
 // Moving cartons on and off pallets. A row is in one place, so moving part of one splits it.
 import ./cartons { Carton, PalletNumber, Row }
 import ./numbering { times_listed }
-import ./spans { Span }
+import ./spans { Span, covers }
 
 // One carton: its number, all that's known about it, and where it is.
 spec data Listing { number: Int, carton: Carton, place: PalletNumber? }
@@ -12,6 +12,10 @@ spec fn has_carton(row: Row, listing: Listing) -> Bool {
 
 spec fn times_found(rows: [Row], listing: Listing) -> Int {
   rows.count(row => has_carton(row, listing) and row.pallet == listing.place)
+}
+
+spec fn times_anywhere(rows: [Row], listing: Listing) -> Int {
+  rows.count(row => has_carton(row, listing))
 }
 
 // The cartons that were named belong at the destination, and the others where they were.
@@ -30,6 +34,10 @@ pub fn moved(rows: [Row], span: Span, destination: PalletNumber?) -> List<Row> {
   }
 
   // No carton is lost or repeated.
+  claim every listing: Listing {
+    times_anywhere(result, listing) == times_anywhere(rows, listing)
+  }
+
   claim every number: Int { times_listed(result, number) == times_listed(rows, number) }
   claim every row in result {
     row.pallet == destination or any was in rows { was.pallet == row.pallet }
@@ -41,14 +49,66 @@ pub fn moved(rows: [Row], span: Span, destination: PalletNumber?) -> List<Row> {
       times_found(parts, listing) == times_wanted(rows[..at], listing, span, destination)
     }
 
-    invariant every number: Int {
-      times_listed(parts, number) == times_listed(rows[..at], number)
+    invariant every listing: Listing {
+      times_anywhere(parts, listing) == times_anywhere(rows[..at], listing)
     }
 
     parts.append(split(row, span, destination))
   }
 
   joined(parts.sorted_by(part => part.numbers.first))
+}
+
+// Says whether the cartons in any of the ranges are now at the destination, each as it was, and all
+// the others haven't been touched.
+pub spec fn is_move(
+  before: [Row],
+  after: [Row],
+  ranges: [Span],
+  destination: PalletNumber?,
+) -> Bool {
+  every listing: Listing {
+    times_found(after, listing)
+      == if not covers(ranges, listing.number) {
+        times_found(before, listing)
+      } else if listing.place == destination {
+        times_anywhere(before, listing)
+      } else {
+        0
+      }
+  }
+}
+
+// The ranges can be in any order, and can overlap.
+pub fn all_moved(rows: [Row], ranges: [Span], destination: PalletNumber?) -> List<Row> {
+  claim is_move(rows, result, ranges, destination)
+  claim every number: Int { times_listed(result, number) == times_listed(rows, number) }
+  claim every row in result {
+    row.pallet == destination or any was in rows { was.pallet == row.pallet }
+  }
+
+  var regrouped = copy rows
+  for span in ranges {
+    invariant every listing: Listing {
+      times_anywhere(regrouped, listing) == times_anywhere(rows, listing)
+    }
+
+    regrouped = moved(regrouped, span, destination)
+  }
+
+  regrouped
+}
+
+proof fn wanted_by_case(rows: [Row], listing: Listing, span: Span, destination: PalletNumber?) {
+  about times_wanted
+  claim times_wanted(rows, listing, span, destination)
+    == if not span.first <= listing.number <= span.last {
+      times_found(rows, listing)
+    } else if listing.place == destination {
+      times_anywhere(rows, listing)
+    } else {
+      0
+    }
 }
 
 // Makes the cartons on one pallet loose.
@@ -89,6 +149,10 @@ fn split(row: Row, span: Span, destination: PalletNumber?) -> List<Row> {
 // undoes a split.
 fn joined(rows: [Row]) -> List<Row> {
   claim every listing: Listing { times_found(result, listing) == times_found(rows, listing) }
+  claim every listing: Listing {
+    times_anywhere(result, listing) == times_anywhere(rows, listing)
+  }
+
   claim every number: Int { times_listed(result, number) == times_listed(rows, number) }
   claim every row in result {
     any was in rows { was.pallet == row.pallet }

@@ -17,6 +17,12 @@ test "a move takes cartons from wherever they are, and passes over gaps" {
     == "1-8 P1, 9-10 P2, 13-14 P2, 15-20 loose"
 }
 
+test "several ranges can be moved at once, in any order, and can overlap" {
+  ranges = spans.parse(each("2-4, 8-9", "8-9, 2-4", "9, 3-4, 2-3, 8, 9"))
+  expect places(all_moved(samples.rows("1-10"), ranges, 1))
+    == "1 loose, 2-4 P1, 5-7 loose, 8-9 P1, 10 loose"
+}
+
 test "cartons that differ stay in rows of their own" {
   rows = samples.rows("1-5") + samples.rows("6-10", gross: "11kg")
   expect places(moved(rows, Span { first: 1, last: 10 }, 1)) == "1-5 P1, 6-10 P1"

@@ -68,11 +68,13 @@ pub fn Shipment.put_pallet(edit self, pallet: Pallet) -> Size {
   at
 }
 
-pub fn Shipment.move(edit self, span: Span, destination: PalletNumber?) {
+pub fn Shipment.move(edit self, ranges: [Span], destination: PalletNumber?) {
   require @has_place(destination)
-  claim @rows == regroup.moved(old @rows, span, destination)
+  claim @rows == regroup.all_moved(old @rows, ranges, destination)
+  claim regroup.is_move(old @rows, @rows, ranges, destination)
+  claim @pallets == old @pallets and @invoice == old @invoice
 
-  @rows = regroup.moved(@rows, span, destination)
+  @rows = regroup.all_moved(@rows, ranges, destination)
 }
 
 // Leaves the pallet's cartons loose.

@@ -10,7 +10,7 @@ test "a mixed carton's weight is counted once, loose or on a pallet" {
   expect weight_and_volume(shipment) == (90_000, 270_000)
 
   _ = shipment.put_pallet(samples.pallet(1))
-  shipment.move(Span { first: 1, last: 9 }, 1)
+  shipment.move([Span { first: 1, last: 9 }], 1)
   expect weight_and_volume(shipment) == (110_000, 480_000)
 }
 
@@ -23,7 +23,7 @@ test "an empty pallet isn't shipped" {
 test "removing a pallet leaves its cartons loose" {
   var shipment = samples.shipment("MUG 1", samples.rows("1-9"))
   _ = shipment.put_pallet(samples.pallet(1))
-  shipment.move(Span { first: 3, last: 4 }, 1)
+  shipment.move([Span { first: 3, last: 4 }], 1)
   shipment.remove_pallet(1)
   expect shipment.rows == samples.rows("1-9") and shipment.pallets.is_empty()
 }
@@ -36,7 +36,7 @@ test "the volume is the loose cartons', and each loaded pallet's as measured or 
     _ = shipment.put_pallet(Pallet { ..samples.pallet(number), measured })
   }
 
-  shipment.move(Span { first: 1, last: 9 }, 1)
-  shipment.move(Span { first: 12, last: 20 }, 2)
+  shipment.move([Span { first: 1, last: 9 }], 1)
+  shipment.move([Span { first: 12, last: 20 }], 2)
   expect weight_and_volume(shipment) == (240_000, 480_000 + 840_000 + 2 * 30_000)
 }

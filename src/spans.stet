@@ -24,6 +24,10 @@ pub fn Span.subject(self) -> Text {
 
 pub fn describe(spans: [Span]) -> Text { spans.map(span => span.text()).join(", ") }
 
+pub spec fn covers(spans: [Span], number: Int) -> Bool {
+  any span in spans { span.first <= number <= span.last }
+}
+
 // Joins the spans that touch or overlap.
 pub fn merged(spans: [Span]) -> List<Span> {
   var runs = List<Span>()

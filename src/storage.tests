@@ -9,7 +9,7 @@ fn sample() -> Shipment {
     samples.shipment("MUG 240", samples.rows("1-10", size: "16in x 30 x 25cm", gross: "22.5lb"))
   whole.carrier = samples.airline()
   _ = whole.put_pallet(samples.pallet(7))
-  whole.move(Span { first: 1, last: 5 }, 7)
+  whole.move([Span { first: 1, last: 5 }], 7)
   whole
 }
 
