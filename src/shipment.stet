@@ -44,6 +44,7 @@ pub fn Shipment.has_place(self, place: PalletNumber?) -> Bool {
 // Keeps the table in the order of its carton numbers, and returns where the row went.
 pub fn Shipment.add_row(edit self, take row: Row) -> Size {
   require @has_place(row.pallet)
+  claim result < @rows.size and @rows[result] == row and @rows.without(result) == old @rows
 
   at = @rows.partition_point(other => other.numbers.first <= row.numbers.first)
   @rows.insert(at, row)
@@ -52,12 +53,18 @@ pub fn Shipment.add_row(edit self, take row: Row) -> Size {
 
 pub fn Shipment.remove_row(edit self, index: Size) {
   require index < @rows.size
+  claim @rows == (old @rows).without(index)
 
   @rows.remove(index)
 }
 
 // Adds a pallet, or replaces the one that has its number. Returns where it is in the list.
 pub fn Shipment.put_pallet(edit self, pallet: Pallet) -> Size {
+  claim result < @pallets.size and @pallets[result] == pallet and @rows == old @rows
+  claim every other: Pallet {
+    if other.number != pallet.number { @pallets.has(other) == (old @pallets).has(other) }
+  }
+
   if @pallets.find_where(other => other.number == pallet.number) is some(at) {
     @pallets[at] = pallet
     return at
@@ -88,6 +95,11 @@ pub fn Shipment.unload(edit self, number: PalletNumber) {
 pub fn Shipment.remove_pallet(edit self, number: PalletNumber) {
   claim every carton: Int {
     times_listed(@rows, carton) == times_listed(old @rows, carton)
+  }
+
+  claim @rows == regroup.unloaded(old @rows, number)
+  claim every pallet: Pallet {
+    @pallets.has(pallet) == ((old @pallets).has(pallet) and pallet.number != number)
   }
 
   @unload(number)

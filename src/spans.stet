@@ -30,8 +30,15 @@ pub spec fn covers(spans: [Span], number: Int) -> Bool {
 
 // Joins the spans that touch or overlap.
 pub fn merged(spans: [Span]) -> List<Span> {
+  claim every number: Int { covers(result, number) == covers(spans, number) }
+  claim every i in 1..result.size { result[i - 1].last + 1 < result[i].first }
+
   var runs = List<Span>()
-  for span in spans.sorted_by(span => span.first) {
+  in_order = spans.sorted_by(span => span.first)
+  for at, span in in_order {
+    invariant every number: Int { covers(runs, number) == covers(in_order[..at], number) }
+    invariant runs.size == 0 or (at > 0 and runs[runs.size - 1].first <= in_order[at - 1].first)
+
     if runs.last() is some(previous) and span.first <= previous.last + 1 {
       runs[runs.size - 1] = Span { first: previous.first, last: max(previous.last, span.last) }
     } else {
