@@ -1,0 +1,141 @@
+// A plain version of a shipment, which keeps each carton by itself. It's written from SPEC.md and
+// NOTES.md, and calls none of the program's code, so that the two can't share a slip.
+
+// The next three kinds each differ from the first in one way only. The height is in 0.1 mm.
+pub table Kind | contents: Str | size: Str | gross: Str | mugs: Int | lids: Int | grams: Int
+    | height: Int | volume: Int {
+  plain   | "MUG x 2"          | "40x30x25 cm" | "4 kg"  | 2 | 0 | 4_000 | 2_500 | 30_000
+  of_lids | "LID x 3"          | "40x30x25 cm" | "4 kg"  | 0 | 3 | 4_000 | 2_500 | 30_000
+  larger  | "MUG x 2"          | "16x12x10 in" | "4 kg"  | 2 | 0 | 4_000 | 2_540 | 31_464
+  heavier | "MUG x 2"          | "40x30x25 cm" | "22 lb" | 2 | 0 | 9_979 | 2_500 | 30_000
+  mixed   | "MUG x 1, LID x 4" | "40x30x10 cm" | "90 oz" | 1 | 4 | 2_551 | 1_000 | 12_000
+}
+
+// A layer on any of these holds just one carton, so an estimate is a single stack. The height is
+// in 0.1 mm, and the area in cm².
+pub table Deck | base: Str     | tare: Str | measured: Str | grams: Int | height: Int | area: Int {
+  wooden       | "45x35x15 cm" | "8 kg"    | ""            | 8_000      | 1_500       | 1_575
+  plastic      | "50x40x10 cm" | "5.5 lb"  | ""            | 2_495      | 1_000       | 2_000
+  wrapped      | "45x35x15 cm" | "8 kg"    | "50x40x90 cm" | 8_000      | 1_500       | 1_575
+}
+
+const wrapped_volume = 180_000
+
+// All of them charge 5.25 a kg, or 4.10 from 45 kg, and at least 75.00.
+pub table Terms | divisor: Str  | basis: Str | step: Str | step_grams: Int {
+  airline       | "6000 cm3/kg" | "shipment" | "0.5 kg"  | 500
+  courier       | "5000 cm3/kg" | "piece"    | "0.5 kg"  | 500
+  american      | "139 in3/lb"  | "piece"    | "1 kg"    | 1_000
+}
+
+pub table Goods | code: Str {
+  mug           | "MUG"
+  lid           | "LID"
+}
+
+// The place of a carton that's on no pallet.
+pub const loose = 0
+
+pub data Packed { number: Int, kind: Kind, place: Int }
+pub data Load { grams: Int, volume: Int }
+
+pub data Model {
+  invoice: List<(Goods, Int)> = [],
+  cartons: List<Packed> = [],
+  pallets: Map<Int, Deck> = Map(),
+  terms: Terms? = none,
+  is_final: Bool = false,
+}
+
+pub fn Model.cartons_at(self, place: Int) -> List<Packed> {
+  @cartons.filter(carton => carton.place == place)
+}
+
+pub fn Model.invoiced(self, goods: Goods) -> Int {
+  @invoice.sum(((billed, quantity)) => if billed == goods { quantity } else { 0 })
+}
+
+pub fn Model.packed(self, goods: Goods) -> Int {
+  @cartons.sum(carton => if goods is :mug { carton.kind.mugs } else { carton.kind.lids })
+}
+
+pub fn Model.times_listed(self, number: Int) -> Int {
+  @cartons.count(carton => carton.number == number)
+}
+
+pub fn Model.gaps(self) -> List<Int> {
+  highest = @cartons.map(carton => carton.number).max() else 0
+  List.filled_by(highest, at => at + 1).filter(number => @times_listed(number) == 0)
+}
+
+pub fn Model.duplicates(self) -> List<Int> {
+  @cartons.map(carton => carton.number).filter(number => @times_listed(number) > 1)
+}
+
+pub fn Model.is_ready(self) -> Bool {
+  not @cartons.is_empty()
+    and @duplicates().is_empty()
+    and Goods.all.all(goods => @packed(goods) == @invoiced(goods))
+}
+
+// Returns none if the pallet is empty.
+pub fn Model.loaded(self, number: Int) -> Load? {
+  (deck, on_it) = (@pallets[number], @cartons_at(number))
+  if on_it.is_empty() { return none }
+  height = deck.height + on_it.sum(carton => carton.kind.height)
+  Load {
+    grams: deck.grams + on_it.sum(carton => carton.kind.grams),
+    volume: if deck is :wrapped { wrapped_volume } else { (deck.area * height).ceil_div(100) },
+  }
+}
+
+fn Model.loads(self) -> List<Load> {
+  @cartons_at(loose).map(carton => Load { grams: carton.kind.grams, volume: carton.kind.volume })
+    + @pallets.keys().filter_map(number => @loaded(number))
+}
+
+pub fn Model.total(self) -> Load {
+  Load { grams: @loads().sum(load => load.grams), volume: @loads().sum(load => load.volume) }
+}
+
+pub fn Terms.by_volume(self, volume: Int) -> Int {
+  match self {
+    :airline => volume.ceil_div(6)
+    :courier => volume.ceil_div(5)
+    // 139 in³ are 139 x 2.54³ cm³, and a pound is 453.59237 g.
+    :american => (volume * 453_592_370).ceil_div(139 * 254 * 254 * 254)
+  }
+}
+
+fn Terms.billed(self, load: Load) -> Int {
+  var grams = 0
+  while grams < load.grams or grams < @by_volume(load.volume) { grams += @step_grams }
+  grams
+}
+
+pub fn Model.chargeable(self, terms: Terms) -> Int {
+  if terms is :airline { terms.billed(@total()) } else { @loads().sum(load => terms.billed(load)) }
+}
+
+pub fn Model.cents(self, terms: Terms) -> Int {
+  if @cartons.is_empty() { return 0 }
+  grams = @chargeable(terms)
+  max((grams * (if grams >= 45_000 { 410 } else { 525 }) + 500) / 1000, 75_00)
+}
+
+// Writes numbers as in "1-3, 5", whatever their order, and names each once.
+pub fn runs(numbers: [Int]) -> Text {
+  var texts = List<Text>()
+  for first in Set.of(numbers).keys().sorted() {
+    if numbers.has(first - 1) { continue }
+    var last = first
+    while numbers.has(last + 1) { last += 1 }
+    texts.push(if first == last { "{first}" } else { "{first}-{last}" })
+  }
+
+  texts.join(", ")
+}
+
+pub fn Model.numbers_at(self, place: Int) -> Text {
+  runs(@cartons_at(place).map(carton => carton.number))
+}
