@@ -1,3 +1,5 @@
+import ./freight { Carrier, Pieces }
+import ./invoice { InvoiceLine }
 import ./samples
 import ./spans { Span }
 import ./units { Dimensions, Weight }
@@ -54,6 +56,23 @@ test "a spreadsheet won't run a description, or drop a code's zeros" {
   expect csv_lines(PackingList.draft(whole)).has("'007|'=1+1|1|0")
 }
 
+test "the plain text has the same cells as the spreadsheet" {
+  var whole = sample()
+  whole.details = shipment.Details { invoice_number: "INV-7", shipper: "Acme", consignee: "Lim" }
+  whole.invoice[0] = InvoiceLine { product: "MUG", description: "Mug, 12 oz", quantity: 1 }
+  list = PackingList.draft(whole)
+  expect to_text(list).words().list().join(" ")
+    == csv_lines(list).join(" ").replace("|", " ").words().list().join(" ")
+}
+
+test "the consignee can't tell what the carrier charges" (other: Carrier) {
+  var priced = sample()
+  usual = samples.airline()
+  priced.carrier = Carrier { ..other, divisor: usual.divisor, basis: usual.basis, step: usual.step }
+  expect to_csv(PackingList.draft(priced)) == to_csv(PackingList.draft(sample()))
+  expect to_text(PackingList.draft(priced)) == to_text(PackingList.draft(sample()))
+}
+
 // Reads a printed figure without its point. An empty cell counts for nothing.
 fn figure(cell: Str) -> i128 {
   if cell.is_empty() { 0 } else { i128.parse(cell.replace(".", "")) }
@@ -79,11 +98,39 @@ fn checked_total(cells: [List<Text>], section: Str, column: Str) -> i128 {
 type Place = Int where 0 <= it <= 2
 data Entered { numbers: Span, size: Dimensions, gross: Weight, is_mixed: Bool }
 
+// Pallet 1's size is estimated, and pallet 2's is measured.
+fn shipped_pieces(rows: [Row], measured: Dimensions) -> List<Pieces> {
+  var pieces = rows.filter(row => row.pallet is none).map(row => Pieces {
+    count: row.numbers.count(),
+    weight: row.carton.gross.grams(),
+    volume: row.carton.size.volume(),
+  })
+
+  for number in 1..=2 {
+    load = rows.filter(row => row.pallet == number)
+    if load.is_empty() { continue }
+    pieces.push(Pieces {
+      count: 1,
+      weight: 20_000 + load.sum(row => row.carton.gross.grams() * row.numbers.count()),
+      volume: if number == 1 {
+        samples.pallet(1).estimate(load).volume()
+      } else {
+        measured.volume()
+      },
+    })
+  }
+
+  pieces
+}
+
 test "the columns add up, and the sections agree with each other and with what was entered" (
   entered: List<Entered>,
   moves: List<(Span, Place)>,
+  measured: Dimensions,
+  carrier: Carrier,
 ) {
   var whole = samples.shipment("MUG 5", [])
+  whole.carrier = carrier
   for row in entered {
     contents = cartons.parse_contents(if row.is_mixed { "MUG 2, LID 3" } else { "MUG 7" })
     _ = whole.add_row(Row {
@@ -92,7 +139,8 @@ test "the columns add up, and the sections agree with each other and with what w
     })
   }
 
-  for number in 1..=2 { _ = whole.put_pallet(samples.pallet(number)) }
+  _ = whole.put_pallet(samples.pallet(1))
+  _ = whole.put_pallet(pallets.Pallet { ..samples.pallet(2), measured })
   for (span, place) in moves { whole.move([span], cartons.PalletNumber.of(place)) }
   cells = csv.rows(to_csv(PackingList.draft(whole)), ',')
 
@@ -113,5 +161,13 @@ test "the columns add up, and the sections agree with each other and with what w
 
   volume = entered.sum(row => row.size.volume() * row.numbers.count())
   expect checked_total(cells, "Cartons", "Volume m3") == volume
-  _ = checked_total(cells, "As shipped", "Volume m3")
+
+  pieces = shipped_pieces(whole.rows, measured)
+  quote = carrier.quote(pieces)
+  expect checked_total(cells, "As shipped", "Gross kg") == quote.actual
+  expect checked_total(cells, "As shipped", "Volume m3")
+    == pieces.sum(alike => alike.volume * alike.count)
+
+  quoted = cells[(cells.find(["Chargeable weight"]) else panic("it has a carrier")) + 2]
+  expect quoted[2..].map(figure) == [quote.actual, quote.by_volume, quote.chargeable]
 }

@@ -1,7 +1,8 @@
 // Types generated sessions at the screen, and after each step compares the shipment with the plain
-// version in model.tests, a carton at a time.
+// version in model.tests, a carton at a time. The export is compared at the end.
 import ./app { Tab }
 import ./cartons { Row }
+import ./exported
 import ./figures
 import ./helpers { Desk, clear, down, escape, save, up }
 import ./model { Deck, Goods, Kind, Model, Packed, Terms, loose }
@@ -277,6 +278,8 @@ fn Session.play(edit self, steps: [Step]) {
     @expect_same_shipment()
     @expect_same_figures()
   }
+
+  exported.expect_same(@desk.app.list.value, @model)
 }
 
 fn from(first: Number, extra: Extra) -> Ranges { Ranges { first: Range { first, extra } } }
@@ -325,7 +328,8 @@ test "each kind of step does what the plain version does, and undo takes it back
 
   for step in steps {
     var session = copy start
-    session.play([step, :undo])
+    session.play([step])
+    session.play([:undo])
   }
 }
 
