@@ -16,6 +16,11 @@ data Options { folder: cli.File }
 
 Options is cli.Cli { folder as "FOLDER" }
 
+// Nothing is saved until the folder has been locked and its file has been read.
+claim before storage.save(_, _) { storage.load returned _ }
+claim before storage.load(opened) { lock_folder(opened) returned _ }
+claim never uses files except [lock_folder, storage.load, storage.save, storage.save_exports]
+
 // How long the program has to finish after a signal such as SIGTERM.
 const time_to_stop = 5s
 const retry_interval = 2s

@@ -48,6 +48,37 @@ test "a change that's on the screen is there after any ending" with scenarios {
   })
 }
 
+test "whatever fails while a change is saved, the file has the list from before or after it"
+    with scenarios {
+  on_machine(() => {
+    program = start()
+    press(program, add_mugs, "1,200")
+    exit_code = simulate(() => {
+      program.type_text("alid\r\r3400\rq")
+      program.wait_for_exit(20m)
+    })
+
+    if exit_code == 1 {
+      expect program.terminal_output().contains(`"quantity": 3400`)
+    }
+
+    scenarios.power_loss()
+    again = start()
+    expect shows(again, "1,200")
+    if exit_code == 0 { expect shows(again, "3,400") }
+  })
+}
+
+test "an undone change stays undone, and a final list stays final" with scenarios {
+  on_machine(() => {
+    program = start()
+    press(program, "{add_mugs}2a1-50\rmug 24\r40x30x25cm\r4kg\rff", "a draft again")
+    press(program, "u", "Undone")
+    scenarios.power_loss()
+    expect shows(start(), "FINAL")
+  })
+}
+
 test "a second run on the same shipment is turned away" with scenarios {
   on_machine(() => {
     first = start()
@@ -99,7 +130,8 @@ test "it says so if there's no terminal" with scenarios {
 test "x exports the list, and says if it couldn't" with scenarios {
   on_machine(() => {
     program = start()
-    press(program, "{add_mugs}2a1-50\rmug 24\r40x30x25cm\r4kg\rfx", "Exported the final list")
+    press(program, "{add_mugs}x", "Exported a draft")
+    press(program, "2a1-50\rmug 24\r40x30x25cm\r4kg\rfx", "Exported the final list")
     for name in ["job/packing-list.csv", "job/packing-list.txt"] {
       exported = scenarios.read_file(name) else panic("it wasn't written")
       expect exported.contains("(FINAL)") and exported.contains("200.000")

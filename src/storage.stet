@@ -27,6 +27,13 @@ fn decode(bytes: [u8]) -> PackingList {
 
 // A folder with no file holds a new shipment.
 pub fn load(folder: Path) -> PackingList {
+  claim never uses files except [io.read]
+
+  // A file that's there is never taken for a new shipment, which would be saved over it.
+  claim if succeeds {
+    decode returned _ or io.read failed io.Error { reason: :missing, .. }
+  }
+
   bytes = io.read("{folder}/shipment.json") catch io.Error { reason: :missing, .. } {
     return PackingList.draft(Shipment.new())
   }
