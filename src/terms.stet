@@ -79,3 +79,8 @@ expect divisor_text(parse_divisor("139 IN³/lb")) == "139 in3/lb"
 expect parse_divisor(each("", "0", "139", "6,000", "6000 kg")) fails Refusal { .. }
 expect breaks_text(parse_breaks("100kg:3.6, 45 kg: 4.125")) == "45 kg: 4.125, 100 kg: 3.60"
 expect parse_breaks(each("45 kg", "45: 4", "45 kg: -1", "1 kg: 4, 1000 g: 3")) fails Refusal { .. }
+expect parse_basis("Piece") == :piece and parse_currency("usd") == "USD"
+expect parse_basis(each("", "pallet")) fails Refusal { .. }
+expect parse_currency(each("", "S$", "US1", "EURO")) fails Refusal { .. }
+expect parse_minimum("") == 0 and parse_minimum("75.5") == 75.50
+expect parse_minimum(each("-1", "75.001", "1,200", "1000000000.01")) fails Refusal { .. }

@@ -175,6 +175,23 @@ test "undo goes back a change at a time, and marking a list final is one" {
   expect desk.press("uuuu").contains("There's nothing to undo.")
 }
 
+test "undo goes back through the last 100 changes, and no further" {
+  var desk = Desk.new()
+  _ = desk.press("amug\r\r1\r")
+  for quantity in 2..=103 { _ = desk.press("e\r\r{clear}{quantity}\r") }
+  expect desk.press("u".repeat(100)).contains("Undone.")
+  expect desk.press("u").contains("There's nothing to undo.")
+  expect desk.app.list.shipment.invoice.map(line => line.quantity) == [3]
+}
+
+test "the pallets' table shows a measured pallet's own figures, and none for an empty one" {
+  var desk = desk_with_cartons()
+  screen = desk.press("p\r{clear}1-5, 8\r120x100x15cm\r20kg\r120x100x45cm\rp{save}")
+  expect screen.contains("P1 6 1-5, 8 120x100x45 measured 44 90")
+  expect screen.lines().any(line => line.ends_with("P2 0"))
+  expect screen.contains("Loose cartons: 6-7, 9-18") and screen.contains("Chargeable 150 kg")
+}
+
 test "the invoice's number heads the screen" {
   var desk = Desk.new()
   expect desk.press("hINV-7\rAcme\r\r").contains("INV-7 DRAFT")
