@@ -71,6 +71,13 @@ test "the freight is shown once the carrier's terms are in" {
   expect desk.press("c{save}").contains("Freight stays at 50 kg, SGD 205.00.")
 }
 
+test "the screen says when the minimum applies, and when each piece is compared" {
+  var desk = Desk.new()
+  _ = desk.press("2a1\rmug 24\r40x30x25cm\r4kg\r")
+  expect desk.press("c6000\r5\r\r75\r\r\r{clear}piece\r")
+    .contains("Chargeable 5 kg piece by piece, at the minimum of SGD 75.00")
+}
+
 test "a break that's between two steps is priced as the carrier would bill it" {
   // 100 lb is 45.359 kg, which is billed as 46 kg.
   var desk = Desk.new()
