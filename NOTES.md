@@ -25,9 +25,10 @@
 - A quantity is a whole number from 1 to 999,999,999.
 - Numbers are typed without commas, since 1,200 means 1.2 to some suppliers.
 - A size or a weight always needs its unit. A side is from 1 mm to 20 m, and a weight from 1 g to
-  50,000 kg, with up to three decimals.
+  50,000 kg, with up to three decimals. The limits apply after it's converted and rounded.
 - Each side is converted to the nearest 0.1 mm, and each piece's weight to the nearest gram. A
-  piece's volume is rounded up to a whole cm³. Totals are exact sums of those.
+  half rounds up. A piece's volume is rounded up to a whole cm³. Totals are exact sums of those.
+- The carrier's step and breaks are converted to the nearest gram too, so a step of 1 lb is 454 g.
 - Carton numbers run from 1 to 999,999, with no letters. Each range that's typed becomes a row.
 - The weight that's entered is one carton's gross weight. Net weights aren't kept.
 - A product may be on several invoice lines, which are added up.
@@ -37,11 +38,14 @@
 - A cheaper, heavier break is priced as it would be billed, with its weight rounded up to the step.
 - Moving part of a row splits it. After a move, neighboring rows that are alike and in the same
   place become one.
+- Moving a duplicated number moves every carton that has it. Saving a pallet's form with the same
+  carton numbers moves none.
 - Until a loaded pallet is measured, its size is estimated. Its cartons stand upright in layers,
   the tallest first, and one that's larger than the pallet overhangs it.
 - A pallet adds its own weight and its whole loaded volume. An empty one isn't shipped. Deleting
   one leaves its cartons loose.
-- A measured size is kept when the pallet's load changes, and the clerk is reminded to update it.
+- A measured size is kept when the pallet's load changes. If the cartons' total volume has changed,
+  the clerk is reminded to update it.
 - A list with no cartons can't be final. A final one can't be changed until it's reopened.
 - Undo goes back through the last 100 changes since the program was started.
 - Only one run at a time can have a shipment's folder open.

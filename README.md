@@ -37,21 +37,52 @@ weight by volume. Then press f and x.
 
 ## What's proved
 
-- A final list has every product's quantity exactly as invoiced, and no carton number twice, even
-  if its file was edited by hand. Any such list that has a carton can be made final.
-- The gaps and duplicates that are found are exactly those in the carton numbers.
-- Each row of cartons stands loose or is on exactly one pallet. A move puts the named cartons at
-  their destination, leaves the others where they were, and doesn't lose, repeat or alter any.
-- The actual weight counts each carton once, whatever it holds, and each loaded pallet once.
-- When the shipment is compared as a whole, the chargeable weight is the first of the carrier's
-  steps that covers both the actual weight and the equivalent of the volume. Piece by piece, it's
-  never below the actual weight.
+The proofs start from the numbers that were read from a form or the file, and end at the figures
+that the screen and the export are given. They're about the answers that are returned, and don't
+rule out a stop, as on an overflow.
+
+- **A final list** has every product's quantity exactly as invoiced, and no carton number twice,
+  even if its file was edited by hand. Any such list that has a carton can be made final, and the
+  checks find an error exactly when it can't.
+- **The gaps and duplicates** that are found are exactly those in the carton numbers.
+- **Each row of cartons** stands loose or is on exactly one pallet. When the move form is accepted,
+  the cartons in all of its ranges go to the destination, the others stay where they were, and none
+  is lost, repeated or altered. Removing a pallet sets its cartons loose, and moves no others. That
+  a valid move is accepted is only tested, and so is what the other forms do to cartons.
+- **Each side and weight** is converted to the nearest 0.1 mm or gram, by the definitions of the
+  inch and the pound. A piece's volume is the product of its sides, rounded up to a whole cm³.
+- **The actual weight** counts each carton once, whatever it holds, and each loaded pallet once.
+- **The volume** counts each loose carton once, and each loaded pallet once at its measured size,
+  or else at its estimated one. An estimate is never less than the space that the pallet and its
+  cartons fill. What it comes to is only tested.
+- **The chargeable weight** is the first of the carrier's steps that covers both the actual weight
+  and the equivalent of the volume. Piece by piece, it's the sum of that for each loose carton and
+  each loaded pallet. Either way, it's never below the shipment's weight, actual or by volume.
+- **The price** is the chargeable weight at the rate of the heaviest break that it has reached, or
+  else the base rate, to the nearest cent. It's at least the minimum, unless nothing is shipped. A
+  heavier break is picked out exactly when booking at it costs less, and it's the cheapest of them.
+- **The totals, the quote and the checks** that the screen is given are those of the list as it is
+  now, after any change or undo.
+- **Nothing is saved** as shipment.json until a lock has been taken, and the file has been read and
+  accepted or was found to be missing. That these are all in one folder, and that the lock keeps a
+  second run out, is only tested.
 
 ## What's only tested
 
-Reading what's typed, converting units, working out volumes, estimating a pallet's size, the total
-piece by piece, the price, the export's totals, saving, undo, and the screen and forms that call
-the proved code. The largest list that's tested has 999,999 cartons in 5,000 rows on 500 pallets.
-The ranges of numbers are checked at run time, as they're typed or read from the file.
+- **Reading what's typed, the forms and the screen.** Generated sessions are typed at the screen.
+  After each step, every carton's place and contents, the findings, the weights and the price are
+  compared with a plain version that keeps each carton by itself.
+- **The export.** Its lines are compared with that plain version's. For generated sizes, weights
+  and terms, its columns add up, its totals are those of what was entered, and it gives away no
+  price.
+- **A pallet's estimated size,** against stacking its cartons one at a time.
+- **Saving and undo.** A save is tried with a crash, a power cut or a bad disk partway through.
+- **The largest list:** 999,999 cartons in 5,000 rows on 500 pallets, through the built program.
+
+## What's checked at run time
+
+The limits on numbers, sizes and weights are checked as they're typed or read from the file. A file
+is also refused if a row is on a pallet that isn't there, if two pallets have one number, or if
+it's marked final and doesn't pass the checks.
 
 NOTES.md has the open questions and the smaller rules.
