@@ -148,6 +148,14 @@ test "an edited row stays on its pallet, and a measured size that can't be right
   expect places(desk) == "1-30 P1"
 }
 
+test "a loaded size that leaves out the pallet itself is flagged" {
+  // The 18 cartons stand 50 cm high, on a pallet that adds 15 cm.
+  var desk = desk_with_cartons()
+  (load, measured) = each(("1-18", "120x100x50cm"), ("1-3", "120x100x10cm"))
+  expect desk.press("p\r{clear}{load}\r120x100x15cm\r20kg\r{measured}\r")
+    .contains("P1's loaded size is too small")
+}
+
 test "she's reminded when a measured pallet's load changes" {
   var desk = desk_with_cartons()
   expect not desk.press("p\r\r120x100x15cm\r20kg\r120x100x70cm\r").contains("Update")
