@@ -39,6 +39,14 @@ spec fn exact_space(size: Dimensions) -> Int {
   size.length.tenths() * size.width.tenths() * size.height.tenths()
 }
 
+// Says whether a pallet's measured size, if it has one, is at least the space that it and its
+// cartons fill.
+pub spec fn Pallet.is_measured_in_full(self, load: [Row]) -> Bool {
+  size = @measured else return true
+  exact_space(size)
+    >= exact_space(@base) + load.sum(row => exact_space(row.carton.size) * row.numbers.count())
+}
+
 spec fn stack_space(stack: (Outline, Int)) -> Int {
   stack.0.length * stack.0.width * stack.0.height * stack.1
 }

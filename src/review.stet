@@ -68,6 +68,11 @@ pub fn Review.of(shipment: Shipment) -> Review {
   // She's shown an error exactly when the list can't be final.
   claim (result.count(:error) == 0) == is_ready(shipment)
 
+  // She's never told that all is well while a pallet is quoted for less space than it fills.
+  claim if result.findings.is_empty() {
+    every pallet in shipment.pallets { pallet.is_measured_in_full(shipment.load_of(pallet)) }
+  }
+
   pieces = shipment.pieces()
   var review = Review {
     tallies: reconcile.tally(shipment.invoice, shipment.rows),
