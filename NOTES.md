@@ -44,6 +44,8 @@
   the tallest first, and one that's larger than the pallet overhangs it.
 - A pallet adds its own weight and its whole loaded volume. An empty one isn't shipped. Deleting
   one leaves its cartons loose.
+- A measured size gets a warning unless it covers the empty pallet, and the space above that has
+  room for each carton, with any side up, and for the volume of them all.
 - A measured size is kept when the pallet's load changes. If the cartons' total volume has changed,
   the clerk is reminded to update it.
 - A list with no cartons can't be final. A final one can't be changed until it's reopened.

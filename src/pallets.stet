@@ -47,6 +47,37 @@ pub spec fn Pallet.is_measured_in_full(self, load: [Row]) -> Bool {
     >= exact_space(@base) + load.sum(row => exact_space(row.carton.size) * row.numbers.count())
 }
 
+fn Outline.space(self) -> i128 { @height * @length * @width }
+
+// Says whether a box fits inside this one with any of its sides up.
+fn Outline.fits_around(self, box: Outline) -> Bool {
+  (outer, inner) = (@shortest_first(), box.shortest_first())
+  inner[0] <= outer[0] and inner[1] <= outer[1] and inner[2] <= outer[2]
+}
+
+fn Outline.shortest_first(self) -> List<i128> { [i128(@length), i128(@width), @height].sorted() }
+
+// A measured size can't be right unless it covers the empty pallet, and what's above that has room
+// for each carton, and for the volume of them all.
+pub fn Pallet.is_measured_too_small(self, load: [Row]) -> Bool {
+  claim result or @is_measured_in_full(load)
+
+  size = @measured else return false
+  (whole, base) = (Outline.of(size).lengthwise(), Outline.of(@base).lengthwise())
+  if whole.length < base.length or whole.width < base.width or whole.height <= base.height {
+    return true
+  }
+
+  above = Outline { ..whole, height: whole.height - base.height }
+  filled = load.sum(row => Outline.of(row.carton.size).space() * row.numbers.count())
+  prove filled == load.sum(row => exact_space(row.carton.size) * row.numbers.count())
+  prove whole.space() == exact_space(size) and base.space() == exact_space(@base)
+  prove whole.length * whole.width >= base.length * base.width
+  prove whole.space() >= base.space() + above.space()
+
+  filled > above.space() or load.any(row => not above.fits_around(Outline.of(row.carton.size)))
+}
+
 spec fn stack_space(stack: (Outline, Int)) -> Int {
   stack.0.length * stack.0.width * stack.0.height * stack.1
 }

@@ -18,7 +18,7 @@ pub data LoadedPallet {
   pallet: Pallet,
   numbers: Text,
   carton_count: Int,
-  cartons_volume: CubicCentimeters,
+  is_measured_too_small: Bool,
   outline: Outline,
   piece: Pieces,
 }
@@ -31,6 +31,7 @@ spec fn LoadedPallet.describes(self, pallet: Pallet, load: [Row]) -> Bool {
     and @piece.weight == loaded_weight(pallet, load)
     and @piece.volume == loaded_volume(pallet, load)
     and @piece.volume == space_in(@outline.length, @outline.width, @outline.height)
+    and (@is_measured_too_small or pallet.is_measured_in_full(load))
 }
 
 fn LoadedPallet.of(pallet: Pallet, load: [Row]) -> LoadedPallet {
@@ -40,7 +41,7 @@ fn LoadedPallet.of(pallet: Pallet, load: [Row]) -> LoadedPallet {
     pallet,
     numbers: cartons.describe_numbers(load),
     carton_count: cartons.count(load),
-    cartons_volume: load.sum(row => row.volume()),
+    is_measured_too_small: pallet.is_measured_too_small(load),
     outline: pallet.outline(load),
     piece: shipment.loaded_piece(pallet, load),
   }
@@ -127,13 +128,20 @@ fn errors(shipment: Shipment, review: Review) -> List<Finding> {
 
 fn warnings(review: Review) -> List<Finding> {
   claim every finding in result { finding.severity is :warning }
+  claim if result.is_empty() {
+    every loaded in review.pallets { not loaded.is_measured_too_small }
+  }
 
   var messages = review.numbering.gaps.map(span => "Gap: {span.subject()} not listed.")
-  for loaded in review.pallets {
+  for at, loaded in review.pallets {
+    invariant if messages.is_empty() {
+      every earlier in review.pallets[..at] { not earlier.is_measured_too_small }
+    }
+
     name = cartons.place_name(loaded.pallet.number)
     if loaded.carton_count == 0 {
       messages.push("{name} is empty, so it's left out of the totals.")
-    } else if loaded.pallet.measured is not none and loaded.cartons_volume > loaded.piece.volume {
+    } else if loaded.is_measured_too_small {
       messages.push("{name}'s loaded size is too small to hold its cartons.")
     }
   }
