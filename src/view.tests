@@ -163,6 +163,13 @@ test "she's reminded when a measured pallet's load changes" {
     .contains("Update the loaded size of P1. Freight: 140 → 185 kg")
 }
 
+test "she's reminded when the pallet is edited too, or its new load has the same volume" {
+  var desk = desk_with_cartons()
+  _ = desk.press("a19\rmug 1\r20x20x75cm\r4kg\rp\r{clear}1-9\r120x100x15cm\r20kg\r120x100x95cm\r")
+  answers = each("{clear}1-18\r\r{clear}21kg", "\r{clear}120x80x15cm", "{clear}1-8, 19")
+  expect desk.press("e{answers}{save}").contains("Update the loaded size of P1.")
+}
+
 test "a list is marked final only when it matches" {
   var desk = desk_with_cartons()
   screen = desk.press("e{clear}1-17{save}f")
