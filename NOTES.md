@@ -46,8 +46,8 @@
   one leaves its cartons loose.
 - A measured size gets a warning unless it covers the empty pallet, and the space above that has
   room for each carton, with any side up, and for the volume of them all.
-- A measured size is kept when the pallet's load changes. If the cartons' total volume has changed,
-  the clerk is reminded to update it.
+- A measured size is kept when the pallet's load changes. The clerk is reminded to update it, once,
+  after a change to the empty pallet's size or to how many cartons of each size are on it.
 - A list with no cartons can't be final. A final one can't be changed until it's reopened.
 - Undo goes back through the last 100 changes since the program was started.
 - Only one run at a time can have a shipment's folder open.

@@ -158,18 +158,30 @@ pub fn verdict(tally: Tally) -> Text {
 
 // Says what a change does to the freight, and warns of measurements that it leaves out of date.
 pub fn effect(before: Shipment, after: Shipment) -> Text {
-  stale = after.pallets.filter(
-    pallet => pallet.measured is not none
-      and before.pallets.has(pallet)
-      and has_new_load(before.rows_at(pallet.number), after.rows_at(pallet.number))
-  )
+  stale = after.pallets.filter(pallet => is_size_stale(pallet, before, after))
   names = stale.map(pallet => cartons.place_name(pallet.number)).join(", ")
   reminder = if stale.is_empty() { "" } else { "Update the loaded size of {names}. " }
   reminder + freight_effect(before, after)
 }
 
-fn has_new_load(before: [Row], after: [Row]) -> Bool {
-  not after.is_empty() and before.sum(row => row.volume()) != after.sum(row => row.volume())
+// Says whether a change kept this pallet's measured size, but not the boxes that were measured.
+fn is_size_stale(pallet: Pallet, before: Shipment, after: Shipment) -> Bool {
+  was = before.pallets.first_where(other => other.number == pallet.number) else return false
+  if pallet.measured is none or pallet.measured != was.measured { return false }
+
+  load = after.rows_at(pallet.number)
+  if load.is_empty() { return false }
+  Outline.of(pallet.base) != Outline.of(was.base)
+    or count_by_size(load) != count_by_size(before.rows_at(pallet.number))
+}
+
+fn count_by_size(load: [Row]) -> Map<Outline, Int> {
+  var counts = Map<Outline, Int>()
+  for row in load {
+    counts.get_or_insert(Outline.of(row.carton.size), 0) += row.numbers.count()
+  }
+
+  counts
 }
 
 // Says what a change does to the freight, or nothing if there's no carrier.
