@@ -135,6 +135,13 @@ test "a move is refused if its cartons or its pallet don't exist" {
   expect desk.press("{clear}loose{up}{clear}19-20{save}").contains("cartons 19-20 are not listed")
 }
 
+test "retyping a pallet's cartons in another order doesn't fetch a duplicate" {
+  var desk = desk_with_cartons()
+  _ = desk.press("p\r{clear}1-9\r120x100x15cm\r20kg\r\r2a3\rlid 1\r1x1x1m\r1kg\r")
+  _ = desk.press("3e{clear}6-9, 1-5{save}")
+  expect places(desk) == "1-9 P1, 3 loose, 10-18 loose"
+}
+
 test "two pallets can't have one number" {
   var desk = desk_with_cartons()
   expect desk.press("p\r\r120x100x15cm\r20kg\r\rp{clear}p1{save}")
