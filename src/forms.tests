@@ -19,6 +19,22 @@ test "a row's or a pallet's form that's saved as it was opened changes nothing" 
   expect_no_change(edit_pallet(whole, pallet), whole)
 }
 
+test "a pallet's form moves nothing if it names the same cartons, however they're written" (
+  first: Span,
+  others: List<Span>,
+) {
+  ranges = [first] + others
+  typed = spans.describe(ranges)
+  var whole = samples.shipment("MUG 240", samples.rows("1-999999"))
+  _ = whole.put_pallet(samples.pallet(1))
+  whole.move(ranges, 1)
+  for duplicate in samples.rows(typed, "LID 1") { _ = whole.add_row(duplicate) }
+
+  var form = edit_pallet(whole, whole.pallets[0])
+  form.entries[0] = Entry { field: :load, text: typed }
+  expect_no_change(form, whole)
+}
+
 test "the carrier's form that's saved as it was opened changes nothing" (
   carrier: Carrier,
   tier: Break,

@@ -163,7 +163,8 @@ fn Session.change(edit self, step: Step) {
     :reload(line, ranges) => {
       number = @select_pallet(line) else return
       @fill("e", [text_of(ranges)])
-      if text_of(ranges) == @model.numbers_at(number) or not @model.can_move(ranges) { return }
+      on_it = Set.of(@model.cartons_at(number).map(carton => carton.number))
+      if Set.of(numbers_in(ranges)) == on_it or not @model.can_move(ranges) { return }
       @model.unload(number)
       @model.move(ranges, number)
     }
