@@ -262,7 +262,8 @@ fn Form.put_pallet(self, edit change: Change, number: PalletNumber) {
   })
 
   // Loading the same numbers again would also fetch any duplicates of them from elsewhere.
-  if spans.describe(load) == cartons.describe_numbers(shipment.rows_at(number)) { return }
+  on_it = shipment.rows_at(number).map(row => row.numbers)
+  if spans.merged(load) == spans.merged(on_it) { return }
   shipment.unload(number)
   shipment.move(load, number)
 }
