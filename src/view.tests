@@ -53,6 +53,13 @@ test "the checks follow each change" {
   expect desk.press("1").contains("MUG 240 240 ✓ matched")
 }
 
+test "a code that's pasted with a no-break or a zero-width space still matches the invoice" {
+  var desk = Desk.new()
+  (code, contents) = each(("MUG", "MUG\u{a0}x 24"), ("MUG\u{200b}", "MUG x 24"))
+  expect desk.press("a{code}\r\r24\r2a1\r{contents}\r40x30x25cm\r4kg\r")
+    .contains("✓ Every quantity matches")
+}
+
 test "findings that don't fit are on a tab of their own" {
   var desk = Desk.new()
   expect desk.press("2a2,4,6\rmug 1\r1x1x1m\r1kg\r")
