@@ -21,7 +21,8 @@
 
 ## Other rules
 - A product is known by its code, which is one word with no commas. The letters a to z are put in
-  capitals.
+  capitals. Any kind of space counts as a space, and invisible characters are dropped. Others that
+  only look alike, such as a hyphen and an en dash, make different codes.
 - A quantity is a whole number from 1 to 999,999,999.
 - Numbers are typed without commas, since 1,200 means 1.2 to some suppliers.
 - A size or a weight always needs its unit. A side is from 1 mm to 20 m, and a weight from 1 g to

@@ -1,5 +1,4 @@
 // The rows of the packing table. Each is a run of cartons that are packed alike.
-import unicode
 import ./invoice { Product, Quantity }
 import ./spans { Span }
 import ./typed { Refusal }
@@ -44,7 +43,7 @@ pub fn describe_contents(contents: [Item]) -> Text {
 pub fn parse_contents(text: Str) -> Contents {
   var items = List<Item>()
   for part in text.split(',') {
-    item = parse_item(unicode.trim(part))
+    item = parse_item(typed.as_seen(part))
     if items.any(earlier => earlier.product == item.product) {
       fail Refusal { message: "{item.product} is named twice." }
     }

@@ -1,3 +1,5 @@
+import unicode
+
 fn every_char_where(is_wanted: fn(Char) -> Bool) -> List<Char> {
   var found = List<Char>()
   for code in 0..=0x10_ffff {

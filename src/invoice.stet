@@ -1,5 +1,4 @@
 // Products, and the quantities of them that the invoice bills for.
-import unicode
 import ./typed { Refusal }
 
 const max_quantity = 999_999_999
@@ -18,7 +17,7 @@ fn is_product_code(code: Str) -> Bool {
 }
 
 pub fn parse_product(text: Str) -> Product {
-  Product.of(unicode.trim(text).upper_ascii())
+  Product.of(typed.as_seen(text).trim().upper_ascii())
     else fail Refusal { message: "A product's code is one word with no commas, such as MUG-01." }
 }
 

@@ -1,7 +1,21 @@
-// Reading the numbers that the clerk types, and telling her why something was refused.
+// Reading what the clerk types, and telling her why something was refused.
+import unicode
 
 // The message is a sentence for the clerk.
 pub data Refusal { message: Text }
+
+// Text that's pasted from a document can have unusual spaces, which this makes plain, and
+// characters that she can't see, which it drops.
+pub fn as_seen(text: Str) -> Text {
+  var seen = ""
+  for c in text.chars {
+    if not unicode.is_default_ignorable(c) {
+      seen.push_char(if c.is_space() { ' ' } else { c })
+    }
+  }
+
+  seen
+}
 
 pub fn whole_number(text: Str, smallest: Int, largest: Int) -> Int {
   claim if succeeds { smallest <= result <= largest }
