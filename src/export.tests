@@ -56,6 +56,10 @@ test "a spreadsheet won't run a description, or drop a code's zeros" {
   expect csv_lines(PackingList.draft(whole)).has("'007|'=1+1|1|0")
 }
 
+test "a spreadsheet won't take a product's code for a date" {
+  expect csv_lines(PackingList.draft(samples.shipment("DEC-01 1", []))).has("'DEC-01||1|0")
+}
+
 test "the plain text has the same cells as the spreadsheet" {
   var whole = sample()
   whole.details = shipment.Details { invoice_number: "INV-7", shipper: "Acme", consignee: "Lim" }
