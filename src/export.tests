@@ -60,6 +60,34 @@ test "a spreadsheet won't take a product's code for a date" {
   expect csv_lines(PackingList.draft(samples.shipment("DEC-01 1", []))).has("'DEC-01||1|0")
 }
 
+// Exports a list that has this text wherever she can type one, and returns those cells.
+fn exported_as(text: Str) -> List<Text> {
+  var whole = samples.shipment("{text} 1", samples.rows("1", "{text} 1"))
+  whole.invoice[0].description = text
+  whole.details = shipment.Details { invoice_number: text, shipper: text, consignee: text }
+  csv.rows(to_csv(PackingList.draft(whole)), ',')
+    .flat_map(cells => cells.map(cell => cell.upper_ascii()))
+    .filter(cell => cell.ends_with(text.upper_ascii()))
+}
+
+test "any text that's a month with a day or a year is marked, wherever it is" {
+  months =
+    "January February March April May June July August September Sept October November December"
+  for month in months.words() {
+    for name in [month, month[..3]] {
+      for text in ["{name}-01", "{name}12", "7-{name}", "{name}/2027", "31-{name}-27", "{name}.5"] {
+        expect exported_as(text) == List.filled(6, "'{text.upper_ascii()}")
+      }
+    }
+  }
+}
+
+// A spreadsheet shows the mark, so it mustn't be on every code.
+test "an ordinary code isn't marked" {
+  text = each("MUG-01", "DECAL-01", "MAY", "MAR-12B", "INV-JAN-27")
+  expect exported_as(text) == List.filled(6, "{text}")
+}
+
 test "the plain text has the same cells as the spreadsheet" {
   var whole = sample()
   whole.details = shipment.Details { invoice_number: "INV-7", shipper: "Acme", consignee: "Lim" }
