@@ -56,3 +56,5 @@
   unsaved at the end is printed.
 - The export is metric. It gives the chargeable weight but no prices, since the consignee sees it.
   A draft can be exported, and says that it's a draft and what's wrong with it.
+- In the CSV, a ' is put before a text that a spreadsheet would run or change, such as =1+1, 007 or
+  DEC-01. Only English months are known.

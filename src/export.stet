@@ -227,18 +227,36 @@ fn Section.with_header(self) -> List<List<Text>> {
   [header] + @lines
 }
 
+const months =
+  "january february march april may june july august september october november december"
+
+// Says whether a cell is a month's name with nothing but numbers around it, as DEC-01 is.
+fn names_a_month(cell: Str) -> Bool {
+  name = cell.trim_chars(ascii_set("0123456789-/., ")).lower_ascii()
+  name.size >= 3 and months.words().any(month => month.starts_with(name))
+}
+
+// Only :codes keeps a spreadsheet from turning DEC-01 into a date, but it would put a visible mark
+// on MUG-01 too, so it's chosen cell by cell.
+fn format_for(column: Column, cell: Str) -> csv.ColumnFormat {
+  match column {
+    :number(_) => :general
+    :words(_) => if names_a_month(cell) { :codes } else { :words }
+  }
+}
+
+fn csv_line(columns: [Column], cells: [Text]) -> Text {
+  formats = List.filled_by(cells.size, at => format_for(columns[at], cells[at]))
+  var writer = csv.Writer.for_people(',', formats)
+  writer.write_row(cells)
+  writer.take_text()
+}
+
 pub fn to_csv(list: PackingList) -> Text {
   blocks = sections(list).map(section => {
-    formats = section.columns.map(column => if column is :words(_) {
-      csv.ColumnFormat.words
-    } else {
-      csv.ColumnFormat.general
-    })
-
-    var writer = csv.Writer.for_people(',', formats)
-    writer.write_row([section.title])
-    for line in section.with_header() { writer.write_row(line) }
-    writer.take_text()
+    var block = csv_line([:words("Title")], [section.title])
+    for line in section.with_header() { block += csv_line(section.columns, line) }
+    block
   })
 
   // Excel needs the byte-order mark to read the file as UTF-8.
