@@ -35,6 +35,15 @@ test "cartons are listed in order, in the units that they came in" {
     and desk.app.selected == 0
 }
 
+fn spare_parts(count: Size) -> Text {
+  List.filled_by(count, at => "SPARE-PART-{at} x 12").join(", ")
+}
+
+test "a carton of many products doesn't push the table off the screen" {
+  var desk = Desk.new()
+  expect desk.press("2a1\r{spare_parts(60)}\r1x1x1m\r1kg\r").contains("1x1x1 m 1 kg 1 loose")
+}
+
 test "editing a row's numbers can split it" {
   var desk = Desk.new()
   _ = desk.press("2a1-10\rmug 24\r40x30x25cm\r12.5kg\re{clear}7-10, 1-5{save}")
