@@ -1,6 +1,7 @@
 import ./cartons
 import ./helpers { Desk, clear, down, escape, save, up }
 import ./packing_list { PackingList }
+import ./samples
 import ./shipment { Shipment }
 
 test "an invoice line is added, edited and deleted" {
@@ -42,6 +43,22 @@ fn spare_parts(count: Size) -> Text {
 test "a carton of many products doesn't push the table off the screen" {
   var desk = Desk.new()
   expect desk.press("2a1\r{spare_parts(60)}\r1x1x1m\r1kg\r").contains("1x1x1 m 1 kg 1 loose")
+}
+
+type Products = Int where 1 <= it <= 100
+type ScreenRows = Int where 24 <= it <= 60
+
+test "whatever a carton holds, she sees its row and two more, the freight and the keys" (
+  products: Products,
+  rows: ScreenRows,
+) {
+  var whole =
+    samples.shipment("MUG 1", samples.rows("1, 3, 5", spare_parts(products), gross: "14kg"))
+  whole.carrier = samples.airline()
+  var desk = Desk { app: App.new(PackingList.draft(whole)), session: ui.Session.new((80, rows)) }
+  screen = desk.press("2e{save}")
+  expect screen.count("14 kg 14 loose") == 3 and screen.contains("1: SPARE-PART-0 x 12")
+  expect screen.contains("Booked as 45 kg") and screen.contains("q quit")
 }
 
 test "editing a row's numbers can split it" {
