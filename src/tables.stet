@@ -17,9 +17,24 @@ const carton_columns = [
   ui.TableColumn { title: "On", width: :fixed(5) },
 ]
 
+// The header and three rows.
+const least_table_height = 4
+
 pub fn carton_table(app: App) -> Size {
+  var selected = app.selected
+  ui.with_size((_, height) => {
+    selected = carton_rows(app)
+    row = app.list.shipment.rows.get(selected) else return
+    room = max(height - least_table_height, 0)
+    ui.column(height: :at_most(room), () => ui.text(carton_detail(row), style: styles.muted))
+  })
+
+  selected
+}
+
+fn carton_rows(app: App) -> Size {
   rows = app.list.shipment.rows
-  selected = ui.table_list("cartons", carton_columns, rows.size, app.selected, (index, column) => {
+  ui.table_list("cartons", carton_columns, rows.size, app.selected, (index, column) => {
     row = rows[index]
     if column == 0 and app.review.numbering.duplicates.any(span => span.overlaps(row.numbers)) {
       ui.label("✗ {row.numbers.text()}", style: styles.bad)
@@ -27,9 +42,6 @@ pub fn carton_table(app: App) -> Size {
       ui.label(carton_cell(row, column), align: carton_columns[column].align)
     }
   })
-
-  if rows.get(selected) is some(row) { ui.text(carton_detail(row), style: styles.muted) }
-  selected
 }
 
 fn carton_cell(row: Row, column: Size) -> Text {
