@@ -46,6 +46,9 @@ pub fn App.new(take list: PackingList) -> App {
 
 // Every change to the shipment goes through here.
 fn App.commit(edit self, take shipment: Shipment) {
+  claim if old @list.is_final { @list == old @list } else { @list.shipment == shipment }
+  claim @list == old @list or @saving is :due
+
   if @list.is_final { return @refuse_as_final() }
   @notice = review.effect(@list.shipment, shipment)
   if shipment != @list.shipment { @advance_to(PackingList.draft(shipment)) }

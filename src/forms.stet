@@ -181,6 +181,8 @@ fn Form.read<T: Owned>(self, field: Field, parse: fn(Str) -> T fails Refusal) ->
 
 // Returns what saving this form would do.
 pub fn Form.change_to(self, shipment: Shipment) -> Change {
+  claim if succeeds and @purpose is :move { @asks_for_move(shipment, result.shipment) }
+
   var change = Change { shipment }
   match @purpose {
     :invoice_line(index) => @put_invoice_line(edit change, index)
@@ -268,15 +270,15 @@ fn Form.put_pallet(self, edit change: Change, number: PalletNumber) {
   shipment.move(load, number)
 }
 
+// Says whether the move that's typed in this form is all that has happened to the cartons.
+spec fn Form.asks_for_move(self, before: Shipment, after: Shipment) -> Bool {
+  ranges = spans.parse(@text(:moving)) catch _ { return false }
+  destination = parse_place(@text(:destination), before) catch _ { return false }
+  regroup.is_move(before.rows, after.rows, ranges, destination)
+}
+
 fn Form.move(self, edit shipment: Shipment) {
-  claim if succeeds {
-    regroup.is_move(
-      old shipment.rows,
-      shipment.rows,
-      spans.parse(@text(:moving)),
-      parse_place(@text(:destination), old shipment),
-    )
-  }
+  claim if succeeds { @asks_for_move(old shipment, shipment) }
 
   ranges = @read(:moving, text => parse_listed(text, shipment))
   destination = @read(:destination, text => parse_place(text, shipment))

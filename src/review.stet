@@ -69,7 +69,9 @@ pub fn Review.of(shipment: Shipment) -> Review {
   // She's shown an error exactly when the list can't be final.
   claim (result.count(:error) == 0) == is_ready(shipment)
 
-  // She's never told that all is well while a pallet is quoted for less space than it fills.
+  // She's never told that all is well while there's a gap, or while a pallet is quoted for less
+  // space than it fills.
+  claim if result.findings.is_empty() { result.numbering.gaps.is_empty() }
   claim if result.findings.is_empty() {
     every pallet in shipment.pallets { pallet.is_measured_in_full(shipment.load_of(pallet)) }
   }
@@ -128,6 +130,7 @@ fn errors(shipment: Shipment, review: Review) -> List<Finding> {
 
 fn warnings(review: Review) -> List<Finding> {
   claim every finding in result { finding.severity is :warning }
+  claim result.size >= review.numbering.gaps.size
   claim if result.is_empty() {
     every loaded in review.pallets { not loaded.is_measured_too_small }
   }
