@@ -7,6 +7,21 @@
 - **Does the carrier bill at the next weight break when that's cheaper?** The spec doesn't say. The
   charge uses the break that the chargeable weight has reached, and the screen points out a cheaper
   one above it.
+- **Must a carrier that bills in whole pounds be matched exactly?** Today it isn't. A step of 1 lb
+  is 454 g, so a piece can be billed a whole step short, or miss a break. 22.7 kg is billed as 50 lb
+  and not 51, and 999.5 lb doesn't get the rate for 1000 lb. An exact step alone would be worse,
+  since four cartons of 25 lb, each rounded to the gram, would be billed as 101 lb. So it depends on
+  the next question.
+- **Should the freight come from the printed figures, or from unrounded ones?** It comes from each
+  piece's whole grams and cm³, so that the export adds up and its chargeable weight is never below
+  its totals. That can cost a step: 48 cartons of 12.5x12.5x10 cm at 6000 are charged as 13 kg and
+  not 12.5. Unrounded figures would mend that, but could disagree with the printed ones.
+- **Should an export be removed or rewritten when the list changes?** It's left as it is until x is
+  pressed, since it may be the only record of what was sent. So a file can say FINAL after the list
+  has been reopened and changed.
+- **Should a pallet's size ever stop a list from being final?** It doesn't, even if it's flagged as
+  too small, was measured before the load changed, or is only estimated. An estimate has no limit
+  on its height, and gets no warning at 11 m.
 
 ## Rules that must always hold
 1. Every carton is on one pallet or stands loose. Regrouping never loses a carton, repeats one, or
@@ -24,7 +39,8 @@
   capitals. Any kind of space counts as a space, and invisible characters are dropped. Others that
   only look alike, such as a hyphen and an en dash, make different codes.
 - A quantity is a whole number from 1 to 999,999,999.
-- Numbers are typed without commas, since 1,200 means 1.2 to some suppliers.
+- Numbers are typed without commas, since 1,200 means 1.2 to some suppliers. Among carton numbers a
+  comma always separates, so 1-1,200 is cartons 1 and 200.
 - A size or a weight always needs its unit. A side is from 1 mm to 20 m, and a weight from 1 g to
   50,000 kg, with up to three decimals. The limits apply after it's converted and rounded.
 - Each side is converted to the nearest 0.1 mm, and each piece's weight to the nearest gram. A

@@ -44,20 +44,26 @@ rule out a stop, as on an overflow.
 - **A final list** has every product's quantity exactly as invoiced, and no carton number twice,
   even if its file was edited by hand. Any such list that has a carton can be made final, and the
   checks find an error exactly when it can't.
-- **The gaps and duplicates** that are found are exactly those in the carton numbers.
-- **Each row of cartons** stands loose or is on exactly one pallet. When the move form is accepted,
-  the cartons in all of its ranges go to the destination, the others stay where they were, and none
-  is lost, repeated or altered. Removing a pallet sets its cartons loose, and moves no others. That
-  a valid move is accepted is only tested, and so is what the other forms do to cartons.
+- **The gaps and duplicates** that are found are exactly those in the carton numbers, and the
+  checks are never clear while there's one.
+- **Each row of cartons** stands loose or is on exactly one pallet. In the move form's answer, the
+  cartons in all of its ranges are at the destination, the others stay where they were, and none is
+  lost, repeated or altered. Removing a pallet sets its cartons loose, and moves no others. That a
+  valid move is accepted and handed to the list is only tested, and so is what the other forms do.
+- **A change that's handed to the list** is refused if the list is final. Otherwise it's made, and
+  marked to be saved.
 - **Each side and weight** is converted to the nearest 0.1 mm or gram, by the definitions of the
   inch and the pound. A piece's volume is the product of its sides, rounded up to a whole cm³.
 - **The actual weight** counts each carton once, whatever it holds, and each loaded pallet once.
 - **The volume** counts each loose carton once, and each loaded pallet once at its measured size,
   or else at its estimated one. An estimate is never less than the space that the pallet and its
-  cartons fill. What it comes to is only tested.
+  cartons fill, and the checks are never clear while a measured size is. What an estimate comes to
+  is only tested, and so is that a true measurement isn't flagged.
 - **The chargeable weight** is the first of the carrier's steps that covers both the actual weight
   and the equivalent of the volume. Piece by piece, it's the sum of that for each loose carton and
   each loaded pallet. Either way, it's never below the shipment's weight, actual or by volume.
+  A step is first rounded to the gram, so **with a step in lb or oz the carrier's bill can differ**
+  by a step for each piece, or by a break. NOTES.md has examples.
 - **The price** is the chargeable weight at the rate of the heaviest break that it has reached, or
   else the base rate, to the nearest cent. It's at least the minimum, unless nothing is shipped. A
   heavier break is picked out exactly when booking at it costs less, and it's the cheapest of them.
@@ -76,6 +82,7 @@ rule out a stop, as on an overflow.
   and terms, its columns add up, its totals are those of what was entered, and it gives away no
   price.
 - **A pallet's estimated size,** against stacking its cartons one at a time.
+- **The reminder to measure a pallet again,** for generated changes to what's on it.
 - **Saving and undo.** A save is tried with a crash, a power cut or a bad disk partway through.
 - **The largest list:** 999,999 cartons in 5,000 rows on 500 pallets, through the built program.
 
