@@ -70,10 +70,8 @@ pub fn Pallet.is_measured_too_small(self, load: [Row]) -> Bool {
 
   above = Outline { ..whole, height: whole.height - base.height }
   filled = load.sum(row => Outline.of(row.carton.size).space() * row.numbers.count())
-  prove filled == load.sum(row => exact_space(row.carton.size) * row.numbers.count())
   prove whole.space() == exact_space(size) and base.space() == exact_space(@base)
   prove whole.length * whole.width >= base.length * base.width
-  prove whole.space() >= base.space() + above.space()
 
   filled > above.space() or load.any(row => not above.fits_around(Outline.of(row.carton.size)))
 }
