@@ -1,12 +1,6 @@
 # Notes
 
 ## Open questions
-- **Should a gap in the carton numbers stop a list from being final?** The spec only says that gaps
-  are flagged. A supplier may withdraw a carton that's already numbered, so a gap is a warning,
-  which the export repeats. A duplicate does stop it, since that carton isn't in one place.
-- **Does the carrier bill at the next weight break when that's cheaper?** The spec doesn't say. The
-  charge uses the break that the chargeable weight has reached, and the screen points out a cheaper
-  one above it.
 - **Must a carrier that bills in whole pounds be matched exactly?** Today it isn't. A step of 1 lb
   is 454 g, so a piece can be billed a whole step short, or miss a break. 22.7 kg is billed as 50 lb
   and not 51, and 999.5 lb doesn't get the rate for 1000 lb. An exact step alone would be worse,
@@ -16,12 +10,6 @@
   piece's whole grams and cm³, so that the export adds up and its chargeable weight is never below
   its totals. That can cost a step: 48 cartons of 12.5x12.5x10 cm at 6000 are charged as 13 kg and
   not 12.5. Unrounded figures would mend that, but could disagree with the printed ones.
-- **Should an export be removed or rewritten when the list changes?** It's left as it is until x is
-  pressed, since it may be the only record of what was sent. So a file can say FINAL after the list
-  has been reopened and changed.
-- **Should a pallet's size ever stop a list from being final?** It doesn't, even if it's flagged as
-  too small, was measured before the load changed, or is only estimated. An estimate has no limit
-  on its height, and gets no warning at 11 m.
 
 ## Rules that must always hold
 1. Every carton is on one pallet or stands loose. Regrouping never loses a carton, repeats one, or
@@ -33,6 +21,9 @@
    the carrier's step.
 6. The totals on an exported list are exactly the sums of its lines.
 7. What I've entered isn't lost, and a file that can't be read is never written over.
+8. The checks are never clear while a loaded pallet's measured size belongs to another load.
+9. Only x ever writes the exported files, and nothing removes them. They may be the only record of
+   what was sent.
 
 ## Other rules
 - A product is known by its code, which is one word with no commas. The letters a to z are put in
@@ -52,7 +43,8 @@
 - Weight and volume are compared for the whole shipment, or for each piece if the carrier's terms
   say so. The charge is rounded to the nearest cent, and is at least the carrier's minimum.
 - A divisor with no unit is in cm³/kg, but one below 1000 has to name its unit. Rates are per kg.
-- A cheaper, heavier break is priced as it would be billed, with its weight rounded up to the step.
+- The charge is at the break that's reached. A cheaper, heavier one is only pointed out, and is
+  priced as it would be billed, with its weight rounded up to the step.
 - Moving part of a row splits it. After a move, neighboring rows that are alike and in the same
   place become one.
 - Moving a duplicated number moves every carton that has it. Saving a pallet's form with the same
@@ -63,8 +55,15 @@
   one leaves its cartons loose.
 - A measured size gets a warning unless it covers the empty pallet, and the space above that has
   room for each carton, with any side up, and for the volume of them all.
-- A measured size is kept when the pallet's load changes. The clerk is reminded to update it, once,
-  after a change to the empty pallet's size or to how many cartons of each size are on it.
+- A measured size belongs to the load with which it was last entered or confirmed. A load is the
+  empty pallet's size and how many cartons of each size are on it, with sides to the nearest 0.1 mm.
+- While the load differs, the size is still used, and the checks and the export warn of it, even
+  after a restart. An empty pallet is only said to be empty. A change of load that leaves a size out
+  of date also brings a reminder, once.
+- That warning goes when the old load is back, when the size is changed or cleared, or when it's
+  confirmed by saving the pallet's form without changing the load. Confirming can be undone.
+- A measured size that was saved without its load, as by an earlier version, opens as confirmed.
+- A gap is only a warning, and no pallet's size stops a list from being final. A duplicate does.
 - A list with no cartons can't be final. A final one can't be changed until it's reopened.
 - Undo goes back through the last 100 changes since the program was started.
 - Only one run at a time can have a shipment's folder open.
@@ -72,5 +71,8 @@
   unsaved at the end is printed.
 - The export is metric. It gives the chargeable weight but no prices, since the consignee sees it.
   A draft can be exported, and says that it's a draft and what's wrong with it.
+- While either exported file exists and differs from what x would write now, or can't be read,
+  every tab says that the export is out of date. That's judged at the start, and after each change,
+  undo or export. It isn't one of the checks, so it's never exported and doesn't stop a final list.
 - In the CSV, a ' is put before a text that a spreadsheet would run or change, such as =1+1, 007 or
   DEC-01. Only English months are known.
