@@ -1,0 +1,65 @@
+// The freight that she's shown, against what the carrier would bill.
+import ./helpers { Desk, clear, save }
+
+// At 5.00 a kg, with no minimum.
+fn agreed(
+  divisor: Str = "139 in3/lb",
+  step: Str = "1 lb",
+  breaks: Str = "",
+  basis: Str = "shipment",
+) -> Desk {
+  var desk = Desk.new()
+  _ = desk.press("c{divisor}\r5\r{breaks}\r\r\r{clear}{step}\r{clear}{basis}{save}")
+  desk
+}
+
+fn Desk.pack(edit self, count: Int, gross: Str, size: Str = "10x10x10 in") -> Text {
+  @press("2a1-{count}\rA x 1\r{size}\r{gross}\r")
+}
+
+test "cartons that weigh whole pounds are charged as those pounds" {
+  var hundred = agreed(), four = agreed()
+  screen = hundred.pack(100, "20 lb")
+  expect screen.contains("Chargeable 907.185 kg at 5.00 a kg = SGD 4,535.93")
+  expect screen.contains("By volume 326.325 kg") and screen.contains("Actual 907.2 kg")
+  expect four.pack(4, "25 lb").contains("Chargeable 45.359 kg at 5.00 a kg = SGD 226.80")
+}
+
+test "22.7 kg is just over 50 lb, so it's charged as 51" {
+  var desk = agreed()
+  expect desk.pack(1, "22.7 kg").contains("Chargeable 23.133 kg at 5.00 a kg = SGD 115.67")
+}
+
+test "999.5 lb reaches a break at 1000 lb" {
+  var desk = agreed(breaks: "1000 lb: 4.00")
+  screen = desk.pack(1, "999.5 lb")
+  expect screen.contains("Chargeable 453.592 kg at 4.00 a kg = SGD 1,814.37")
+  expect not screen.contains("Booked as")
+}
+
+test "a cheaper break in pounds is priced at those pounds" {
+  var desk = agreed(breaks: "300 lb: 4.00")
+  screen = desk.pack(1, "290 lb")
+  expect screen.contains("Chargeable 131.542 kg at 5.00 a kg = SGD 657.71")
+  expect screen.contains("Booked as 300 lb, it would cost only SGD 544.31.")
+}
+
+test "a piece that's exactly 24 lb by volume stays on that step" {
+  var desk = agreed(divisor: "166 in3/lb", basis: "piece")
+  expect desk.pack(10, "2 lb", size: "20.75x16x12 in")
+    .contains("Chargeable 108.862 kg piece by piece, at 5.00 a kg = SGD 544.31")
+}
+
+test "parts of a cubic centimeter don't add up to a step" {
+  var desk = agreed(divisor: "6000", step: "0.5 kg")
+  screen = desk.pack(48, "100 g", size: "12.5x12.5x10 cm")
+  expect screen.contains("By volume 12.5 kg")
+  expect screen.contains("Chargeable 12.5 kg at 5.00 a kg = SGD 62.50")
+}
+
+test "a part of a gram over a step is charged as the next" {
+  var desk = agreed(divisor: "6000", step: "0.5 kg")
+  screen = desk.pack(1, "2.205 lb", size: "10x10x10 cm")
+  expect screen.contains("Actual 1 kg")
+  expect screen.contains("Chargeable 1.5 kg at 5.00 a kg = SGD 7.50")
+}
