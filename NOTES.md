@@ -1,15 +1,7 @@
 # Notes
 
 ## Open questions
-- **Must a carrier that bills in whole pounds be matched exactly?** Today it isn't. A step of 1 lb
-  is 454 g, so a piece can be billed a whole step short, or miss a break. 22.7 kg is billed as 50 lb
-  and not 51, and 999.5 lb doesn't get the rate for 1000 lb. An exact step alone would be worse,
-  since four cartons of 25 lb, each rounded to the gram, would be billed as 101 lb. So it depends on
-  the next question.
-- **Should the freight come from the printed figures, or from unrounded ones?** It comes from each
-  piece's whole grams and cm³, so that the export adds up and its chargeable weight is never below
-  its totals. That can cost a step: 48 cartons of 12.5x12.5x10 cm at 6000 are charged as 13 kg and
-  not 12.5. Unrounded figures would mend that, but could disagree with the printed ones.
+None.
 
 ## Rules that must always hold
 1. Every carton is on one pallet or stands loose. Regrouping never loses a carton, repeats one, or
@@ -17,8 +9,8 @@
 2. Every gap and every duplicate in the carton numbers is flagged, and nothing else is.
 3. A carton's weight is counted once, however many products it holds.
 4. A list is never final unless every product's quantity exactly matches the invoice.
-5. The chargeable weight is the greater of the actual weight and the volume weight, rounded up to
-   the carrier's step.
+5. The chargeable weight is the first of the carrier's true steps that covers the true weight and
+   volume weight, whatever units were typed, up to the largest list.
 6. The totals on an exported list are exactly the sums of its lines.
 7. What I've entered isn't lost, and a file that can't be read is never written over.
 8. The checks are never clear while a loaded pallet's measured size belongs to another load.
@@ -34,9 +26,16 @@
   comma always separates, so 1-1,200 is cartons 1 and 200.
 - A size or a weight always needs its unit. A side is from 1 mm to 20 m, and a weight from 1 g to
   50,000 kg, with up to three decimals. The limits apply after it's converted and rounded.
-- Each side is converted to the nearest 0.1 mm, and each piece's weight to the nearest gram. A
-  half rounds up. A piece's volume is rounded up to a whole cm³. Totals are exact sums of those.
-- The carrier's step and breaks are converted to the nearest gram too, so a step of 1 lb is 454 g.
+- For printing, each side is converted to the nearest 0.1 mm, and each piece's weight to the nearest
+  gram. A half rounds up. A piece's volume is rounded up to a whole cm³. The totals and the actual
+  weight are exact sums of those.
+- The freight comes from the sizes, weights, step and breaks exactly as typed, and from a pallet's
+  estimated size as it's shown. Nothing is rounded before the carrier's step. So the chargeable
+  weight can be slightly below the printed actual weight.
+- A break is reached when the exact chargeable weight is at least the break. Two breaks are refused
+  as the same only if their weights are exactly equal.
+- The volume weight and the chargeable weight are shown to the nearest gram, halves up. The price is
+  the kilograms that are shown times the rate.
 - Carton numbers run from 1 to 999,999, with no letters. Each range that's typed becomes a row.
 - The weight that's entered is one carton's gross weight. Net weights aren't kept.
 - A product may be on several invoice lines, which are added up.

@@ -52,21 +52,22 @@ rule out a stop, as on an overflow.
   valid move is accepted and handed to the list is only tested, and so is what the other forms do.
 - **A change that's handed to the list** is refused if the list is final. Otherwise it's made, and
   marked to be saved.
-- **Each side and weight** is converted to the nearest 0.1 mm or gram, by the definitions of the
+- **Each side and weight** is printed to the nearest 0.1 mm or gram, by the definitions of the
   inch and the pound. A piece's volume is the product of its sides, rounded up to a whole cm³.
-- **The actual weight** counts each carton once, whatever it holds, and each loaded pallet once.
+- **The actual weight** adds up those grams. It counts each carton once, whatever it holds, and each loaded pallet once.
 - **The volume** counts each loose carton once, and each loaded pallet once at its measured size,
   or else at its estimated one. An estimate is never less than the space that the pallet and its
   cartons fill, and the checks are never clear while a measured size is. What an estimate comes to
   is only tested, and so is that a true measurement isn't flagged.
-- **The chargeable weight** is the first of the carrier's steps that covers both the actual weight
-  and the equivalent of the volume. Piece by piece, it's the sum of that for each loose carton and
-  each loaded pallet. Either way, it's never below the shipment's weight, actual or by volume.
-  A step is first rounded to the gram, so **with a step in lb or oz the carrier's bill can differ**
-  by a step for each piece, or by a break. NOTES.md has examples.
-- **The price** is the chargeable weight at the rate of the heaviest break that it has reached, or
-  else the base rate, to the nearest cent. It's at least the minimum, unless nothing is shipped. A
-  heavier break is picked out exactly when booking at it costs less, and it's the cheapest of them.
+- **The chargeable weight** is the first of the carrier's steps that covers both the true weight
+  and the equivalent of the true volume. The sizes, the weights and the step count exactly as typed,
+  in any unit, and a pallet that isn't measured counts at its estimate. Piece by piece, it's the sum
+  of that for each loose carton and each loaded pallet. Either way, it's never below the shipment's
+  true weight, actual or by volume. It and the weight by volume are shown to the nearest gram.
+- **The price** is the chargeable weight as it's shown, at the rate of the heaviest break that the
+  exact one has reached, or else the base rate, to the nearest cent. It's at least the minimum,
+  unless nothing is shipped. A heavier break is picked out exactly when booking at it costs less,
+  and it's the cheapest of them.
 - **The totals, the quote and the checks** that the screen is given are those of the list as it is
   now, after any change or undo.
 - **Nothing is saved** as shipment.json until a lock has been taken, and the file has been read and
@@ -81,6 +82,8 @@ rule out a stop, as on an overflow.
 - **The export.** Its lines are compared with that plain version's. For generated sizes, weights
   and terms, its columns add up, its totals are those of what was entered, and it gives away no
   price.
+- **That the freight's sums don't overflow,** against a bill in integers of any size, up to a draft
+  that lists every carton number a hundred times at the largest size.
 - **A pallet's estimated size,** against stacking its cartons one at a time.
 - **The reminder to measure a pallet again,** for generated changes to what's on it.
 - **Saving and undo.** A save is tried with a crash, a power cut or a bad disk partway through.

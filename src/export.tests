@@ -136,18 +136,24 @@ fn shipped_pieces(rows: [Row], measured: Dimensions) -> List<Pieces> {
     count: row.numbers.count(),
     weight: row.carton.gross.grams(),
     volume: row.carton.size.volume(),
+    exact_weight: row.carton.gross.picograms(),
+    exact_volume: row.carton.size.attoliters(),
   })
 
   for number in 1..=2 {
     load = rows.filter(row => row.pallet == number)
     if load.is_empty() { continue }
+    estimate = samples.pallet(1).estimate(load)
     pieces.push(Pieces {
       count: 1,
       weight: 20_000 + load.sum(row => row.carton.gross.grams() * row.numbers.count()),
-      volume: if number == 1 {
-        samples.pallet(1).estimate(load).volume()
+      volume: if number == 1 { estimate.volume() } else { measured.volume() },
+      exact_weight: 20_000_000_000_000_000
+        + load.sum(row => row.carton.gross.picograms() * row.numbers.count()),
+      exact_volume: if number == 1 {
+        estimate.height * estimate.length * estimate.width * 1_000_000_000
       } else {
-        measured.volume()
+        measured.attoliters()
       },
     })
   }

@@ -94,7 +94,7 @@ fn product_lines(model: Model) -> List<Text> {
 fn chargeable_lines(model: Model) -> List<Text> {
   terms = model.terms else return []
   total = model.total()
-  grams = [total.grams, terms.by_volume(total.volume), model.chargeable(terms)]
+  grams = [total.grams, terms.by_volume(total), model.chargeable(terms)]
   ["{terms.divisor}|{terms.basis}|{grams.map(kilograms).join("|")}"]
 }
 

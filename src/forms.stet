@@ -21,7 +21,7 @@ pub table Field  | label: Str       | hint: Str {
   gross          | "Weight of each" | "One whole carton's gross weight in g, kg, lb or oz, such as 12.5 kg."
   divisor        | "Divisor"        | "From the carrier's quote, such as 6000, 5000 or 139 in3/lb."
   basis          | "Compare by"     | "Type shipment to compare weight and volume in total, or piece to compare them for each pallet and loose carton."
-  step           | "Round up to"    | "The step in which the carrier bills, such as 0.5 kg or 1 kg. With one in lb or oz, the freight is only approximate."
+  step           | "Round up to"    | "The step in which the carrier bills, such as 0.5 kg or 1 lb."
   currency       | "Currency"       | "Its three letters, such as SGD or USD."
   rate           | "Rate per kg"    | "The rate below the first weight break, such as 5.20."
   breaks         | "Weight breaks"  | "Optional. Rates from a weight up, such as 45 kg: 4.10, 100 kg: 3.60."

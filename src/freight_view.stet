@@ -65,5 +65,5 @@ fn charge_text(carrier: Carrier, quote: Quote) -> Text {
     return "{basis}at the minimum of {cost}"
   }
 
-  "{basis}at {terms.rate_text(carrier.rate_at(quote.chargeable))} a kg = {cost}"
+  "{basis}at {terms.rate_text(carrier.rate_at(quote.exact_chargeable))} a kg = {cost}"
 }

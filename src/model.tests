@@ -1,6 +1,12 @@
 // A plain version of a shipment, which keeps each carton by itself. It's written from SPEC.md and
 // NOTES.md, and calls none of the program's code, so that the two can't share a slip.
 
+// In picograms and cubic micrometers.
+const gram: i128 = 1_000_000_000_000
+const pound: i128 = 453_592_370_000_000
+const cubic_centimeter: i128 = 10_000 * 10_000 * 10_000
+const cubic_inch: i128 = 25_400 * 25_400 * 25_400
+
 // The next three kinds each differ from the first in one way only. The height is in 0.1 mm.
 pub table Kind | contents: Str | size: Str | gross: Str | mugs: Int | lids: Int | grams: Int
     | height: Int | volume: Int {
@@ -9,6 +15,24 @@ pub table Kind | contents: Str | size: Str | gross: Str | mugs: Int | lids: Int 
   larger  | "MUG x 2"          | "16x12x10 in" | "4 kg"  | 2 | 0 | 4_000 | 2_540 | 31_464
   heavier | "MUG x 2"          | "40x30x25 cm" | "22 lb" | 2 | 0 | 9_979 | 2_500 | 30_000
   mixed   | "MUG x 1, LID x 4" | "40x30x10 cm" | "90 oz" | 1 | 4 | 2_551 | 1_000 | 12_000
+}
+
+// The table's grams and cm³ are as they're printed. These are what the carrier goes by.
+fn Kind.load(self) -> Load {
+  Load {
+    grams: @grams,
+    volume: @volume,
+    picograms: match self {
+      :heavier => 22 * pound
+      :mixed => 90 * pound / 16
+      else => @grams * gram
+    },
+    cubic_micrometers: if self is :larger {
+      16 * 12 * 10 * cubic_inch
+    } else {
+      @volume * cubic_centimeter
+    },
+  }
 }
 
 // A layer on any of these holds just one carton, so an estimate is a single stack. The height is
@@ -22,10 +46,11 @@ pub table Deck | base: Str     | tare: Str | measured: Str | grams: Int | height
 const wrapped_volume = 180_000
 
 // All of them charge 5.25 a kg, or 4.10 from 45 kg, and at least 75.00.
-pub table Terms | divisor: Str  | basis: Str | step: Str | step_grams: Int {
-  airline       | "6000 cm3/kg" | "shipment" | "0.5 kg"  | 500
-  courier       | "5000 cm3/kg" | "piece"    | "0.5 kg"  | 500
-  american      | "139 in3/lb"  | "piece"    | "1 kg"    | 1_000
+pub table Terms | divisor: Str  | basis: Str | step: Str | step_picograms: Int {
+  airline       | "6000 cm3/kg" | "shipment" | "0.5 kg"  | 500_000_000_000_000
+  courier       | "5000 cm3/kg" | "piece"    | "0.5 kg"  | 500_000_000_000_000
+  american      | "139 in3/lb"  | "piece"    | "1 kg"    | 1_000_000_000_000_000
+  in_pounds     | "166 in3/lb"  | "piece"    | "1 lb"    | 453_592_370_000_000
 }
 
 pub table Goods | code: Str {
@@ -37,7 +62,7 @@ pub table Goods | code: Str {
 pub const loose = 0
 
 pub data Packed { number: Int, kind: Kind, place: Int }
-pub data Load { grams: Int, volume: Int }
+pub data Load { grams: Int, volume: Int, picograms: i128, cubic_micrometers: i128 }
 
 pub data Model {
   invoice: List<(Goods, Int)> = [],
@@ -86,41 +111,67 @@ pub fn Model.loaded(self, number: Int) -> Load? {
   Load {
     grams: deck.grams + on_it.sum(carton => carton.kind.grams),
     volume: if deck is :wrapped { wrapped_volume } else { (deck.area * height).ceil_div(100) },
+    picograms: (if deck is :plastic { 11 * pound / 2 } else { deck.grams * gram })
+      + on_it.sum(carton => carton.kind.load().picograms),
+    cubic_micrometers: if deck is :wrapped {
+      wrapped_volume * cubic_centimeter
+    } else {
+      deck.area * cubic_centimeter * height / 100
+    },
   }
 }
 
 fn Model.loads(self) -> List<Load> {
-  @cartons_at(loose).map(carton => Load { grams: carton.kind.grams, volume: carton.kind.volume })
+  @cartons_at(loose).map(carton => carton.kind.load())
     + @pallets.keys().filter_map(number => @loaded(number))
 }
 
 pub fn Model.total(self) -> Load {
-  Load { grams: @loads().sum(load => load.grams), volume: @loads().sum(load => load.volume) }
-}
-
-pub fn Terms.by_volume(self, volume: Int) -> Int {
-  match self {
-    :airline => volume.ceil_div(6)
-    :courier => volume.ceil_div(5)
-    // 139 in³ are 139 x 2.54³ cm³, and a pound is 453.59237 g.
-    :american => (volume * 453_592_370).ceil_div(139 * 254 * 254 * 254)
+  Load {
+    grams: @loads().sum(load => load.grams),
+    volume: @loads().sum(load => load.volume),
+    picograms: @loads().sum(load => load.picograms),
+    cubic_micrometers: @loads().sum(load => load.cubic_micrometers),
   }
 }
 
-fn Terms.billed(self, load: Load) -> Int {
-  var grams = 0
-  while grams < load.grams or grams < @by_volume(load.volume) { grams += @step_grams }
-  grams
+// So much space counts as so much weight.
+fn Terms.exchange(self) -> (i128, i128) {
+  match self {
+    :airline => (6000 * cubic_centimeter, 1000 * gram)
+    :courier => (5000 * cubic_centimeter, 1000 * gram)
+    :american => (139 * cubic_inch, pound)
+    :in_pounds => (166 * cubic_inch, pound)
+  }
 }
 
-pub fn Model.chargeable(self, terms: Terms) -> Int {
+fn nearest(amount: i128, unit: i128) -> Int { Int((2 * amount + unit) / (2 * unit)) }
+
+pub fn Terms.by_volume(self, load: Load) -> Int {
+  (space, weight) = @exchange()
+  nearest(load.cubic_micrometers * weight, space * gram)
+}
+
+fn Terms.billed(self, load: Load) -> i128 {
+  (space, weight) = @exchange()
+  var billed: i128 = 0
+  while billed < load.picograms or billed * space < load.cubic_micrometers * weight {
+    billed += @step_picograms
+  }
+
+  billed
+}
+
+fn Model.billed(self, terms: Terms) -> i128 {
   if terms is :airline { terms.billed(@total()) } else { @loads().sum(load => terms.billed(load)) }
 }
 
+pub fn Model.chargeable(self, terms: Terms) -> Int { nearest(@billed(terms), gram) }
+
 pub fn Model.cents(self, terms: Terms) -> Int {
   if @cartons.is_empty() { return 0 }
-  grams = @chargeable(terms)
-  max((grams * (if grams >= 45_000 { 410 } else { 525 }) + 500) / 1000, 75_00)
+  rate = if @billed(terms) >= 45_000 * gram { 410 } else { 525 }
+  max((@chargeable(terms) * rate + 500) / 1000, 75_00)
 }
 
 // Writes numbers as in "1-3, 5", whatever their order, and names each once.

@@ -1,7 +1,7 @@
 // A pallet, and the space that it takes up once it's loaded.
 import ./cartons { PalletNumber, Row }
 import ./figures
-import ./units { CubicCentimeters, Dimensions, Side, Weight }
+import ./units { Attoliters, CubicCentimeters, Dimensions, Side, Weight }
 
 pub data Pallet {
   number: PalletNumber,
@@ -33,6 +33,11 @@ fn Outline.lengthwise(self) -> Outline {
 
 pub fn Pallet.outline(self, load: [Row]) -> Outline {
   if @measured is some(size) { Outline.of(size) } else { @estimate(load) }
+}
+
+// A measured size counts as it was typed, and an estimate as it's shown.
+pub fn Pallet.attoliters(self, load: [Row]) -> Attoliters {
+  if @measured is some(size) { size.attoliters() } else { @estimate(load).space() * 1_000_000_000 }
 }
 
 spec fn exact_space(size: Dimensions) -> Int {

@@ -6,7 +6,7 @@ import ./numbering { Numbering }
 import ./packing_list { is_ready }
 import ./pallets { Outline, Pallet }
 import ./reconcile { Tally }
-import ./shipment { Shipment, loaded_volume, loaded_weight }
+import ./shipment { Shipment, exact_loaded_volume, loaded_volume, loaded_weight }
 import ./units { CubicCentimeters, Grams, space_in }
 
 // An error keeps the list from being final, and a warning doesn't.
@@ -30,6 +30,7 @@ spec fn LoadedPallet.describes(self, pallet: Pallet, load: [Row]) -> Bool {
     and @carton_count == load.sum(row => row.numbers.last - row.numbers.first + 1)
     and @piece.weight == loaded_weight(pallet, load)
     and @piece.volume == loaded_volume(pallet, load)
+    and @piece.exact_volume == exact_loaded_volume(pallet, load)
     and @piece.volume == space_in(@outline.length, @outline.width, @outline.height)
     and (@is_measured_too_small or pallet.is_measured_in_full(load))
 }

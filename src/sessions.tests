@@ -267,7 +267,7 @@ fn Session.expect_same_figures(edit self) {
 
   expect screen.contains("Actual {weight} kg")
     and screen.contains(" {volume} m³ at {terms.divisor}")
-  expect screen.contains("By volume {figures.kilograms(terms.by_volume(total.volume))} kg")
+  expect screen.contains("By volume {figures.kilograms(terms.by_volume(total))} kg")
   line = screen.lines().first_where(line => line.starts_with("Chargeable")) else panic("it's shown")
   expect line.starts_with("Chargeable {figures.kilograms(@model.chargeable(terms))} kg")
   expect line.ends_with("SGD {figures.money(@model.cents(terms))}")

@@ -5,13 +5,14 @@ import json { Json }
 import ./cartons { PalletNumber, Row }
 import ./freight {
   Carrier, Pieces, Quote, billed, billed_one_by_one, is_chargeable, is_price, is_volume_weight,
+  volume_in, weight_in,
 }
 import ./invoice { InvoiceLine }
 import ./numbering { times_listed }
 import ./pallets { Pallet }
 import ./regroup
 import ./spans { Span }
-import ./units { Grams, space_in, volume_of }
+import ./units { Grams, exact_volume_of, is_nearest, picograms_per_gram, space_in, volume_of }
 
 // What the exported list says at its top.
 pub data Details { invoice_number: Text = "", shipper: Text = "", consignee: Text = "" }
@@ -154,10 +155,52 @@ pub spec fn loaded_weight(pallet: Pallet, load: [Row]) -> Int {
   load.sum(row => weight_of(row)) + pallet.tare.grams()
 }
 
+// The weights and volumes above are as they're printed. The freight comes from these, in which
+// nothing that was typed is rounded.
+
+spec fn exact_weight_of(row: Row) -> Int { count_of(row) * row.carton.gross.picograms() }
+
+spec fn exact_tare_if_used(pallet: Pallet, rows: [Row]) -> Int {
+  if rows.any(row => row.pallet == pallet.number) { pallet.tare.picograms() } else { 0 }
+}
+
+spec fn Shipment.exact_weight(self) -> Int {
+  @rows.sum(row => exact_weight_of(row)) + @pallets.sum(pallet => exact_tare_if_used(pallet, @rows))
+}
+
+spec fn exact_loaded_weight(pallet: Pallet, load: [Row]) -> Int {
+  load.sum(row => exact_weight_of(row)) + pallet.tare.picograms()
+}
+
+// An estimate's sides are in tenths of a millimeter, each of which is 1000 times 100 nm.
+pub spec fn exact_loaded_volume(pallet: Pallet, load: [Row]) -> Int {
+  opaque
+
+  require load.size <= 1 << 48
+
+  if pallet.measured is some(size) { return exact_volume_of(size) }
+  estimate = pallet.estimate(load)
+  estimate.length * estimate.width * estimate.height * 1000 * 1000 * 1000
+}
+
+spec fn Shipment.exact_volume_if_used(self, pallet: Pallet) -> Int {
+  if @load_of(pallet).size > 0 { exact_loaded_volume(pallet, @load_of(pallet)) } else { 0 }
+}
+
+spec fn Shipment.exact_loose_volume(self) -> Int {
+  @rows
+    .filter(row => row.pallet is none)
+    .sum(row => exact_volume_of(row.carton.size) * count_of(row))
+}
+
+spec fn Shipment.exact_volume(self) -> Int {
+  @exact_loose_volume() + @pallets.sum(pallet => @exact_volume_if_used(pallet))
+}
+
 spec fn Shipment.billed_if_used(self, pallet: Pallet, carrier: Carrier) -> Int {
   load = @load_of(pallet)
   if load.size > 0 {
-    billed(loaded_weight(pallet, load), loaded_volume(pallet, load), carrier)
+    billed(exact_loaded_weight(pallet, load), exact_loaded_volume(pallet, load), carrier)
   } else {
     0
   }
@@ -167,7 +210,8 @@ spec fn Shipment.billed_loose(self, carrier: Carrier) -> Int {
   @rows
     .filter(row => row.pallet is none)
     .sum(
-      row => billed(row.carton.gross.grams(), volume_of(row.carton.size), carrier) * count_of(row)
+      row => billed(row.carton.gross.picograms(), exact_volume_of(row.carton.size), carrier)
+        * count_of(row)
     )
 }
 
@@ -181,11 +225,12 @@ pub spec fn Shipment.is_quoted_by(self, offered: Quote?) -> Bool {
   carrier = @carrier else return offered is none
   quote = offered else return false
   quote.actual == @shipped_weight()
-    and is_volume_weight(quote.by_volume, @shipped_volume(), carrier.divisor)
-    and is_price(quote.charge, quote.chargeable, carrier)
+    and is_volume_weight(quote.by_volume, @exact_volume(), carrier.divisor)
+    and is_nearest(quote.chargeable, quote.exact_chargeable, picograms_per_gram)
+    and is_price(quote.charge, quote.exact_chargeable, carrier)
     and match carrier.basis {
-      :shipment => is_chargeable(quote.chargeable, @shipped_weight(), @shipped_volume(), carrier)
-      :piece => quote.chargeable == @billed_by_piece(carrier)
+      :shipment => is_chargeable(quote.exact_chargeable, @exact_weight(), @exact_volume(), carrier)
+      :piece => quote.exact_chargeable == @billed_by_piece(carrier)
     }
 }
 
@@ -193,9 +238,11 @@ pub spec fn Shipment.is_quoted_by(self, offered: Quote?) -> Bool {
 pub fn Shipment.pieces(self) -> List<Pieces> {
   // Each carton and each pallet is weighed once.
   claim result.sum(alike => alike.weight * alike.count) == @shipped_weight()
+  claim weight_in(result) == @exact_weight()
 
   // Each loose carton and each loaded pallet is measured once.
   claim result.sum(alike => alike.volume * alike.count) == @shipped_volume()
+  claim volume_in(result) == @exact_volume()
 
   // Each of them is a piece of its own, with its own weight and volume.
   claim if @carrier is some(carrier) {
@@ -223,23 +270,32 @@ pub fn Shipment.pieces(self) -> List<Pieces> {
 pub fn loose_pieces(row: Row) -> Pieces {
   claim result.count == count_of(row) and result.weight == row.carton.gross.grams()
   claim result.volume == volume_of(row.carton.size)
+  claim result.exact_weight == row.carton.gross.picograms()
+  claim result.exact_volume == exact_volume_of(row.carton.size)
 
   Pieces {
     count: row.numbers.count(),
     weight: row.carton.gross.grams(),
     volume: row.carton.size.volume(),
+    exact_weight: row.carton.gross.picograms(),
+    exact_volume: row.carton.size.attoliters(),
   }
 }
 
 pub fn loaded_piece(pallet: Pallet, load: [Row]) -> Pieces {
   claim result.count == 1 and result.weight == loaded_weight(pallet, load)
   claim result.volume == loaded_volume(pallet, load)
+  claim result.exact_weight == exact_loaded_weight(pallet, load)
+  claim result.exact_volume == exact_loaded_volume(pallet, load)
 
   cartons_weight: Grams = load.sum(row => row.weight())
   Pieces {
     count: 1,
     weight: cartons_weight + pallet.tare.grams(),
     volume: pallet.outline(load).volume(),
+    exact_weight: load.sum(row => row.carton.gross.picograms() * row.numbers.count())
+      + pallet.tare.picograms(),
+    exact_volume: pallet.attoliters(load),
   }
 }
 

@@ -60,14 +60,14 @@ pub fn parse_breaks(text: Str) -> List<Break> {
     }
 
     tier = Break { weight: units.parse_weight(weight), rate: parse_rate(rate) }
-    if breaks.any(other => other.weight.grams() == tier.weight.grams()) {
+    if breaks.any(other => other.weight.picograms() == tier.weight.picograms()) {
       fail Refusal { message: "There are two rates for {tier.weight.text()}." }
     }
 
     breaks.push(tier)
   }
 
-  breaks.sorted_by(tier => tier.weight.grams())
+  breaks.sorted_by(tier => tier.weight.picograms())
 }
 
 pub fn breaks_text(breaks: [Break]) -> Text {
@@ -79,6 +79,7 @@ expect divisor_text(parse_divisor("139 IN³/lb")) == "139 in3/lb"
 expect parse_divisor(each("", "0", "139", "6,000", "6000 kg")) fails Refusal { .. }
 expect breaks_text(parse_breaks("100kg:3.6, 45 kg: 4.125")) == "45 kg: 4.125, 100 kg: 3.60"
 expect parse_breaks(each("45 kg", "45: 4", "45 kg: -1", "1 kg: 4, 1000 g: 3")) fails Refusal { .. }
+expect breaks_text(parse_breaks("100 lb: 3, 45.359 kg: 4")) == "45.359 kg: 4.00, 100 lb: 3.00"
 expect parse_basis("Piece") == :piece and parse_currency("usd") == "USD"
 expect parse_basis(each("", "pallet")) fails Refusal { .. }
 expect parse_currency(each("", "S$", "US1", "EURO")) fails Refusal { .. }

@@ -1,5 +1,6 @@
 // Lengths and weights. Each is kept in the unit that it was typed in, so that it can be checked
 // against the supplier's paper, and is converted to a whole number of small metric units for sums.
+// What's printed is rounded to those. The freight uses far smaller ones, in which it's all exact.
 import unicode
 import ./typed { Refusal }
 
@@ -31,6 +32,13 @@ pub type PieceWeight = Int where 1 <= it <= 50_000_000
 // Totals are wide enough that no list of such pieces overflows them.
 pub type Grams = i128
 pub type CubicCentimeters = i128
+
+// Any weight or size that can be typed is a whole number of these. An attoliter is a cube whose
+// sides are 100 nm. Their totals have room for millions of times the largest list.
+pub type Picograms = i128
+pub type Attoliters = i128
+
+pub const picograms_per_gram = 1_000_000_000_000
 
 pub data Length { amount: Amount, unit: LengthUnit }
   where Side.of(to_tenths(amount, unit)) is not none
@@ -99,6 +107,54 @@ pub fn Dimensions.volume(self) -> CubicCentimeters {
   claim result == volume_of(self) and result > 0
 
   box_volume(@length.tenths(), @width.tenths(), @height.tenths())
+}
+
+// Exact figures
+
+pub fn Weight.picograms(self) -> Picograms {
+  claim result > 0
+  claim match @unit {
+    :gram => result * 1000 == @amount.units * 1_000_000_000_000
+    :kilogram => result == @amount.units * 1_000_000_000_000
+    :pound => result * 1000 * 100_000 == @amount.units * 45_359_237 * 1_000_000_000_000
+    :ounce => result * 1000 * 100_000 * 16 == @amount.units * 45_359_237 * 1_000_000_000_000
+  }
+
+  i128(@amount.units) * @unit.nanograms
+}
+
+pub fn nearest_gram(weight: Picograms) -> Grams {
+  claim if weight >= 0 { is_nearest(result, weight, 1_000_000_000_000) }
+
+  (weight + picograms_per_gram / 2) / picograms_per_gram
+}
+
+// A side in units of 100 nm, of which a millimeter has 10,000.
+spec fn exact_side(side: Length) -> Int {
+  match side.unit {
+    :millimeter => side.amount.units * 10
+    :centimeter => side.amount.units * 10 * 10
+    :meter => side.amount.units * 1000 * 10
+    :inch => side.amount.units * 254
+    :foot => side.amount.units * 12 * 254
+  }
+}
+
+fn Length.hundreds_of_nanometers(self) -> Int {
+  claim result == exact_side(self) and result > 0
+
+  @amount.units * (@unit.micrometers / 100)
+}
+
+pub spec fn exact_volume_of(size: Dimensions) -> Int {
+  exact_side(size.length) * exact_side(size.width) * exact_side(size.height)
+}
+
+pub fn Dimensions.attoliters(self) -> Attoliters {
+  claim result == exact_volume_of(self) and result > 0
+
+  i128(@length.hundreds_of_nanometers()) * @width.hundreds_of_nanometers()
+    * @height.hundreds_of_nanometers()
 }
 
 // Reading
