@@ -36,6 +36,7 @@ None.
   as the same only if their weights are exactly equal.
 - The volume weight and the chargeable weight are shown to the nearest gram, halves up. The price is
   the kilograms that are shown times the rate.
+- If the step is in lb or oz, the screen gives the chargeable weight in that unit too.
 - Carton numbers run from 1 to 999,999, with no letters. Each range that's typed becomes a row.
 - The weight that's entered is one carton's gross weight. Net weights aren't kept.
 - A product may be on several invoice lines, which are added up.

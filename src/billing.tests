@@ -63,3 +63,36 @@ test "a part of a gram over a step is charged as the next" {
   expect screen.contains("Actual 1 kg")
   expect screen.contains("Chargeable 1.5 kg at 5.00 a kg = SGD 7.50")
 }
+
+test "with a step in lb or oz, she sees the chargeable weight in that unit too" {
+  (step, count, gross, shown) = each(
+    ("1 lb", 100, "20 lb", "2,000 lb"),
+    ("1 lb", 1, "22.7 kg", "51 lb"),
+    ("1 lb", 4, "25 lb", "100 lb"),
+    ("1 lb", 1, "999.5 lb", "1,000 lb"),
+    ("0.125 lb", 1, "22.7 kg", "50.125 lb"),
+    ("4 oz", 1, "22.7 kg", "804 oz"),
+  )
+
+  var desk = agreed(step: step)
+  expect desk.pack(count, gross).lines().has("{shown} in steps of {step}")
+}
+
+test "with a metric step, she sees only kilograms" {
+  var desk = agreed(step: each("0.5 kg", "100 g"))
+  expect not desk.pack(1, "22.7 kg").contains("in steps of")
+}
+
+test "a container's worth, billed by the piece in ounces, fits in 80 columns" {
+  var desk = agreed(step: "1 oz", basis: "piece")
+  screen = desk.pack(1_001, "50.5 lb")
+  expect screen.contains("Chargeable 22,929.321 kg piece by piece, at 5.00 a kg = SGD 114,646.61")
+  expect screen.contains("808,808 oz in steps of 1 oz")
+}
+
+test "the pallets' table gives the weight by volume of a size as it was typed" {
+  // 48x40x50.125 in are 96,240 in³, which is 692.374 lb.
+  var desk = agreed()
+  _ = desk.pack(1, "20 lb")
+  expect desk.press("p\r\r48x40x6 in\r40 lb\r48x40x50.125 in\r").contains(" 27.216 314.056\n")
+}

@@ -1,5 +1,5 @@
 // Writing totals for people to read.
-import ./units { CubicCentimeters, Grams }
+import ./units { CubicCentimeters, Grams, Picograms, WeightUnit }
 
 // Writes a count of hundredths, thousandths and so on exactly, as in 1234.500.
 pub fn fixed(units: i128, places: Size) -> Text {
@@ -16,7 +16,14 @@ pub fn money(cents: i128) -> Text { fixed(cents, 2).with_commas() }
 
 pub fn centimeters(tenths: i128) -> Text { fixed(tenths, 2).without_trailing_zeros() }
 
-pub fn kilograms(weight: Grams) -> Text { fixed(weight, 3).without_trailing_zeros().with_commas() }
+fn thousandths(units: i128) -> Text { fixed(units, 3).without_trailing_zeros().with_commas() }
+
+pub fn kilograms(weight: Grams) -> Text { thousandths(weight) }
+
+// This is exact for any multiple of a weight that was typed in that unit.
+pub fn in_unit(weight: Picograms, unit: WeightUnit) -> Text {
+  "{thousandths(weight / unit.nanograms)} {unit.symbol}"
+}
 
 // This rounds to the nearest liter, which is enough for the screen.
 pub fn cubic_meters(volume: CubicCentimeters) -> Text {

@@ -5,7 +5,7 @@ import ./freight { Carrier, Quote }
 import ./review { Review }
 import ./styles
 import ./terms
-import ./units { Grams }
+import ./units { Grams, Weight }
 
 const bar_width = 24
 
@@ -35,6 +35,7 @@ pub fn show(carrier: Carrier?, review: Review) {
     ui.label(charge_text(agreed, quote), style: styles.strong)
   })
 
+  if agreed.step.unit is :pound | :ounce { in_steps(agreed.step, quote) }
   if agreed.cheaper_break(quote) is some(tier) {
     cost = figures.money(agreed.charge_at(tier))
     ui.label(
@@ -42,6 +43,15 @@ pub fn show(carrier: Carrier?, review: Review) {
       style: styles.good,
     )
   }
+}
+
+// The chargeable weight in the step's own unit. There's no room for it beside the price.
+fn in_steps(step: Weight, quote: Quote) {
+  weight = figures.in_unit(quote.exact_chargeable, step.unit)
+  ui.row(gap: 1, () => {
+    ui.label(weight, style: styles.strong, align: :right, width: :fixed(25))
+    ui.label("in steps of {step.text()}", style: styles.muted)
+  })
 }
 
 fn weight_bar(title: Str, weight: Grams, greater: Grams, remark: Str) {
