@@ -70,7 +70,9 @@ None.
 - If a save fails, the screen says so and it's tried again every two seconds. Work that's still
   unsaved at the end is printed.
 - The export is metric. It gives the chargeable weight but no prices, since the consignee sees it.
-  A draft can be exported, and says that it's a draft and what's wrong with it.
+  It always notes, below that weight, that it's worked from unrounded figures. Until the carrier's
+  terms are in, it has neither.
+- A draft can be exported, and says that it's a draft and what's wrong with it.
 - While either exported file exists and differs from what x would write now, or can't be read,
   every tab says that the export is out of date. That's judged at the start, and after each change,
   undo or export. It isn't one of the checks, so it's never exported and doesn't stop a final list.

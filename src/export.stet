@@ -13,7 +13,8 @@ import ./units { CubicCentimeters, Grams }
 
 type Column = words(Text) | number(Text)
 
-data Section { title: Text, columns: List<Column>, lines: List<List<Text>> }
+// A note is a sentence below the lines, which belongs to no column.
+data Section { title: Text, columns: List<Column>, lines: List<List<Text>>, note: Text? = none }
 
 fn kilograms(weight: Grams) -> Text { fixed(weight, 3) }
 
@@ -47,6 +48,7 @@ fn sections(list: PackingList) -> List<Section> {
           kilograms(quote.chargeable),
         ],
       ],
+      note: "The chargeable weight is worked from unrounded figures.",
     })
   }
 
@@ -256,6 +258,7 @@ pub fn to_csv(list: PackingList) -> Text {
   blocks = sections(list).map(section => {
     var block = csv_line([:words("Title")], [section.title])
     for line in section.with_header() { block += csv_line(section.columns, line) }
+    if section.note is some(note) { block += csv_line([:words("Note")], [note]) }
     block
   })
 
@@ -271,7 +274,8 @@ pub fn to_text(list: PackingList) -> Text {
       unicode.Align.right
     })
 
-    "{section.title}\n{unicode.format_table(section.with_header(), alignments)}"
+    note = section.note.map(sentence => "{sentence}\n") else ""
+    "{section.title}\n{unicode.format_table(section.with_header(), alignments)}{note}"
   })
 
   blocks.join("\n")

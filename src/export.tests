@@ -4,6 +4,8 @@ import ./samples
 import ./spans { Span }
 import ./units { Dimensions, Weight }
 
+const note: Text = "The chargeable weight is worked from unrounded figures."
+
 fn sample() -> Shipment {
   rows = samples.rows("1-9") + samples.rows("10-12", "MUG 6, LID 12", "16x12x10in", "22lb")
   var whole = samples.shipment("MUG 234, LID 36", rows)
@@ -41,7 +43,40 @@ test "a final list is exported in metric units" {
     "Chargeable weight",
     "Divisor|Compared by|Actual kg|By volume kg|Chargeable kg",
     "6000 cm3/kg|shipment|139.937|95.732|140.000",
+    note,
   ]
+}
+
+test "the lines and totals are rounded for printing, though the chargeable weight isn't" {
+  var whole = samples.shipment("A 100", samples.rows("1-100", "A 1", "10x10x10 in", "20 lb"))
+  whole.carrier = Carrier {
+    ..samples.airline(),
+    divisor: terms.parse_divisor("139 in3/lb"),
+    step: units.parse_weight("1 lb"),
+  }
+
+  lines = csv_lines(PackingList.draft(whole))
+  expect lines.has("1|100|loose|100|A|1|100|25.4x25.4x25.4|9.072|907.200|1.638800")
+  expect lines.has("Total|||100|||100|||907.200|1.638800")
+  expect lines.last_items(2) == ["139 in3/lb|shipment|907.200|326.325|907.185", note]
+  expect to_text(PackingList.draft(whole)).ends_with(" 907.185\n{note}\n")
+}
+
+test "so is each carton's volume, and a part of a gram" {
+  (rows, total, quoted) = each(
+    (
+      samples.rows("1-48", "A 1", "12.5x12.5x10 cm", "100 g"),
+      "4.800|0.075024",
+      "4.800|12.500|12.500",
+    ),
+    (samples.rows("1", "A 1", "10x10x10 cm", "2.205 lb"), "1.000|0.001000", "1.000|0.167|1.500"),
+  )
+
+  var whole = samples.shipment("A 1", rows)
+  whole.carrier = samples.airline()
+  lines = csv_lines(PackingList.draft(whole))
+  expect lines.any(line => line.starts_with("Total") and line.ends_with("|{total}"))
+  expect lines.has("6000 cm3/kg|shipment|{quoted}") and lines.has(note)
 }
 
 test "a draft says that it's one, and what's wrong with it" {
@@ -208,4 +243,5 @@ test "the columns add up, and the sections agree with each other and with what w
 
   quoted = cells[(cells.find(["Chargeable weight"]) else panic("it has a carrier")) + 2]
   expect quoted[2..].map(figure) == [quote.actual, quote.by_volume, quote.chargeable]
+  expect cells.has([note])
 }
