@@ -112,4 +112,6 @@ pub fn expect_same(list: PackingList, model: Model) {
   expect section(rows, "Products").sorted() == product_lines(model).sorted()
   expect section(rows, "Chargeable weight") == chargeable_lines(model)
   expect section(rows, "Remarks").any(line => line.starts_with("error")) == not model.is_ready()
+  expect section(rows, "Remarks").filter(line => line.contains("has changed"))
+    == model.stale_warnings().map(message => "warning|{message}")
 }

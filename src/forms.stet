@@ -252,7 +252,8 @@ fn Form.put_pallet(self, edit change: Change, number: PalletNumber) {
     @read(:load, text => parse_listed(text, shipment))
   }
 
-  change.line = shipment.put_pallet(Pallet {
+  was = copy shipment.pallets.first_where(pallet => pallet.number == number)
+  pallet = Pallet {
     number,
     base: @read(:base, units.parse_dimensions),
     tare: @read(:tare, units.parse_weight),
@@ -261,13 +262,20 @@ fn Form.put_pallet(self, edit change: Change, number: PalletNumber) {
     } else {
       @read(:measured, units.parse_dimensions)
     },
-  })
+    measured_with: was?.measured_with,
+  }
+
+  line = shipment.put_pallet(pallet)
+  change.line = line
 
   // Loading the same numbers again would also fetch any duplicates of them from elsewhere.
-  on_it = shipment.rows_at(number).map(row => row.numbers)
-  if spans.merged(load) == spans.merged(on_it) { return }
-  shipment.unload(number)
-  shipment.move(load, number)
+  on_it = shipment.rows_at(number)
+  if spans.merged(load) != spans.merged(on_it.map(row => row.numbers)) {
+    shipment.unload(number)
+    shipment.move(load, number)
+  }
+
+  if pallet.measured != was?.measured { shipment.confirm_size(line) }
 }
 
 // Says whether the move that's typed in this form is all that has happened to the cartons.

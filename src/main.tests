@@ -141,3 +141,26 @@ test "x exports the list, and says if it couldn't" with scenarios {
     press(program, "x", "The export failed")
   })
 }
+
+test "a measured size that's out of date is warned of after a restart, and in the export"
+    with scenarios {
+  on_machine(() => {
+    first = start()
+    press(first, "aA\r\r40\rc6000\r5\x132a1-40\rA x 1\r40x30x25cm\r5kg\r", "200 kg")
+    press(first, "p\r\r120x100x15cm\r20kg\r120x100x140cm\r", "280 kg")
+    expect shows(first, "Every quantity matches")
+    first.type_text("m6-40\rloose\rq")
+    expect first.wait_for_exit(5s) == 0
+
+    program = start()
+    warning = "P1's load has changed since it was measured."
+    expect shows(program, warning) and shows(program, "455 kg")
+    press(program, "f", "The list is final, with 1 warning.")
+    press(program, "x", "Exported the final list")
+    for name in ["job/packing-list.csv", "job/packing-list.txt"] {
+      expect (scenarios.read_file(name) else panic("it wasn't written")).contains(warning)
+    }
+
+    press(program, "fm6-40\r1\r", "Every quantity matches")
+  })
+}

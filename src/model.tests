@@ -68,6 +68,8 @@ pub data Model {
   invoice: List<(Goods, Int)> = [],
   cartons: List<Packed> = [],
   pallets: Map<Int, Deck> = Map(),
+  // What each pallet that has a measured size was like when that was entered or confirmed.
+  measured_with: Map<Int, List<Text>> = Map(),
   terms: Terms? = none,
   is_final: Bool = false,
 }
@@ -101,6 +103,22 @@ pub fn Model.is_ready(self) -> Bool {
   not @cartons.is_empty()
     and @duplicates().is_empty()
     and Goods.all.all(goods => @packed(goods) == @invoiced(goods))
+}
+
+// The empty pallet's size, and then each of its cartons'.
+pub fn Model.sizes_on(self, number: Int) -> List<Text> {
+  ["{@pallets[number].base}"] + @cartons_at(number).map(carton => "{carton.kind.size}").sorted()
+}
+
+pub fn Model.stale_warnings(self) -> List<Text> {
+  @pallets.keys()
+    .sorted()
+    .filter(
+      number => @pallets[number] is :wrapped
+        and not @cartons_at(number).is_empty()
+        and @measured_with[number] != @sizes_on(number)
+    )
+    .map(number => "P{number}'s load has changed since it was measured.")
 }
 
 // Returns none if the pallet is empty.

@@ -10,7 +10,13 @@ pub data Pallet {
   tare: Weight,
   // Its size when loaded. Until that's measured, it's estimated from the cartons.
   measured: Dimensions? = none,
+  // The load with which that size was last entered or confirmed.
+  measured_with: LoadShape? = none,
 }
+
+// All that a loaded pallet's size depends on: the empty pallet's, and how many cartons of each size
+// are on it.
+pub data LoadShape { base: Outline, cartons: Map<Outline, Int> }
 
 // The box around a pallet or a carton, in tenths of a millimeter. An estimate can be any height.
 pub data Outline { length: Side, width: Side, height: i128 } where height > 0
@@ -38,6 +44,44 @@ pub fn Pallet.outline(self, load: [Row]) -> Outline {
 // A measured size counts as it was typed, and an estimate as it's shown.
 pub fn Pallet.attoliters(self, load: [Row]) -> Attoliters {
   if @measured is some(size) { size.attoliters() } else { @estimate(load).space() * 1_000_000_000 }
+}
+
+spec fn count_of_size(load: [Row], size: Outline) -> Int {
+  load.sum(row => if Outline.of(row.carton.size) == size {
+    row.numbers.last - row.numbers.first + 1
+  } else {
+    0
+  })
+}
+
+spec fn LoadShape.describes(self, pallet: Pallet, load: [Row]) -> Bool {
+  @base == Outline.of(pallet.base)
+    and every size: Outline { (@cartons.get(size) else 0) == count_of_size(load, size) }
+}
+
+pub fn Pallet.shape(self, load: [Row]) -> LoadShape {
+  claim result.describes(self, load)
+
+  var counts = Map<Outline, Int>()
+  for at, row in load {
+    invariant every size: Outline { (counts.get(size) else 0) == count_of_size(load[..at], size) }
+
+    counts.get_or_insert(Outline.of(row.carton.size), 0) += row.numbers.count()
+  }
+
+  LoadShape { base: Outline.of(@base), cartons: counts }
+}
+
+// Says whether a pallet's measured size, if it has one, belongs to this load.
+pub spec fn Pallet.is_measured_with(self, load: [Row]) -> Bool {
+  @measured is none or (@measured_with is some(shape) and shape.describes(self, load))
+}
+
+// An empty pallet isn't shipped, so its size doesn't matter.
+pub fn Pallet.is_size_stale(self, load: [Row]) -> Bool {
+  claim result or load.is_empty() or @is_measured_with(load)
+
+  @measured is not none and not load.is_empty() and @measured_with != @shape(load)
 }
 
 spec fn exact_space(size: Dimensions) -> Int {

@@ -19,6 +19,7 @@ pub data LoadedPallet {
   numbers: Text,
   carton_count: Int,
   is_measured_too_small: Bool,
+  is_size_stale: Bool,
   outline: Outline,
   piece: Pieces,
 }
@@ -33,6 +34,7 @@ spec fn LoadedPallet.describes(self, pallet: Pallet, load: [Row]) -> Bool {
     and @piece.exact_volume == exact_loaded_volume(pallet, load)
     and @piece.volume == space_in(@outline.length, @outline.width, @outline.height)
     and (@is_measured_too_small or pallet.is_measured_in_full(load))
+    and (@is_size_stale or @carton_count == 0 or pallet.is_measured_with(load))
 }
 
 fn LoadedPallet.of(pallet: Pallet, load: [Row]) -> LoadedPallet {
@@ -43,6 +45,7 @@ fn LoadedPallet.of(pallet: Pallet, load: [Row]) -> LoadedPallet {
     numbers: cartons.describe_numbers(load),
     carton_count: cartons.count(load),
     is_measured_too_small: pallet.is_measured_too_small(load),
+    is_size_stale: pallet.is_size_stale(load),
     outline: pallet.outline(load),
     piece: shipment.loaded_piece(pallet, load),
   }
@@ -75,6 +78,11 @@ pub fn Review.of(shipment: Shipment) -> Review {
   claim if result.findings.is_empty() { result.numbering.gaps.is_empty() }
   claim if result.findings.is_empty() {
     every pallet in shipment.pallets { pallet.is_measured_in_full(shipment.load_of(pallet)) }
+  }
+
+  // Nor while a pallet is quoted at a size that was measured with another load.
+  claim if result.findings.is_empty() {
+    every pallet in shipment.pallets { pallet.is_measured_with(shipment.load_of(pallet)) }
   }
 
   pieces = shipment.pieces()
@@ -129,17 +137,21 @@ fn errors(shipment: Shipment, review: Review) -> List<Finding> {
   messages.map(message => Finding { severity: :error, message })
 }
 
+spec fn LoadedPallet.is_clear(self) -> Bool {
+  @carton_count != 0 and not @is_measured_too_small and not @is_size_stale
+}
+
 fn warnings(review: Review) -> List<Finding> {
   claim every finding in result { finding.severity is :warning }
   claim result.size >= review.numbering.gaps.size
   claim if result.is_empty() {
-    every loaded in review.pallets { not loaded.is_measured_too_small }
+    every loaded in review.pallets { loaded.is_clear() }
   }
 
   var messages = review.numbering.gaps.map(span => "Gap: {span.subject()} not listed.")
   for at, loaded in review.pallets {
     invariant if messages.is_empty() {
-      every earlier in review.pallets[..at] { not earlier.is_measured_too_small }
+      every earlier in review.pallets[..at] { earlier.is_clear() }
     }
 
     name = cartons.place_name(loaded.pallet.number)
@@ -147,6 +159,10 @@ fn warnings(review: Review) -> List<Finding> {
       messages.push("{name} is empty, so it's left out of the totals.")
     } else if loaded.is_measured_too_small {
       messages.push("{name}'s loaded size is too small to hold its cartons.")
+    }
+
+    if loaded.is_size_stale {
+      messages.push("{name}'s load has changed since it was measured.")
     }
   }
 
@@ -162,30 +178,18 @@ pub fn verdict(tally: Tally) -> Text {
 
 // Says what a change does to the freight, and warns of measurements that it leaves out of date.
 pub fn effect(before: Shipment, after: Shipment) -> Text {
-  stale = after.pallets.filter(pallet => is_size_stale(pallet, before, after))
+  stale = after.pallets.filter(pallet => needs_reminder(pallet, before, after))
   names = stale.map(pallet => cartons.place_name(pallet.number)).join(", ")
   reminder = if stale.is_empty() { "" } else { "Update the loaded size of {names}. " }
   reminder + freight_effect(before, after)
 }
 
-// Says whether a change kept this pallet's measured size, but not the boxes that were measured.
-fn is_size_stale(pallet: Pallet, before: Shipment, after: Shipment) -> Bool {
+// Says whether a change gave this pallet a new load, which its measured size doesn't belong to.
+fn needs_reminder(pallet: Pallet, before: Shipment, after: Shipment) -> Bool {
+  if pallet.measured is none { return false }
   was = before.pallets.first_where(other => other.number == pallet.number) else return false
-  if pallet.measured is none or pallet.measured != was.measured { return false }
-
   load = after.rows_at(pallet.number)
-  if load.is_empty() { return false }
-  Outline.of(pallet.base) != Outline.of(was.base)
-    or count_by_size(load) != count_by_size(before.rows_at(pallet.number))
-}
-
-fn count_by_size(load: [Row]) -> Map<Outline, Int> {
-  var counts = Map<Outline, Int>()
-  for row in load {
-    counts.get_or_insert(Outline.of(row.carton.size), 0) += row.numbers.count()
-  }
-
-  counts
+  pallet.is_size_stale(load) and pallet.shape(load) != was.shape(before.rows_at(pallet.number))
 }
 
 // Says what a change does to the freight, or nothing if there's no carrier.

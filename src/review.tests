@@ -106,10 +106,11 @@ fn Loading.shipment(self) -> Shipment {
     }
   }
 
+  whole.confirm_size(0)
   whole
 }
 
-test "she's reminded exactly when a measured size is kept, and the boxes inside it have changed" (
+test "she's reminded and warned exactly when a measured size is kept, and the boxes inside it have changed" (
   before: Loading,
   other: Loading,
 ) {
@@ -121,7 +122,17 @@ test "she's reminded exactly when a measured size is kept, and the boxes inside 
     after = Loading { ..other, counts }
     is_kept = before.is_tall is not none and after.is_tall == before.is_tall
     has_changed = (after.counts, after.is_narrow) != (before.counts, before.is_narrow)
-    expect effect(before.shipment(), after.shipment()).contains("Update the loaded size of P1.")
-      == (is_kept and has_changed and counts.any(count => count > 0))
+    is_stale = is_kept and has_changed and counts.any(count => count > 0)
+    was = before.shipment()
+    var now = after.shipment()
+    if is_kept {
+      _ = now.put_pallet(Pallet { ..now.pallets[0], measured_with: was.pallets[0].measured_with })
+    }
+
+    expect effect(was, now).contains("Update the loaded size of P1.") == is_stale
+    expect messages(now).has("P1's load has changed since it was measured.") == is_stale
+
+    // The reminder comes once, and not when the old load is back.
+    expect not effect(now, now).contains("Update") and not effect(now, was).contains("Update")
   }
 }

@@ -122,6 +122,8 @@ fn Model.unload(edit self, pallet: Int) {
   }
 }
 
+fn Model.confirm(edit self, pallet: Int) { @measured_with[pallet] = @sizes_on(pallet) }
+
 // Types a change, and makes it in the model.
 fn Session.change(edit self, step: Step) {
   match step {
@@ -159,6 +161,7 @@ fn Session.change(edit self, step: Step) {
       if @model.pallets.has(number) or not @model.can_move(ranges) { return }
       @model.pallets[number] = deck
       @model.move(ranges, number)
+      @model.confirm(number)
     }
     :reload(line, ranges) => {
       number = @select_pallet(line) else return
@@ -171,7 +174,9 @@ fn Session.change(edit self, step: Step) {
     :swap_deck(line, deck) => {
       number = @select_pallet(line) else return
       @fill("e", [none, deck.base, deck.tare, deck.measured])
+      is_retyped = deck.measured != @model.pallets[number].measured
       @model.pallets[number] = deck
+      if is_retyped { @model.confirm(number) }
     }
     :delete_pallet(line) => {
       number = @select_pallet(line) else return
@@ -245,6 +250,10 @@ fn Session.flagged(self, kind: Str) -> Text {
 fn Session.expect_same_figures(edit self) {
   expect @flagged("Gap") == model.runs(@model.gaps())
   expect @flagged("Duplicate") == model.runs(@model.duplicates())
+  expect @desk.app.review.findings
+      .map(finding => finding.message)
+      .filter(message => message.contains("has changed"))
+    == @model.stale_warnings()
   for goods in Goods.all {
     (packed, invoiced) = (@model.packed(goods), @model.invoiced(goods))
     finding =

@@ -76,6 +76,17 @@ pub fn Shipment.put_pallet(edit self, pallet: Pallet) -> Size {
   at
 }
 
+// Makes a pallet's measured size, if it has one, belong to what's on it now.
+pub fn Shipment.confirm_size(edit self, index: Size) {
+  require index < @pallets.size
+  claim @pallets.size == (old @pallets).size and @rows == old @rows
+  claim @pallets[index].is_measured_with(@load_of(@pallets[index]))
+
+  pallet = @pallets[index]
+  shape = pallet.measured.map(_ => pallet.shape(@rows_at(pallet.number)))
+  @pallets[index].measured_with = shape
+}
+
 pub fn Shipment.move(edit self, ranges: [Span], destination: PalletNumber?) {
   require @has_place(destination)
   claim @rows == regroup.all_moved(old @rows, ranges, destination)

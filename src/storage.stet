@@ -21,8 +21,15 @@ pub fn encode(list: PackingList) -> Text {
 
 fn decode(bytes: [u8]) -> PackingList {
   saved = json.decode_saved<Saved>(bytes)
-  if not saved.is_final { return PackingList.draft(saved.shipment) }
-  PackingList.final(saved.shipment) else fail NotReady {}
+  var shipment = copy saved.shipment
+
+  // Earlier versions saved a measured size without its load.
+  for at, pallet in saved.shipment.pallets {
+    if pallet.measured is not none and pallet.measured_with is none { shipment.confirm_size(at) }
+  }
+
+  if not saved.is_final { return PackingList.draft(shipment) }
+  PackingList.final(shipment) else fail NotReady {}
 }
 
 // A folder with no file holds a new shipment.

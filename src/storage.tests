@@ -1,8 +1,12 @@
+import ./pallets { Pallet }
 import ./review { Review }
 import ./samples
 import ./spans { Span }
 
 const example: [u8] = embed "../examples/tableware/shipment.json"
+
+// A final list with cartons 1-40 on a measured pallet, as the program used to save it.
+const without_loads: [u8] = embed "../test/saved/without-loads.json"
 
 fn sample() -> Shipment {
   var whole =
@@ -20,8 +24,31 @@ test "a final list reads back as it was" {
   expect list.is_final and list.shipment == sample()
 }
 
-test "any draft reads back as it was" (whole: Shipment) {
-  expect decode(encode(PackingList.draft(whole))) == PackingList.draft(whole)
+test "any draft reads back as it was, except that a size with no load is confirmed" (
+  whole: Shipment,
+) {
+  var expected = copy whole
+  for pallet in whole.pallets {
+    if pallet.measured is none or pallet.measured_with is not none { continue }
+    _ = expected.put_pallet(Pallet {
+      ..pallet,
+      measured_with: pallet.shape(whole.rows_at(pallet.number)),
+    })
+  }
+
+  expect decode(encode(PackingList.draft(whole))) == PackingList.draft(expected)
+  expect decode(encode(PackingList.draft(expected))) == PackingList.draft(expected)
+}
+
+test "a list from before loads were saved opens with its measured size confirmed" {
+  list = decode(without_loads)
+  expect list.is_final and Review.of(list.shipment).findings.is_empty()
+
+  var changed = copy list.shipment
+  changed.move([Span { first: 6, last: 40 }], none)
+  expect Review.of(decode(encode(PackingList.draft(changed))).shipment).findings
+      .map(finding => finding.message)
+    == ["P1's load has changed since it was measured."]
 }
 
 test "editing the file can't make a list final that doesn't match" {
