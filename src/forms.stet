@@ -275,7 +275,9 @@ fn Form.put_pallet(self, edit change: Change, number: PalletNumber) {
     shipment.move(load, number)
   }
 
-  if pallet.measured != was?.measured { shipment.confirm_size(line) }
+  // A size that's kept is confirmed only if this form leaves the load as it was.
+  is_same_load = was.map(before => before.shape(on_it)) == pallet.shape(shipment.rows_at(number))
+  if pallet.measured != was?.measured or is_same_load { shipment.confirm_size(line) }
 }
 
 // Says whether the move that's typed in this form is all that has happened to the cartons.

@@ -5,7 +5,7 @@ import ./units { Dimensions, Weight }
 fn expect_no_change(form: Form, whole: Shipment) { expect form.change_to(whole).shipment == whole }
 
 // Otherwise, mending one field would alter another without her seeing it.
-test "a row's or a pallet's form that's saved as it was opened changes nothing" (
+test "a row's or a pallet's form that's saved as it was opened only confirms its size" (
   numbers: Span,
   size: Dimensions,
   gross: Weight,
@@ -16,7 +16,12 @@ test "a row's or a pallet's form that's saved as it was opened changes nothing" 
   _ = whole.put_pallet(pallet)
   whole.move([numbers], pallet.number)
   expect_no_change(edit_cartons(0, whole.rows[0]), whole)
-  expect_no_change(edit_pallet(whole, pallet), whole)
+
+  var confirmed = copy whole
+  measured_with = pallet.measured.map(_ => pallet.shape(whole.rows))
+  _ = confirmed.put_pallet(Pallet { ..pallet, measured_with })
+  expect edit_pallet(whole, pallet).change_to(whole).shipment == confirmed
+  expect_no_change(edit_pallet(confirmed, confirmed.pallets[0]), confirmed)
 }
 
 test "a pallet's form moves nothing if it names the same cartons, however they're written" (

@@ -1,5 +1,5 @@
 // A measured size, as its pallet's load changes.
-import ./helpers { Desk, clear, save }
+import ./helpers { Desk, clear, escape, save }
 
 const warning = "! P1's load has changed since it was measured."
 const all_clear = "✓ Every quantity matches"
@@ -59,4 +59,30 @@ test "a size can be both too small and out of date" {
   var desk = measured()
   screen = desk.press("2e\r\r{clear}40x30x50cm{save}")
   expect screen.contains("P1's loaded size is too small") and screen.contains(warning)
+}
+
+test "saving the pallet's form untouched confirms its size, and undo takes that back" {
+  var desk = measured()
+  screen = desk.press("{unload}e{save}")
+  expect screen.contains(all_clear) and screen.contains("Chargeable 455 kg")
+  expect desk.press("u").contains(warning)
+}
+
+test "once it's confirmed, the size no longer belongs to the old load" {
+  var desk = measured()
+  expect desk.press("{unload}e{save}m6-40\r1\r").contains(warning)
+}
+
+test "a form that's canceled, or changes the load again, confirms nothing" {
+  var desk = measured()
+  expect desk.press("{unload}e{each(escape, "{clear}1-6{save}")}").contains(warning)
+  expect desk.app.form is none
+}
+
+test "each tab says how to confirm a size, but only while one is out of date" {
+  var desk = measured()
+  tab = each("1", "2", "3", "4")
+  expect not desk.press(tab).contains("To confirm")
+  expect desk.press("{unload}{tab}")
+    .contains("To confirm a size, save its pallet's form unchanged: press 3, e and Ctrl-S.")
 }

@@ -167,16 +167,22 @@ fn Session.change(edit self, step: Step) {
       number = @select_pallet(line) else return
       @fill("e", [text_of(ranges)])
       on_it = Set.of(@model.cartons_at(number).map(carton => carton.number))
-      if Set.of(numbers_in(ranges)) == on_it or not @model.can_move(ranges) { return }
-      @model.unload(number)
-      @model.move(ranges, number)
+      if not @model.can_move(ranges) { return }
+      sizes = @model.sizes_on(number)
+      if Set.of(numbers_in(ranges)) != on_it {
+        @model.unload(number)
+        @model.move(ranges, number)
+      }
+
+      if @model.sizes_on(number) == sizes { @model.confirm(number) }
     }
     :swap_deck(line, deck) => {
       number = @select_pallet(line) else return
       @fill("e", [none, deck.base, deck.tare, deck.measured])
       is_retyped = deck.measured != @model.pallets[number].measured
+      sizes = @model.sizes_on(number)
       @model.pallets[number] = deck
-      if is_retyped { @model.confirm(number) }
+      if is_retyped or @model.sizes_on(number) == sizes { @model.confirm(number) }
     }
     :delete_pallet(line) => {
       number = @select_pallet(line) else return
@@ -350,6 +356,27 @@ test "editing a pallet leaves duplicates where they are, unless its cartons are 
   expect session.model.numbers_at(loose) == "1-3, 5, 7"
   session.play([:reload(0, from(3, 2))])
   expect session.model.numbers_at(loose) == "1-2, 7"
+}
+
+// Generated sessions seldom edit a pallet whose size is out of date.
+test "each way to edit such a pallet does what the plain version does, and undo takes it back" {
+  var start = started(:airline)
+  start.play([:move(from(1, 0), 3)])
+  expect start.model.stale_warnings().size == 1
+
+  // The first two keep the load's sizes, the third brings the old load back, and the others don't.
+  loads: List<Ranges?> = [
+    Ranges { ..from(6, 0), second: Range { first: 1, extra: 0 } },
+    from(6, 1),
+    from(6, 0),
+    from(5, 1),
+    none,
+  ]
+  for step in loads.map(load => Step.reload(1, load))
+      + Deck.all.map(deck => Step.swap_deck(1, deck)) {
+    var session = copy start
+    session.play([step, :move(from(6, 0), 3), :move(from(1, 0), loose), :undo, :undo, :undo])
+  }
 }
 
 test "no step changes a final list" (step: Step) {

@@ -9,6 +9,7 @@ import ./styles
 import ./tables
 
 const finding_rows = 3
+const how_to_confirm = "To confirm a size, save its pallet's form unchanged: press 3, e and Ctrl-S."
 
 // This runs again after every key or timer, so it changes the state only inside handlers.
 pub fn show(edit app: App) {
@@ -18,6 +19,10 @@ pub fn show(edit app: App) {
     if app.tab is not :checks {
       ui.separator()
       first_findings(app.review.findings)
+    }
+
+    if app.review.pallets.any(loaded => loaded.is_size_stale) {
+      ui.label(how_to_confirm, style: styles.muted)
     }
 
     ui.separator()
