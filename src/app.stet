@@ -16,6 +16,9 @@ pub table Tab | key: Char | title: Str {
 // Whether the file holds the list as it is now. A failure has its reason.
 pub type Saving = saved | due | failed(Text)
 
+// What's known of the exported files. They're fine if they match the list, or don't exist.
+pub type Exported = unjudged | fine | out_of_date
+
 // The event loop copies this for each key, so its large parts are Frozen.
 pub type App {
   pub readonly list: Frozen<PackingList>,
@@ -25,6 +28,7 @@ pub type App {
   pub saving: Saving = :saved,
   // The view has no access to files, so it leaves an export for main to write.
   pub is_export_due: Bool = false,
+  pub exported: Exported = :unjudged,
   pub readonly tab: Tab = :invoice,
   // The selected line of the tab that's showing.
   pub selected: Size = 0,
@@ -48,6 +52,7 @@ pub fn App.new(take list: PackingList) -> App {
 fn App.commit(edit self, take shipment: Shipment) {
   claim if old @list.is_final { @list == old @list } else { @list.shipment == shipment }
   claim @list == old @list or @saving is :due
+  claim @list == old @list or @exported is :unjudged
 
   if @list.is_final { return @refuse_as_final() }
   @notice = review.effect(@list.shipment, shipment)
@@ -64,6 +69,7 @@ fn App.switch_to(edit self, take list: Frozen<PackingList>) {
   @review = Frozen.of(Review.of(list.shipment))
   @list = list
   @saving = :due
+  @exported = :unjudged
 }
 
 pub fn App.undo(edit self) {

@@ -19,7 +19,14 @@ Options is cli.Cli { folder as "FOLDER" }
 // Nothing is saved until the folder has been locked and its file has been read.
 claim before storage.save(_, _) { storage.load returned _ }
 claim before storage.load(opened) { lock_folder(opened) returned _ }
-claim never uses files except [lock_folder, storage.load, storage.save, storage.save_exports]
+
+claim never uses files except [
+  lock_folder,
+  storage.load,
+  storage.save,
+  storage.save_exports,
+  storage.is_export_out_of_date,
+]
 
 // How long the program has to finish after a signal such as SIGTERM.
 const time_to_stop = 5s
@@ -47,6 +54,7 @@ fn autosave(folder: Path, edit app: App) {
 
 fn export(folder: Path, edit app: App) {
   app.is_export_due = false
+  app.exported = :unjudged
   storage.save_exports(folder, app.list.value) catch e {
     app.notice = "The export failed: {e}"
     return
@@ -56,6 +64,14 @@ fn export(folder: Path, edit app: App) {
   app.notice = "Exported {kind} as packing-list.csv and packing-list.txt."
 }
 
+fn judge_export(folder: Path, edit app: App) {
+  app.exported = if storage.is_export_out_of_date(folder, app.list.value) {
+    :out_of_date
+  } else {
+    :fine
+  }
+}
+
 // Takes over the terminal, runs the view until it ends, and then puts the terminal back.
 fn run_on_screen(folder: Path, edit app: App) -> ui.Ending {
   (ending, received) = terminal.full_screen(time_to_stop, screen => with ScreenIo = screen.io() {
@@ -63,6 +79,7 @@ fn run_on_screen(folder: Path, edit app: App) -> ui.Ending {
       view.show(edit draft)
       autosave(folder, edit draft)
       if draft.is_export_due { export(folder, edit draft) }
+      if draft.exported is :unjudged { judge_export(folder, edit draft) }
     })
   })
 
@@ -88,6 +105,7 @@ fn run(folder: Path) -> ui.Ending {
 
   list = storage.load(folder) catch e { fail Failure { message: "can't read shipment.json: {e}" } }
   var app = App.new(list)
+  judge_export(folder, edit app)
   ending = run_on_screen(folder, edit app) catch e {
     save_or_print(folder, edit app)
     fail Failure { message: "can't use the terminal: {e}" }

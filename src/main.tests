@@ -6,12 +6,14 @@ const add_mugs = "amug\r\r1200\r"
 
 fn on_machine(scene: fn()) { scenarios.run(main, autostart: false, scene) }
 
+fn screen_of(program: HostProcess) -> Text {
+  var pane = tui.Pane.new(80, 24, 0)
+  _ = pane.push(program.terminal_output().bytes)
+  pane.frame(0).text()
+}
+
 fn shows(program: HostProcess, text: Str) -> Bool {
-  becomes_true(5s, () => {
-    var pane = tui.Pane.new(80, 24, 0)
-    _ = pane.push(program.terminal_output().bytes)
-    pane.frame(0).text().contains(text)
-  })
+  becomes_true(5s, () => screen_of(program).contains(text))
 }
 
 fn press(program: HostProcess, keys: Str, expected: Str) {
@@ -162,5 +164,93 @@ test "a measured size that's out of date is warned of after a restart, and in th
     }
 
     press(program, "fm6-40\r1\r", "Every quantity matches")
+  })
+}
+
+const exports: List<Text> = ["job/packing-list.csv", "job/packing-list.txt"]
+const ready_list = "{add_mugs}c6000\r5\x132a1-50\rmug 24\r40x30x25cm\r4kg\r"
+
+fn exported() -> List<Text?> { exports.map(name => scenarios.read_file(name)) }
+
+fn is_out_of_date_after(program: HostProcess, keys: Str) -> Bool {
+  program.type_text(keys)
+  scenarios.wait(1s)
+  screen_of(program).contains("Export is out of date: press x")
+}
+
+fn quit(program: HostProcess) {
+  program.type_text("q")
+  expect program.wait_for_exit(5s) == 0
+}
+
+test "she's told while the export differs from the list, and only x writes it" with scenarios {
+  on_machine(() => {
+    first = start()
+    expect not is_out_of_date_after(first, ready_list) and not is_out_of_date_after(first, "f")
+    expect exported().all(file => file is none)
+    expect not is_out_of_date_after(first, "x")
+    sent = exported()
+    expect sent.all(file => file is not none)
+
+    for keys in ["f", "1", "2", "3", "4"] { expect is_out_of_date_after(first, keys) }
+    expect shows(first, "Every quantity matches")
+
+    // The export has no prices.
+    expect is_out_of_date_after(first, "c\r\x156\x13")
+    expect not is_out_of_date_after(first, "f") and shows(first, "FINAL")
+    expect is_out_of_date_after(first, "f2e\r\r\r\x156kg\r")
+    quit(first)
+
+    program = start()
+    expect is_out_of_date_after(program, "")
+    expect is_out_of_date_after(program, "f") and shows(program, "The list is final.")
+    expect exported() == sent
+    expect not is_out_of_date_after(program, "x")
+    expect exported().all(file => file is some(text) and not text.contains("out of date"))
+  })
+}
+
+test "undo can bring the export up to date, or put it out of date" with scenarios {
+  on_machine(() => {
+    program = start()
+    expect is_out_of_date_after(program, "{ready_list}xd")
+    expect not is_out_of_date_after(program, "u")
+    expect is_out_of_date_after(program, "u")
+  })
+}
+
+test "an export that fails leaves the old one out of date" with scenarios {
+  on_machine(() => {
+    program = start()
+    expect is_out_of_date_after(program, "{ready_list}xf")
+    scenarios.set_disk_fault(:full)
+    expect is_out_of_date_after(program, "x") and shows(program, "The export failed")
+    scenarios.set_disk_fault(:ok)
+    expect not is_out_of_date_after(program, "x")
+  })
+}
+
+test "either file is out of date if it was edited or can't be read, but not if it's gone"
+    with scenarios {
+  on_machine(() => {
+    first = start()
+    press(first, "{ready_list}x", "Exported")
+    quit(first)
+
+    name = exports[each(0, 1)]
+    held = scenarios.read_file(name) else panic("it wasn't written")
+    damage = each("none", "gone", "longer", "emptied", "a folder")
+    if damage is "gone" | "a folder" {
+      scenarios.main_host().edit_disk(disk => { _ = disk.files.swap_remove(name) })
+    }
+
+    match damage {
+      "longer" => scenarios.write_file(name, "{held} ")
+      "emptied" => scenarios.write_file(name, "")
+      "a folder" => scenarios.write_file("{name}/notes", "")
+      else => {}
+    }
+
+    expect is_out_of_date_after(start(), "") == (damage is not "none" | "gone")
   })
 }

@@ -54,3 +54,21 @@ pub fn save_exports(folder: Path, list: PackingList) {
   io.save("{folder}/packing-list.csv", export.to_csv(list))
   io.save("{folder}/packing-list.txt", export.to_text(list))
 }
+
+// Says whether either file holds anything but what `save_exports` would write, or can't be read.
+pub fn is_export_out_of_date(folder: Path, list: PackingList) -> Bool {
+  claim never uses files except [io.stat, io.read]
+
+  differs("{folder}/packing-list.csv", () => export.to_csv(list))
+    or differs("{folder}/packing-list.txt", () => export.to_text(list))
+}
+
+// A large list takes a while to export, so that's only done if there's a file to compare it with.
+fn differs(file: Path, expected: fn() -> Text) -> Bool {
+  found = (io.stat(file) catch _ { return true }) else return false
+
+  // Reading a named pipe would wait for a writer.
+  if found.kind is not :file { return true }
+  held = io.read(file) catch _ { return true }
+  held != expected().bytes
+}

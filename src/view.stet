@@ -29,6 +29,10 @@ pub fn show(edit app: App) {
     freight_view.show(app.list.shipment.carrier, app.review.value)
     ui.separator()
     if app.saving is :failed(reason) { ui.text("Not saved: {reason}", style: styles.bad) }
+    if app.exported is :out_of_date {
+      ui.label("Export is out of date: press x", style: styles.warning)
+    }
+
     ui.text(app.notice, style: styles.accent)
     keys(edit app)
   })

@@ -61,6 +61,23 @@ test "whatever a carton holds, she sees its row and two more, the freight and th
   expect screen.contains("Booked as 45 kg") and screen.contains("q quit")
 }
 
+test "with every notice at once, each tab still has its table, the freight and the keys" {
+  var desk = Desk.new()
+  _ = desk.press("amug\r\r1\rc139 in3/lb\r5\r900 lb: 1\r\r\r{clear}1 lb{save}")
+  _ = desk.press("2a2-9\rmug 1\r40x30x25cm\r14kg\rp\r\r120x100x15cm\r20kg\r120x100x70cm\r")
+  _ = desk.press("m9\rloose\r")
+  (desk.app.exported, desk.app.saving) = (:out_of_date, :failed("the disk is full"))
+  (tab, row) = each(("1", "MUG 1 8"), ("2", "14 kg 14 loose"), ("3", "P1 7 2-8"), ("4", "Gap"))
+  screen = desk.press(tab)
+  for text in [row, "P1's load has changed", "To confirm", "in steps of 1 lb", "Booked as"] {
+    expect screen.contains(text)
+  }
+
+  for text in ["Not saved", "Export is out of date: press x", "Update the loaded size", "q quit"] {
+    expect screen.contains(text)
+  }
+}
+
 test "editing a row's numbers can split it" {
   var desk = Desk.new()
   _ = desk.press("2a1-10\rmug 24\r40x30x25cm\r12.5kg\re{clear}7-10, 1-5{save}")

@@ -39,32 +39,43 @@ os.mkdir("job")
 with open("job/shipment.json", "w") as file:
     json.dump({"is_final": False, "shipment": {"invoice": invoice, "rows": rows, "pallets": pallets}}, file)
 
-keyboard, terminal = pty.openpty()
-fcntl.ioctl(terminal, termios.TIOCSWINSZ, struct.pack("4H", 40, 120, 0, 0))
-started = time.monotonic()
-program = subprocess.Popen([os.environ["PROGRAM"], "job"], stdin=terminal, stdout=terminal)
-os.close(terminal)
-watchdog = threading.Timer(120, program.kill)
-watchdog.daemon = True
-watchdog.start()
 
-screen = b""
-while b"Product" not in screen:
-    screen += os.read(keyboard, 65536)
 
-# Enter the costliest terms, take some cartons off their pallets, mark it final, export and quit.
-os.write(keyboard, b"c1 cm3/kg\r10000000\x13" + b"3m101-300\rloose\r" + b"fxq")
-try:
-    while os.read(keyboard, 65536):
-        pass
-except OSError:
-    pass  # On Linux, this is how a read says that the program has closed the terminal.
+def run(keys):
+    """Types the keys and then q, and returns all that was drawn."""
+    keyboard, terminal = pty.openpty()
+    fcntl.ioctl(terminal, termios.TIOCSWINSZ, struct.pack("4H", 40, 120, 0, 0))
+    started = time.monotonic()
+    program = subprocess.Popen([os.environ["PROGRAM"], "job"], stdin=terminal, stdout=terminal)
+    os.close(terminal)
+    watchdog = threading.Timer(120, program.kill)
+    watchdog.daemon = True
+    watchdog.start()
 
-assert program.wait() == 0
-print(f"{len(rows)} rows in {time.monotonic() - started:.1f} s")
+    screen = b""
+    while b"Product" not in screen:
+        screen += os.read(keyboard, 65536)
 
-with open("job/packing-list.csv", encoding="utf-8-sig", newline="") as file:
-    lines = list(csv.reader(file))
+    os.write(keyboard, keys + b"q")
+    try:
+        while drawn := os.read(keyboard, 65536):
+            screen += drawn
+    except OSError:
+        pass  # On Linux, this is how a read says that the program has closed the terminal.
+
+    assert program.wait() == 0
+    print(f"{len(rows)} rows in {time.monotonic() - started:.1f} s")
+    return screen
+
+
+def exported():
+    with open("job/packing-list.csv", encoding="utf-8-sig", newline="") as file:
+        return list(csv.reader(file))
+
+
+# Enter the costliest terms, take some cartons off their pallets, mark it final and export.
+run(b"c1 cm3/kg\r10000000\x13" + b"3m101-300\rloose\r" + b"fx")
+lines = exported()
 assert lines[0] == ["PACKING LIST (FINAL)"], lines[0]
 
 # Each carton is a layer of its own, and overhangs a base that's 15 cm high.
@@ -78,3 +89,10 @@ assert products[2:] == [quantity, quantity], products
 assert ["loose", "No. 101-300", "200"] in [line[:3] for line in lines]
 assert lines[-2][-1] == f"{cubic_meters * 1_000_000}.000", lines[-2]
 assert "unrounded figures" in lines[-1][0], lines[-1]
+
+# The export is up to date at the next start. A named pipe in a file's place isn't waited for.
+assert b"out of date" not in run(b"")
+os.remove("job/packing-list.txt")
+os.mkfifo("job/packing-list.txt")
+assert b"out of date" in run(b"")
+os.remove("job/packing-list.txt")
