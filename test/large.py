@@ -11,6 +11,8 @@ import subprocess
 import termios
 import threading
 import time
+from fractions import Fraction
+from math import ceil, floor
 
 CARTONS, PER_ROW, PALLETS, PRODUCTS = 999_999, 200, 500, 1000
 
@@ -96,3 +98,21 @@ os.remove("job/packing-list.txt")
 os.mkfifo("job/packing-list.txt")
 assert b"out of date" in run(b"")
 os.remove("job/packing-list.txt")
+
+# Reopen it, and bill each piece in pounds. Every one of them is charged by its volume.
+run(b"fc\x15139 in3/lb\r\r\r\r\r\x151 lb\r\x15piece\rx")
+loads = [0] * PALLETS
+for row in rows:
+    loads[row["pallet"] - 1] += row["numbers"]["last"] - row["numbers"]["first"] + 1
+loads[0] -= 100
+loads[1] -= 100
+pieces = [8_000] * 200 + [count * 8_000 + 60 for count in loads]
+pounds = [volume / Fraction("0.0254") ** 3 / 139 for volume in pieces]
+
+
+def shown(weight):
+    grams = floor(weight * Fraction("453.59237") + Fraction(1, 2))
+    return f"{grams // 1000}.{grams % 1000:03}"
+
+
+assert exported()[-2][-2:] == [shown(sum(pounds)), shown(sum(map(ceil, pounds)))], exported()[-2]
