@@ -18,13 +18,17 @@ once, in shipment.json. The screen needs 80 columns and 24 rows.
 | m, p | Moves cartons to a pallet or sets them loose, or adds a pallet |
 | c, h | Enters the carrier's divisor and rates, or the list's heading |
 | f | Marks the list final, or reopens it |
-| x | Writes packing-list.csv and packing-list.txt in the folder. Press it again after a change |
+| x | Writes packing-list.csv and packing-list.txt in the folder |
 | q | Quits |
 
 In a form, Enter goes to the next field and saves at the last, Ctrl-S saves, Ctrl-U clears a field
 and Esc cancels. A form shows what it would do to the freight as you type. Type cartons as
 `1-10, 15`, a mixed carton's contents as `MUG-01 x 6, LID-03 x 24`, a size as `16x12x10 in` (or mm,
 cm, m, ft) and a weight as `22 lb` (or g, kg, oz).
+
+If a measured pallet's load changes, the checks warn of it until you type its new size, or confirm
+the old one by saving its form unchanged. If the exported files no longer match the list, the screen
+says so until you press x. Nothing else writes them.
 
 ## Try it
 
@@ -51,7 +55,7 @@ rule out a stop, as on an overflow.
   lost, repeated or altered. Removing a pallet sets its cartons loose, and moves no others. That a
   valid move is accepted and handed to the list is only tested, and so is what the other forms do.
 - **A change that's handed to the list** is refused if the list is final. Otherwise it's made, and
-  marked to be saved.
+  marked to be saved and to be compared with the export.
 - **Each side and weight** is printed to the nearest 0.1 mm or gram, by the definitions of the
   inch and the pound. A piece's volume is the product of its sides, rounded up to a whole cm³.
 - **The actual weight** adds up those grams. It counts each carton once, whatever it holds, and each loaded pallet once.
@@ -59,6 +63,10 @@ rule out a stop, as on an overflow.
   or else at its estimated one. An estimate is never less than the space that the pallet and its
   cartons fill, and the checks are never clear while a measured size is. What an estimate comes to
   is only tested, and so is that a true measurement isn't flagged.
+- **The checks are never clear** while a pallet's measured size was recorded with another load:
+  another empty size, or another number of cartons of some size, to the nearest 0.1 mm. That a load
+  is recorded just when a size is entered or confirmed is only tested, and so is that the warning
+  goes.
 - **The chargeable weight** is the first of the carrier's steps that covers both the true weight
   and the equivalent of the true volume. The sizes, the weights and the step count exactly as typed,
   in any unit, and a pallet that isn't measured counts at its estimate. Piece by piece, it's the sum
@@ -73,6 +81,7 @@ rule out a stop, as on an overflow.
 - **Nothing is saved** as shipment.json until a lock has been taken, and the file has been read and
   accepted or was found to be missing. That these are all in one folder, and that the lock keeps a
   second run out, is only tested.
+- **Comparing the export with the list** changes no file.
 
 ## What's only tested
 
@@ -85,7 +94,9 @@ rule out a stop, as on an overflow.
 - **That the freight's sums don't overflow,** against a bill in integers of any size, up to a draft
   that lists every carton number a hundred times at the largest size.
 - **A pallet's estimated size,** against stacking its cartons one at a time.
-- **The reminder to measure a pallet again,** for generated changes to what's on it.
+- **The reminder and the warning to measure a pallet again,** for generated changes to what's on it,
+  after a restart, and with a file from before loads were saved.
+- **The notice that the export is out of date,** and that only x writes the files.
 - **Saving and undo.** A save is tried with a crash, a power cut or a bad disk partway through.
 - **The largest list:** 999,999 cartons in 5,000 rows on 500 pallets, through the built program.
 
