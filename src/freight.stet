@@ -226,6 +226,7 @@ fn Carrier.chargeable_by_piece(self, pieces: [Pieces]) -> Picograms {
 
   var total: Picograms = 0
   for at, alike in pieces {
+    // The total is the bill for the pieces so far, and it covers their weight and volume.
     invariant total == billed_one_by_one(pieces[..at], self)
     invariant total >= weight_in(pieces[..at])
     invariant pays_for(total, volume_in(pieces[..at]), @divisor)
@@ -235,7 +236,6 @@ fn Carrier.chargeable_by_piece(self, pieces: [Pieces]) -> Picograms {
     }
 
     one = @chargeable(alike.exact_weight, alike.exact_volume)
-    prove if are_dense(pieces, @divisor) { one <= alike.exact_weight + @step.picograms() - 1 }
     prove if are_dense(pieces, @divisor) {
       one * alike.count <= alike.exact_weight * alike.count + (@step.picograms() - 1) * alike.count
     }
