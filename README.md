@@ -56,9 +56,11 @@ rule out a stop, as on an overflow.
   valid move is accepted and handed to the list is only tested, and so is what the other forms do.
 - **A change that's handed to the list** is refused if the list is final. Otherwise it's made, and
   marked to be saved and to be compared with the export.
-- **Each side and weight** is printed to the nearest 0.1 mm or gram, by the definitions of the
-  inch and the pound. A piece's volume is the product of its sides, rounded up to a whole cm³.
-- **The actual weight** adds up those grams. It counts each carton once, whatever it holds, and each loaded pallet once.
+- **Each side and weight** is converted for printing to the nearest 0.1 mm or gram, by the
+  definitions of the inch and the pound. A piece's printed volume is the product of those sides,
+  rounded up to a whole cm³.
+- **The actual weight** adds up those grams. It counts each carton once, whatever it holds, and each
+  loaded pallet once.
 - **The volume** counts each loose carton once, and each loaded pallet once at its measured size,
   or else at its estimated one. An estimate is never less than the space that the pallet and its
   cartons fill, and the checks are never clear while a measured size is. What an estimate comes to
