@@ -1,7 +1,8 @@
 # Notes
 
 ## Open questions
-None.
+- **May x replace an exported file that can't be read?** It does, where the system lets it, since
+  the notice tells her to press x. Rule 7 is taken to be about shipment.json.
 
 ## Rules that must always hold
 1. Every carton is on one pallet or stands loose. Regrouping never loses a carton, repeats one, or
