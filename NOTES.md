@@ -1,8 +1,9 @@
 # Notes
 
 ## Open questions
-- **May x replace an exported file that can't be read?** It does, where the system lets it, since
-  the notice tells her to press x. Rule 7 is taken to be about shipment.json.
+- **Is overhang judged from the sides as typed, or as the estimate has them?** A build goes by the
+  estimate, which has each side to the nearest 0.1 mm. So a carton of 120.004 cm goes on a pallet of
+  120 cm, and one of 120.005 cm is left out.
 
 ## Rules that must always hold
 1. Every carton is on one pallet or stands loose. Regrouping never loses a carton, repeats one, or
@@ -13,10 +14,14 @@
 5. The chargeable weight is the first of the carrier's true steps that covers the true weight and
    volume weight, whatever units were typed, up to the largest list.
 6. The totals on an exported list are exactly the sums of its lines.
-7. What I've entered isn't lost, and a file that can't be read is never written over.
+7. What I've entered isn't lost, and a saved shipment that can't be read is never written over.
 8. The checks are never clear while a loaded pallet's measured size belongs to another load.
 9. Only x ever writes the exported files, and nothing removes them. They may be the only record of
    what was sent.
+10. Every pallet that b builds is loaded, has no overhang and is within the limits, and each but the
+    last couldn't have taken the next carton that was loaded.
+11. A build never loses, repeats or alters a carton, and moves none that wasn't chosen.
+12. The checks are never clear while a loaded pallet is over a limit.
 
 ## Other rules
 - A product is known by its code, which is one word with no commas. The letters a to z are put in
@@ -46,8 +51,8 @@
 - A divisor with no unit is in cm³/kg, but one below 1000 has to name its unit. Rates are per kg.
 - The charge is at the break that's reached. A cheaper, heavier one is only pointed out, and is
   priced as it would be billed, with its weight rounded up to the step.
-- Moving part of a row splits it. After a move, neighboring rows that are alike and in the same
-  place become one.
+- Moving part of a row splits it. After a move or a build, neighboring rows that are alike and in
+  the same place become one.
 - Moving a duplicated number moves every carton that has it. Saving a pallet's form with the same
   carton numbers moves none.
 - Until a loaded pallet is measured, its size is estimated. Its cartons stand upright in layers,
@@ -64,6 +69,22 @@
 - That warning goes when the old load is back, when the size is changed or cleared, or when it's
   confirmed by saving the pallet's form without changing the load. Confirming can be undone.
 - A measured size that was saved without its load, as by an earlier version, opens as confirmed.
+- The carrier's terms may limit a loaded pallet's height, its weight or both, with the pallet itself.
+  Its height is the measured one as typed, or else the estimate as shown, and its weight is as typed.
+  Each is compared exactly with the limit as typed, and equal is within.
+- A loaded pallet that's over a limit gets a warning, in the limit's own unit, which the export
+  repeats. It stops no move and doesn't change the freight.
+- A build takes the chosen cartons from wherever they are, in order of number. Each goes on the
+  pallet being built if its estimate is then within the limits, and otherwise starts the next.
+  Earlier pallets are never topped up.
+- A carton is left out, and stays where it is, if alone on the pallet it would break a limit, or
+  overhang however it's turned while upright. Neither that nor a gap ends a pallet.
+- A build removes the old pallets that it empties, but not those that were empty already. New ones
+  are unmeasured, and numbered on from the highest that stays, or from 1.
+- A build is refused if the list is final, no limit is set, a chosen carton's number is duplicated,
+  every carton would be left out, or a pallet's number would pass 9,999. The first two are said as
+  soon as b is pressed.
+- One undo takes a whole build back. One that leaves the list just as it was isn't a change to undo.
 - A gap is only a warning, and no pallet's size stops a list from being final. A duplicate does.
 - A list with no cartons can't be final. A final one can't be changed until it's reopened.
 - Undo goes back through the last 100 changes since the program was started.
@@ -77,5 +98,6 @@
 - While either exported file exists and differs from what x would write now, or can't be read,
   every tab says that the export is out of date. That's judged at the start, and after each change,
   undo or export. It isn't one of the checks, so it's never exported and doesn't stop a final list.
+- x replaces an exported file that can't be read, where the system lets it.
 - In the CSV, a ' is put before a text that a spreadsheet would run or change, such as =1+1, 007 or
   DEC-01. Only English months are known.
