@@ -3,6 +3,7 @@ import unicode
 import ./cartons { Carton, PalletNumber, Row }
 import ./freight { Carrier }
 import ./invoice { InvoiceLine }
+import ./limits { Limits }
 import ./pallets { Pallet }
 import ./regroup
 import ./shipment { Details, Shipment }
@@ -26,6 +27,8 @@ pub table Field  | label: Str       | hint: Str {
   rate           | "Rate per kg"    | "The rate below the first weight break, such as 5.20."
   breaks         | "Weight breaks"  | "Optional. Rates from a weight up, such as 45 kg: 4.10, 100 kg: 3.60."
   minimum        | "Minimum charge" | "Optional. The least that the carrier charges, such as 75."
+  max_height     | "Pallet height"  | "Optional. The most that the carrier takes, with the pallet itself, such as 160 cm."
+  max_weight     | "Pallet weight"  | "Optional. The most that the carrier takes, with the pallet itself, such as 1000 kg."
   pallet         | "Pallet number"  | "Such as 1, which is shown as P1."
   load           | "Cartons on it"  | "Such as 1-20, 25. They're taken from wherever they are now."
   base           | "Empty size"     | "The empty pallet's length x width x height, such as 120x100x15 cm."
@@ -164,6 +167,8 @@ pub fn edit_carrier(carrier: Carrier?) -> Form {
       (:currency, carrier?.currency else "SGD"),
       (:step, carrier.map(known => known.step.text()) else "0.5 kg"),
       (:basis, (carrier?.basis else :shipment).name),
+      (:max_height, carrier?.limits.height.map(limit => limit.text()) else ""),
+      (:max_weight, carrier?.limits.weight.map(limit => limit.text()) else ""),
     ]),
   }
 }
@@ -177,6 +182,11 @@ fn Form.text(self, field: Field) -> Str {
 // Parses a field, and blames it for any refusal.
 fn Form.read<T: Owned>(self, field: Field, parse: fn(Str) -> T fails Refusal) -> T {
   parse(@text(field)) catch refusal { fail FieldError { field, message: refusal.message } }
+}
+
+// Returns none if the field is empty.
+fn Form.read_optional<T: Owned>(self, field: Field, parse: fn(Str) -> T fails Refusal) -> T? {
+  if @text(field).is_empty() { none } else { @read(field, parse) }
 }
 
 // Returns what saving this form would do.
@@ -241,6 +251,10 @@ fn Form.read_carrier(self) -> Carrier {
     currency: @read(:currency, terms.parse_currency),
     step: @read(:step, units.parse_weight),
     basis: @read(:basis, terms.parse_basis),
+    limits: Limits {
+      height: @read_optional(:max_height, units.parse_length),
+      weight: @read_optional(:max_weight, units.parse_weight),
+    },
   }
 }
 
@@ -257,11 +271,7 @@ fn Form.put_pallet(self, edit change: Change, number: PalletNumber) {
     number,
     base: @read(:base, units.parse_dimensions),
     tare: @read(:tare, units.parse_weight),
-    measured: if @text(:measured).is_empty() {
-      none
-    } else {
-      @read(:measured, units.parse_dimensions)
-    },
+    measured: @read_optional(:measured, units.parse_dimensions),
     measured_with: was?.measured_with,
   }
 

@@ -1,4 +1,5 @@
 // The carrier's terms, and what they make of a shipment's weight and volume.
+import ./limits { Limits }
 import ./units {
   Attoliters, CubicCentimeters, Grams, Picograms, Weight, is_nearest, nearest_gram,
   picograms_per_gram,
@@ -35,6 +36,7 @@ pub data Carrier {
   rate: Rate,
   breaks: List<Break>,
   minimum: Money,
+  limits: Limits = Limits {},
 }
 
 // Things that the carrier handles, all alike. The weights and the volumes are of one of them.

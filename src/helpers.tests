@@ -23,3 +23,8 @@ pub fn Desk.press(edit self, keys: Str) -> Text {
   frame = @session.render((edit provider) => with ui.View = edit provider { view.show(edit @app) })
   frame.text().lines().map(line => line.words().list().join(" ")).join("\n")
 }
+
+// The carrier's other terms have to be in already.
+pub fn Desk.set_limits(edit self, height: Str, weight: Str) -> Text {
+  @press("c\r\r\r\r\r\r\r{clear}{height}\r{clear}{weight}\r")
+}

@@ -124,7 +124,7 @@ test "the freight is shown once the carrier's terms are in" {
 test "the screen says when the minimum applies, and when each piece is compared" {
   var desk = Desk.new()
   _ = desk.press("2a1\rmug 24\r40x30x25cm\r4kg\r")
-  expect desk.press("c6000\r5\r\r75\r\r\r{clear}piece\r")
+  expect desk.press("c6000\r5\r\r75\r\r\r{clear}piece{save}")
     .contains("Chargeable 5 kg piece by piece, at the minimum of SGD 75.00")
 }
 

@@ -100,7 +100,7 @@ assert b"out of date" in run(b"")
 os.remove("job/packing-list.txt")
 
 # Reopen it, and bill each piece in pounds. Every one of them is charged by its volume.
-run(b"fc\x15139 in3/lb\r\r\r\r\r\x151 lb\r\x15piece\rx")
+run(b"fc\x15139 in3/lb\r\r\r\r\r\x151 lb\r\x15piece\x13x")
 loads = [0] * PALLETS
 for row in rows:
     loads[row["pallet"] - 1] += row["numbers"]["last"] - row["numbers"]["first"] + 1
