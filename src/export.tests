@@ -136,8 +136,12 @@ test "the consignee can't tell what the carrier charges" (other: Carrier) {
   var priced = sample()
   usual = samples.airline()
   priced.carrier = Carrier { ..other, divisor: usual.divisor, basis: usual.basis, step: usual.step }
-  expect to_csv(PackingList.draft(priced)) == to_csv(PackingList.draft(sample()))
-  expect to_text(PackingList.draft(priced)) == to_text(PackingList.draft(sample()))
+
+  // A limit isn't a price, and the export names any that a pallet is over.
+  var plain = sample()
+  plain.carrier = Carrier { ..usual, limits: other.limits }
+  expect to_csv(PackingList.draft(priced)) == to_csv(PackingList.draft(plain))
+  expect to_text(PackingList.draft(priced)) == to_text(PackingList.draft(plain))
 }
 
 // Reads a printed figure without its point. An empty cell counts for nothing.

@@ -28,3 +28,13 @@ pub fn Desk.press(edit self, keys: Str) -> Text {
 pub fn Desk.set_limits(edit self, height: Str, weight: Str) -> Text {
   @press("c\r\r\r\r\r\r\r{clear}{height}\r{clear}{weight}\r")
 }
+
+// Loose cartons that match the invoice, at 5.00 a kg and with limits of 160 cm and 1000 kg.
+pub fn Desk.with_limits(count: Int, size: Str = "40x30x25cm", gross: Str = "11.2kg") -> Desk {
+  var desk = Desk.new()
+  _ = desk.press("aA\r\r{count}\rc6000\r5{save}2a1-{count}\rA x 1\r{size}\r{gross}\r")
+  _ = desk.set_limits("160 cm", "1000 kg")
+  desk
+}
+
+pub fn Desk.findings(self) -> List<Text> { @app.review.findings.map(finding => finding.message) }

@@ -29,3 +29,52 @@ test "a limit needs its unit, and has the bounds of any side or weight" {
   expect desk.set_limits(height, weight).contains(reason)
   expect desk.session.focused_name() == field and desk.limits() == Limits {}
 }
+
+const too_high = "P1 is over the height limit of 160 cm."
+const too_heavy = "P1 is over the weight limit of 1000 kg."
+
+test "a pallet that's over both limits has both warnings, and costs the same" {
+  var desk = Desk.with_limits(240)
+  screen = desk.press("p\r\r120x100x15cm\r20kg{save}")
+  expect screen.contains("120x100x690 estimated") and desk.findings() == [too_high, too_heavy]
+  expect screen.contains("! {too_high}\n! {too_heavy}")
+  expect screen.contains("Chargeable 2,708 kg at 5.00 a kg = SGD 13,540.00")
+  expect desk.set_limits("", "").contains("Freight stays at 2,708 kg, SGD 13,540.00.")
+  expect desk.findings() == []
+}
+
+test "a weight is compared as it was typed, and not as it's printed" {
+  var desk = Desk.with_limits(100, "10x10x10 in", "20 lb")
+  expect desk.press("p\r\r48x40x5.5 in\r40 lb{save}").contains(" 925.344 ")
+  (limit, is_over) =
+    each(("2040 lb", false), ("2039.999 lb", true), ("925.329 kg", false), ("925.328 kg", true))
+
+  expect desk.set_limits("", limit).contains("P1 is over the weight limit of {limit}.") == is_over
+  expect desk.findings().is_empty() == not is_over
+}
+
+test "a measured height is compared as it was typed, and an estimate as it's shown" {
+  // The carton's height is rounded to 25 cm, so the estimate is 40 cm.
+  var desk = Desk.with_limits(1, "40x30x25.004cm")
+  (measured, limit, is_over) = each(
+    ("", "40 cm", false),
+    ("", "399.999 mm", true),
+    ("120x100x160cm", "1.6 m", false),
+    ("120x100x160.001cm", "1.6 m", true),
+    ("48x40x63in", "160.02 cm", false),
+    ("48x40x63in", "160.019 cm", true),
+    ("200x200x100cm", "160 cm", false),
+  )
+
+  _ = desk.press("p\r\r120x100x15cm\r20kg\r{measured}\r")
+  expect desk.set_limits(limit, "").contains("P1 is over the height limit of {limit}.") == is_over
+  expect desk.findings().is_empty() == not is_over
+}
+
+test "loose cartons and empty pallets get no such warning, and it doesn't stop a move" {
+  var desk = Desk.with_limits(1, "1x1x2m", "1001kg")
+  _ = desk.press("p\r{clear}\r120x100x170cm\r1001kg{save}")
+  expect desk.findings() == ["P1 is empty, so it's left out of the totals."]
+  _ = desk.press("m1\r1\r")
+  expect desk.findings() == [too_high, too_heavy]
+}

@@ -254,3 +254,22 @@ test "either file is out of date if it was edited or can't be read, but not if i
     expect is_out_of_date_after(start(), "") == (damage is not "none" | "gone")
   })
 }
+
+test "a pallet that's over the limits is warned of after a restart, and in the export"
+    with scenarios {
+  on_machine(() => {
+    first = start()
+    press(first, "aA\r\r240\r2a1-240\rA x 1\r40x30x25cm\r11.2kg\r", "2,688 kg")
+    press(first, "c6000\r5\r\r\r\r\r\r160cm\r1000kg\rp\r\r120x100x15cm\r20kg\x13", "2,708 kg")
+    quit(first)
+
+    program = start()
+    press(program, "f", "The list is final, with 2 warnings.")
+    press(program, "x", "Exported the final list")
+    for limit in ["height limit of 160 cm", "weight limit of 1000 kg"] {
+      warning = "P1 is over the {limit}."
+      expect shows(program, warning)
+      expect exported().all(file => file is some(text) and text.contains(warning))
+    }
+  })
+}

@@ -1,7 +1,7 @@
 // A pallet, and the space that it takes up once it's loaded.
 import ./cartons { PalletNumber, Row }
 import ./figures
-import ./units { Attoliters, CubicCentimeters, Dimensions, Side, Weight }
+import ./units { Attoliters, CubicCentimeters, Dimensions, Picograms, Side, Weight }
 
 pub data Pallet {
   number: PalletNumber,
@@ -44,6 +44,10 @@ pub fn Pallet.outline(self, load: [Row]) -> Outline {
 // A measured size counts as it was typed, and an estimate as it's shown.
 pub fn Pallet.attoliters(self, load: [Row]) -> Attoliters {
   if @measured is some(size) { size.attoliters() } else { @estimate(load).space() * 1_000_000_000 }
+}
+
+pub fn Pallet.picograms(self, load: [Row]) -> Picograms {
+  load.sum(row => row.carton.gross.picograms() * row.numbers.count()) + @tare.picograms()
 }
 
 spec fn count_of_size(load: [Row], size: Outline) -> Int {

@@ -2,6 +2,7 @@
 import ./cartons { Row }
 import ./figures
 import ./freight { Pieces, Quote }
+import ./limits { Limits }
 import ./numbering { Numbering }
 import ./packing_list { is_ready }
 import ./pallets { Outline, Pallet }
@@ -20,11 +21,12 @@ pub data LoadedPallet {
   carton_count: Int,
   is_measured_too_small: Bool,
   is_size_stale: Bool,
+  broken_limits: Limits,
   outline: Outline,
   piece: Pieces,
 }
 
-spec fn LoadedPallet.describes(self, pallet: Pallet, load: [Row]) -> Bool {
+spec fn LoadedPallet.describes(self, pallet: Pallet, load: [Row], allowed: Limits) -> Bool {
   require load.size <= 1 << 48
 
   @pallet == pallet
@@ -35,10 +37,12 @@ spec fn LoadedPallet.describes(self, pallet: Pallet, load: [Row]) -> Bool {
     and @piece.volume == space_in(@outline.length, @outline.width, @outline.height)
     and (@is_measured_too_small or pallet.is_measured_in_full(load))
     and (@is_size_stale or @carton_count == 0 or pallet.is_measured_with(load))
+    and (@broken_limits.height is none) == (load.size == 0 or allowed.allow_height(pallet, load))
+    and (@broken_limits.weight is none) == (load.size == 0 or allowed.allow_weight(pallet, load))
 }
 
-fn LoadedPallet.of(pallet: Pallet, load: [Row]) -> LoadedPallet {
-  claim result.describes(pallet, load)
+fn LoadedPallet.of(pallet: Pallet, load: [Row], allowed: Limits) -> LoadedPallet {
+  claim result.describes(pallet, load, allowed)
 
   LoadedPallet {
     pallet,
@@ -46,6 +50,7 @@ fn LoadedPallet.of(pallet: Pallet, load: [Row]) -> LoadedPallet {
     carton_count: cartons.count(load),
     is_measured_too_small: pallet.is_measured_too_small(load),
     is_size_stale: pallet.is_size_stale(load),
+    broken_limits: if load.is_empty() { Limits {} } else { allowed.broken_by(pallet, load) },
     outline: pallet.outline(load),
     piece: shipment.loaded_piece(pallet, load),
   }
@@ -67,7 +72,7 @@ pub fn Review.of(shipment: Shipment) -> Review {
   claim result.tallies == reconcile.tally(shipment.invoice, shipment.rows)
   claim result.numbering == numbering.check(shipment.rows)
   claim result.pallets.size == shipment.pallets.size and every at, pallet in shipment.pallets {
-    result.pallets[at].describes(pallet, shipment.load_of(pallet))
+    result.pallets[at].describes(pallet, shipment.load_of(pallet), shipment.limits())
   }
 
   // She's shown an error exactly when the list can't be final.
@@ -85,12 +90,20 @@ pub fn Review.of(shipment: Shipment) -> Review {
     every pallet in shipment.pallets { pallet.is_measured_with(shipment.load_of(pallet)) }
   }
 
+  // Nor while the carrier would turn a loaded pallet away.
+  claim if result.findings.is_empty() and shipment.carrier is some(carrier) {
+    every pallet in shipment.pallets {
+      carrier.limits.allow_height(pallet, shipment.load_of(pallet))
+        and carrier.limits.allow_weight(pallet, shipment.load_of(pallet))
+    }
+  }
+
   pieces = shipment.pieces()
   var review = Review {
     tallies: reconcile.tally(shipment.invoice, shipment.rows),
     numbering: numbering.check(shipment.rows),
     pallets: shipment.pallets.map(
-      pallet => LoadedPallet.of(pallet, shipment.rows_at(pallet.number))
+      pallet => LoadedPallet.of(pallet, shipment.rows_at(pallet.number), shipment.limits())
     ),
     weight: freight.total_weight(pieces),
     volume: freight.total_volume(pieces),
@@ -138,7 +151,10 @@ fn errors(shipment: Shipment, review: Review) -> List<Finding> {
 }
 
 spec fn LoadedPallet.is_clear(self) -> Bool {
-  @carton_count != 0 and not @is_measured_too_small and not @is_size_stale
+  @carton_count != 0
+    and not @is_measured_too_small
+    and not @is_size_stale
+    and @broken_limits.is_empty()
 }
 
 fn warnings(review: Review) -> List<Finding> {
@@ -163,6 +179,14 @@ fn warnings(review: Review) -> List<Finding> {
 
     if loaded.is_size_stale {
       messages.push("{name}'s load has changed since it was measured.")
+    }
+
+    if loaded.broken_limits.height is some(limit) {
+      messages.push("{name} is over the height limit of {limit.text()}.")
+    }
+
+    if loaded.broken_limits.weight is some(limit) {
+      messages.push("{name} is over the weight limit of {limit.text()}.")
     }
   }
 

@@ -8,6 +8,7 @@ import ./freight {
   volume_in, weight_in,
 }
 import ./invoice { InvoiceLine }
+import ./limits { Limits }
 import ./numbering { times_listed }
 import ./pallets { Pallet }
 import ./regroup
@@ -37,6 +38,8 @@ pub type Shipment {
 pub Shipment is Json
 
 pub fn Shipment.new() -> Shipment { Shipment {} }
+
+pub fn Shipment.limits(self) -> Limits { @carrier?.limits else Limits {} }
 
 pub fn Shipment.has_place(self, place: PalletNumber?) -> Bool {
   place is none or @pallets.any(pallet => place == pallet.number)
@@ -179,7 +182,7 @@ spec fn Shipment.exact_weight(self) -> Int {
   @rows.sum(row => exact_weight_of(row)) + @pallets.sum(pallet => exact_tare_if_used(pallet, @rows))
 }
 
-spec fn exact_loaded_weight(pallet: Pallet, load: [Row]) -> Int {
+pub spec fn exact_loaded_weight(pallet: Pallet, load: [Row]) -> Int {
   load.sum(row => exact_weight_of(row)) + pallet.tare.picograms()
 }
 
@@ -304,8 +307,7 @@ pub fn loaded_piece(pallet: Pallet, load: [Row]) -> Pieces {
     count: 1,
     weight: cartons_weight + pallet.tare.grams(),
     volume: pallet.outline(load).volume(),
-    exact_weight: load.sum(row => row.carton.gross.picograms() * row.numbers.count())
-      + pallet.tare.picograms(),
+    exact_weight: pallet.picograms(load),
     exact_volume: pallet.attoliters(load),
   }
 }

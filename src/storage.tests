@@ -74,3 +74,7 @@ test "the README's example has the faults that it says" {
     "Gap: carton 60 is not listed.",
   ]
 }
+
+test "terms from before there were limits open with none" {
+  expect decode(example).shipment.carrier is some(carrier) and carrier.limits.is_empty()
+}

@@ -130,7 +130,7 @@ pub fn nearest_gram(weight: Picograms) -> Grams {
 }
 
 // A side in units of 100 nm, of which a millimeter has 10,000.
-spec fn exact_side(side: Length) -> Int {
+pub spec fn exact_side(side: Length) -> Int {
   match side.unit {
     :millimeter => side.amount.units * 10
     :centimeter => side.amount.units * 10 * 10
@@ -140,7 +140,7 @@ spec fn exact_side(side: Length) -> Int {
   }
 }
 
-fn Length.hundreds_of_nanometers(self) -> Int {
+pub fn Length.hundreds_of_nanometers(self) -> Int {
   claim result == exact_side(self) and result > 0
 
   @amount.units * (@unit.micrometers / 100)
