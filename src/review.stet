@@ -98,12 +98,13 @@ pub fn Review.of(shipment: Shipment) -> Review {
     }
   }
 
-  pieces = shipment.pieces()
+  (pieces, loads) = (shipment.pieces(), shipment.loads())
   var review = Review {
     tallies: reconcile.tally(shipment.invoice, shipment.rows),
     numbering: numbering.check(shipment.rows),
-    pallets: shipment.pallets.map(
-      pallet => LoadedPallet.of(pallet, shipment.rows_at(pallet.number), shipment.limits())
+    pallets: List.filled_by(
+      loads.size,
+      at => LoadedPallet.of(shipment.pallets[at], loads[at], shipment.limits()),
     ),
     weight: freight.total_weight(pieces),
     volume: freight.total_volume(pieces),

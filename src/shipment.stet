@@ -125,6 +125,23 @@ pub fn Shipment.rows_at(self, place: PalletNumber?) -> List<Row> {
   @rows.filter(row => row.pallet == place)
 }
 
+// What's on each pallet, found in one pass over the rows, since there can be thousands of both.
+pub fn Shipment.loads(self) -> List<List<Row>> {
+  claim result.size == @pallets.size
+  claim every at, pallet in @pallets { identical(result[at], @load_of(pallet)) }
+
+  var by_number = Map<PalletNumber, List<Row>>()
+  for at, row in @rows {
+    invariant every number: PalletNumber {
+      identical(by_number.get(number) else [], @rows[..at].filter(done => done.pallet == number))
+    }
+
+    if row.pallet is some(number) { by_number.get_or_insert(number, []).push(row) }
+  }
+
+  @pallets.map(pallet => by_number.get(pallet.number) else [])
+}
+
 spec fn count_of(row: Row) -> Int { row.numbers.last - row.numbers.first + 1 }
 
 // A row's weight is its count of cartons times the weight of one, whatever they hold.
@@ -265,10 +282,11 @@ pub fn Shipment.pieces(self) -> List<Pieces> {
 
   var pieces = @rows_at(none).map(row => loose_pieces(row))
   proof loose_rows_add_up(self, pieces)
+  loads = @loads()
   for at, pallet in @pallets {
     invariant @adds_up_to(pieces, at)
 
-    load = @rows_at(pallet.number)
+    load = loads[at]
     if load.is_empty() {
       proof empty_pallet_adds_nothing(self, pieces, at)
     } else {
