@@ -24,6 +24,13 @@ pub fn Row.weight(self) -> Grams { i128(@numbers.count()) * @carton.gross.grams(
 
 pub fn Row.volume(self) -> CubicCentimeters { @carton.size.volume() * @numbers.count() }
 
+// The part of the row that has these numbers, if any does.
+pub fn Row.within(self, span: Span) -> Row? {
+  if not @numbers.overlaps(span) { return none }
+  (first, last) = (max(@numbers.first, span.first), min(@numbers.last, span.last))
+  Row { ..self, numbers: Span { first, last } }
+}
+
 pub fn count(rows: [Row]) -> Int { rows.sum(row => row.numbers.count()) }
 
 pub fn describe_numbers(rows: [Row]) -> Text {

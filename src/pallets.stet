@@ -129,6 +129,20 @@ pub fn Pallet.is_measured_too_small(self, load: [Row]) -> Bool {
   filled > above.space() or load.any(row => not above.fits_around(Outline.of(row.carton.size)))
 }
 
+// Says whether an upright carton stays inside the pallet's edges, facing one way or the other.
+pub spec fn Pallet.has_room_for(self, size: Dimensions) -> Bool {
+  (length, width) = (@base.length.tenths(), @base.width.tenths())
+  (size.length.tenths() <= length and size.width.tenths() <= width)
+    or (size.width.tenths() <= length and size.length.tenths() <= width)
+}
+
+pub fn Pallet.is_overhung_by(self, size: Dimensions) -> Bool {
+  claim result == not @has_room_for(size)
+
+  (floor, box) = (Outline.of(@base).lengthwise(), Outline.of(size).lengthwise())
+  box.length > floor.length or box.width > floor.width
+}
+
 spec fn stack_space(stack: (Outline, Int)) -> Int {
   stack.0.length * stack.0.width * stack.0.height * stack.1
 }

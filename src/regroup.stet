@@ -4,7 +4,7 @@ import ./numbering { times_listed }
 import ./spans { Span, covers }
 
 // One carton: its number, all that's known about it, and where it is.
-spec data Listing { number: Int, carton: Carton, place: PalletNumber? }
+pub spec data Listing { number: Int, carton: Carton, place: PalletNumber? }
 
 spec fn has_carton(row: Row, listing: Listing) -> Bool {
   row.numbers.first <= listing.number <= row.numbers.last and row.carton == listing.carton
@@ -14,7 +14,7 @@ spec fn times_found(rows: [Row], listing: Listing) -> Int {
   rows.count(row => has_carton(row, listing) and row.pallet == listing.place)
 }
 
-spec fn times_anywhere(rows: [Row], listing: Listing) -> Int {
+pub spec fn times_anywhere(rows: [Row], listing: Listing) -> Int {
   rows.count(row => has_carton(row, listing))
 }
 
