@@ -10,7 +10,7 @@ pub type Contents = List<Item> where it.size > 0
 // The weight belongs to the carton and not to its items, so a mixed carton has only one.
 pub data Carton { contents: Contents, size: Dimensions, gross: Weight }
 
-const max_pallet_number = 9_999
+pub const max_pallet_number = 9_999
 pub type PalletNumber = Int where 1 <= it <= max_pallet_number
 
 // Cartons that are on no pallet stand loose.

@@ -1,7 +1,7 @@
 // Moving cartons on and off pallets. A row is in one place, so moving part of one splits it.
 import ./cartons { Carton, PalletNumber, Row }
 import ./numbering { times_listed }
-import ./spans { Span, covers }
+import ./spans { CartonNumber, Span, covers }
 
 // One carton: its number, all that's known about it, and where it is.
 pub spec data Listing { number: Int, carton: Carton, place: PalletNumber? }
@@ -10,7 +10,7 @@ spec fn has_carton(row: Row, listing: Listing) -> Bool {
   row.numbers.first <= listing.number <= row.numbers.last and row.carton == listing.carton
 }
 
-spec fn times_found(rows: [Row], listing: Listing) -> Int {
+pub spec fn times_found(rows: [Row], listing: Listing) -> Int {
   rows.count(row => has_carton(row, listing) and row.pallet == listing.place)
 }
 
@@ -56,7 +56,7 @@ pub fn moved(rows: [Row], span: Span, destination: PalletNumber?) -> List<Row> {
     parts.append(split(row, span, destination))
   }
 
-  joined(parts.sorted_by(part => part.numbers.first))
+  tidied(parts)
 }
 
 // Says whether the cartons in any of the ranges are now at the destination, each as it was, and all
@@ -144,6 +144,40 @@ fn split(row: Row, span: Span, destination: PalletNumber?) -> List<Row> {
 
   parts
 }
+
+// Returns the cartons that are in any of the ranges, and then the others.
+pub fn separated(rows: [Row], ranges: [Span]) -> (List<Row>, List<Row>) {
+  var chosen = List<Row>(), others = List<Row>()
+  for row in rows {
+    var first: Int = row.numbers.first
+    while first <= row.numbers.last {
+      (is_chosen, numbers) = first_stretch(Span { first, last: row.numbers.last }, ranges)
+      part = Row { ..row, numbers }
+      if is_chosen { chosen.push(part) } else { others.push(part) }
+      first = numbers.last + 1
+    }
+  }
+
+  (chosen, others)
+}
+
+// Says whether the first of the numbers is in the ranges, and returns a run from it of which the
+// same is true.
+fn first_stretch(numbers: Span, ranges: [Span]) -> (Bool, Span) {
+  first = numbers.first
+  var last = numbers.last
+  for span in ranges {
+    if span.first <= first <= span.last {
+      return (true, Span { first, last: min(numbers.last, span.last) })
+    }
+
+    if first < span.first <= last { last = span.first - 1 }
+  }
+
+  (false, Span { first, last })
+}
+
+pub fn tidied(rows: [Row]) -> List<Row> { joined(rows.sorted_by(row => row.numbers.first)) }
 
 // Makes one row of neighbors that are alike and in the same place, so that moving cartons back
 // undoes a split.
