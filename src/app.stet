@@ -143,6 +143,15 @@ fn App.selected_cartons(self) -> Text {
 
 pub fn App.add_pallet(edit self) { @open(forms.add_pallet(@list.shipment, @selected_cartons())) }
 
+pub fn App.build_pallets(edit self) {
+  if not @list.is_final and @list.shipment.limits().is_empty() {
+    @notice = "No limit is set. To build pallets, press c and enter a height or weight limit."
+    return
+  }
+
+  @open(forms.build_pallets(@list.shipment))
+}
+
 pub fn App.move_cartons(edit self) { @open(forms.move_cartons(@selected_cartons())) }
 
 pub fn App.edit_details(edit self) { @open(forms.edit_details(@list.shipment.details)) }
@@ -170,15 +179,21 @@ pub fn App.submit(edit self) {
     return
   }
 
-  if form.purpose is :new_pallet { @show_tab(:pallets) }
+  if form.purpose is :new_pallet | :build { @show_tab(:pallets) }
   if change.line is some(line) { @selected = line }
   @commit(change.shipment)
+  if change.notice is some(notice) { @notice = notice }
   @form = none
 }
 
 // Says what saving the form would do to the freight, once all of its fields can be read.
 pub fn App.preview(self) -> Text {
   form = @form else return ""
+  if form.purpose is :build {
+    build = form.build(@list.shipment) catch _ { return "" }
+    return build.preview(@list.shipment)
+  }
+
   change = form.change_to(@list.shipment) catch _ { return "" }
   review.effect(@list.shipment, change.shipment)
 }

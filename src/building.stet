@@ -1,8 +1,10 @@
 // Building as many pallets as the chosen cartons need.
 import ./cartons { PalletNumber, Row, max_pallet_number }
+import ./figures
 import ./numbering
 import ./pallets { Pallet }
 import ./regroup
+import ./review
 import ./shipment { Shipment }
 import ./spans { Span }
 import ./stacking { Load, Stacker }
@@ -46,4 +48,34 @@ fn not_emptied(shipment: Shipment, staying: [Row]) -> List<Pallet> {
   had_rows = Set.of(shipment.rows.filter_map(row => row.pallet))
   has_rows = Set.of(staying.filter_map(row => row.pallet))
   shipment.pallets.filter(pallet => has_rows.has(pallet.number) or not had_rows.has(pallet.number))
+}
+
+// Where the first new pallet is in the pallets' table.
+pub fn Build.first_line(self) -> Int { @shipment.pallets.size - @count }
+
+// Longer lists are cut short, so that the notice leaves room for the rest of the screen.
+const left_out_width = 44
+const reminder_width = 24
+
+pub fn Build.preview(self, before: Shipment) -> Text {
+  built = @count.with_noun("pallet", "pallets")
+  skipped = cartons.count(@left_out).with_noun("carton", "cartons")
+  "Builds {built}, with {skipped} left out.\n{review.effect(before, @shipment, reminder_width)}"
+}
+
+pub fn Build.report(self, before: Shipment) -> Text {
+  require @count > 0
+
+  names = @shipment.pallets[@first_line()..].map(pallet => cartons.place_name(pallet.number))
+  var report = if @count == 1 {
+    "Built {names[0]}."
+  } else {
+    "Built {names[0]}-{names[@count - 1]}."
+  }
+
+  if not @left_out.is_empty() {
+    report += " Left out: {figures.cut_short(cartons.describe_numbers(@left_out), left_out_width)}."
+  }
+
+  "{report} {review.effect(before, @shipment, reminder_width)}"
 }

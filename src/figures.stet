@@ -30,6 +30,12 @@ pub fn cubic_meters(volume: CubicCentimeters) -> Text {
   fixed((volume + 500) / 1000, 3).with_commas()
 }
 
+// Shortens a list such as "1-3, 5, 9" by whole items, so that no number is cut in two.
+pub fn cut_short(list: Str, width: Size) -> Text {
+  if list.size <= width { list } else { "{list.first_bytes(width).cut_last(',').0}, …" }
+}
+
+expect cut_short("1-3, 15", 7) == "1-3, 15" and cut_short("1-3, 150", 7) == "1-3, …"
 expect fixed(5, 3) == "0.005" and fixed(123_450, 2) == "1234.50"
 expect kilograms(1_234_500) == "1,234.5" and kilograms(100_000) == "100" and kilograms(0) == "0"
 expect cubic_meters(1_234_500) == "1.235"

@@ -21,7 +21,8 @@ pub fn show(edit app: App) {
       }
     })
 
-    ui.column(height: :fixed(2), () => ui.text(preview, style: styles.accent))
+    preview_rows = if form.purpose is :build { 4 } else { 2 }
+    ui.column(height: :fixed(preview_rows), () => ui.text(preview, style: styles.accent))
     if ui.is_pressed(:char('s'), mods: :ctrl) { is_submitted = true }
     if ui.is_pressed(:escape) { is_canceled = true }
     ui.label("Enter next field, or save at the last  Ctrl-S save  Esc cancel")

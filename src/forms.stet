@@ -1,5 +1,6 @@
 // The forms that the clerk fills in: their fields, and what each does to the shipment.
 import unicode
+import ./building { Build }
 import ./cartons { Carton, PalletNumber, Row }
 import ./freight { Carrier }
 import ./invoice { InvoiceLine }
@@ -36,6 +37,7 @@ pub table Field  | label: Str       | hint: Str {
   measured       | "Loaded size"    | "As measured, with the pallet. Leave it empty to have it estimated."
   moving         | "Move cartons"   | "A whole row, part of one or several, such as 6-10, 15."
   destination    | "To pallet"      | "A pallet's number, or the word loose."
+  chosen         | "Cartons"        | "Such as 1-240. They're taken from wherever they are now, and loaded in order of number."
   invoice_number | "Invoice number" | "Optional. It heads the exported list."
   shipper        | "Shipper"        | "Optional. Who is sending the goods."
   consignee      | "Consignee"      | "Optional. Who is to receive them."
@@ -49,14 +51,16 @@ pub type Purpose =
   | new_pallet
   | pallet(PalletNumber)
   | move
+  | build
   | details
 
 pub data Entry { field: Field, text: Text = "" }
 pub data Form { title: Text, purpose: Purpose, entries: List<Entry> }
 pub data FieldError { field: Field, message: Text }
 
-// The shipment after a form is saved, and the line of its table to select.
-pub data Change { shipment: Shipment, line: Size? = none }
+// The shipment after a form is saved, the line of its table to select, and anything to say in place
+// of the usual notice.
+pub data Change { shipment: Shipment, line: Size? = none, notice: Text? = none }
 
 fn blank(fields: [Field]) -> List<Entry> { fields.map(field => Entry { field }) }
 
@@ -106,18 +110,28 @@ pub fn edit_cartons(index: Size, row: Row) -> Form {
 }
 
 // A shipment's pallets are usually alike, so a new one starts as the last one did.
+fn empty_pallet(shipment: Shipment) -> List<Entry> {
+  last = shipment.pallets.last() else return blank([:base, :tare])
+  filled([(:base, last.base.text()), (:tare, last.tare.text())])
+}
+
 pub fn add_pallet(shipment: Shipment, load: Str) -> Form {
-  last = shipment.pallets.last()
+  number = (shipment.pallets.last()?.number else 0) + 1
   Form {
     title: "Add a pallet",
     purpose: :new_pallet,
-    entries: filled([
-      (:pallet, "{(last?.number else 0) + 1}"),
-      (:load, load),
-      (:base, last.map(pallet => pallet.base.text()) else ""),
-      (:tare, last.map(pallet => pallet.tare.text()) else ""),
-      (:measured, ""),
-    ]),
+    entries: filled([(:pallet, "{number}"), (:load, load)])
+      + empty_pallet(shipment)
+      + blank([:measured]),
+  }
+}
+
+pub fn build_pallets(shipment: Shipment) -> Form {
+  loose = cartons.describe_numbers(shipment.rows_at(none))
+  Form {
+    title: "Build pallets",
+    purpose: :build,
+    entries: filled([(:chosen, loose)]) + empty_pallet(shipment),
   }
 }
 
@@ -202,6 +216,7 @@ pub fn Form.change_to(self, shipment: Shipment) -> Change {
       @put_pallet(edit change, @read(:pallet, text => parse_free_pallet(text, shipment)))
     :pallet(number) => @put_pallet(edit change, number)
     :move => @move(edit change.shipment)
+    :build => @put_build(edit change)
     :details => change.shipment.details = Details {
       invoice_number: @text(:invoice_number),
       shipper: @text(:shipper),
@@ -303,6 +318,28 @@ fn Form.move(self, edit shipment: Shipment) {
   ranges = @read(:moving, text => parse_listed(text, shipment))
   destination = @read(:destination, text => parse_place(text, shipment))
   shipment.move(ranges, destination)
+}
+
+pub fn Form.build(self, shipment: Shipment) -> Build {
+  ranges = @read(:chosen, text => parse_listed(text, shipment))
+  (base, tare) = (@read(:base, units.parse_dimensions), @read(:tare, units.parse_weight))
+  building.build(shipment, ranges, base, tare) catch refusal {
+    fail FieldError { field: :chosen, message: refusal.message }
+  }
+}
+
+fn Form.put_build(self, edit change: Change) {
+  build = @build(change.shipment)
+  if build.count == 0 {
+    fail FieldError {
+      field: :chosen,
+      message: "Every carton would be left out. Alone on this pallet, each would break a limit or overhang.",
+    }
+  }
+
+  change.notice = build.report(change.shipment)
+  change.line = build.first_line()
+  change.shipment = build.shipment
 }
 
 // A range may cross a gap, but one with no cartons at all is a slip.

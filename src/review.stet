@@ -202,10 +202,11 @@ pub fn verdict(tally: Tally) -> Text {
 }
 
 // Says what a change does to the freight, and warns of measurements that it leaves out of date.
-pub fn effect(before: Shipment, after: Shipment) -> Text {
+pub fn effect(before: Shipment, after: Shipment, names_width: Size? = none) -> Text {
   stale = after.pallets.filter(pallet => needs_reminder(pallet, before, after))
   names = stale.map(pallet => cartons.place_name(pallet.number)).join(", ")
-  reminder = if stale.is_empty() { "" } else { "Update the loaded size of {names}. " }
+  shown = figures.cut_short(names, names_width else names.size)
+  reminder = if stale.is_empty() { "" } else { "Update the loaded size of {shown}. " }
   reminder + freight_effect(before, after)
 }
 

@@ -48,6 +48,7 @@ fn keys(edit app: App) {
     if shortcut('u', "undo") { app.undo() }
     if shortcut('m', "move cartons") { app.move_cartons() }
     if shortcut('p', "new pallet") { app.add_pallet() }
+    if shortcut('b', "build pallets") { app.build_pallets() }
   })
 
   ui.row(gap: 2, () => {

@@ -239,7 +239,7 @@ test "a final list can't be changed until it's reopened" {
   var desk = desk_with_cartons()
   _ = desk.press("f")
   before = copy desk.app.list
-  expect desk.press(each("a", "e", "d", "m", "p", "c", "h")).contains("Press f to reopen it")
+  expect desk.press(each("a", "e", "d", "m", "p", "b", "c", "h")).contains("Press f to reopen it")
   expect desk.app.list == before and desk.app.form is none
   expect desk.press("fd").contains("No cartons are listed yet")
 }
@@ -379,5 +379,7 @@ test "any shipment can be shown and edited on a screen of any size" (
     session: ui.Session.new((Int(columns), Int(rows))),
   }
 
-  for keys in ["{tab.key}", "e", save, escape, "c", save, escape, "d"] { _ = desk.press(keys) }
+  for keys in ["{tab.key}", "e", save, escape, "c", save, escape, "b", save, escape, "d"] {
+    _ = desk.press(keys)
+  }
 }
