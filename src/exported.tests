@@ -114,4 +114,6 @@ pub fn expect_same(list: PackingList, model: Model) {
   expect section(rows, "Remarks").any(line => line.starts_with("error")) == not model.is_ready()
   expect section(rows, "Remarks").filter(line => line.contains("has changed"))
     == model.stale_warnings().map(message => "warning|{message}")
+  expect section(rows, "Remarks").filter(line => line.contains("limit"))
+    == model.limit_warnings().map(message => "warning|{message}")
 }

@@ -44,6 +44,7 @@ pub table Deck | base: Str     | tare: Str | measured: Str | grams: Int | height
 }
 
 const wrapped_volume = 180_000
+const wrapped_height = 9_000
 
 // All of them charge 5.25 a kg, or 4.10 from 45 kg, and at least 75.00.
 pub table Terms | divisor: Str  | basis: Str | step: Str | step_picograms: Int {
@@ -51,6 +52,17 @@ pub table Terms | divisor: Str  | basis: Str | step: Str | step_picograms: Int {
   courier       | "5000 cm3/kg" | "piece"    | "0.5 kg"  | 500_000_000_000_000
   american      | "139 in3/lb"  | "piece"    | "1 kg"    | 1_000_000_000_000_000
   in_pounds     | "166 in3/lb"  | "piece"    | "1 lb"    | 453_592_370_000_000
+}
+
+// In 0.1 mm and picograms. Some loads are exactly at these, and some cartons are over them alone.
+pub table HeightLimit | typed: Str | height: Int {
+  low                 | "40 cm"    | 4_000
+  high                | "0.754 m"  | 7_540
+}
+
+pub table WeightLimit | typed: Str | picograms: Int {
+  light               | "27.5 lb"  | 12_473_790_175_000_000
+  heavy               | "20 kg"    | 20_000_000_000_000_000
 }
 
 pub table Goods | code: Str {
@@ -71,6 +83,8 @@ pub data Model {
   // What each pallet that has a measured size was like when that was entered or confirmed.
   measured_with: Map<Int, List<Text>> = Map(),
   terms: Terms? = none,
+  height_limit: HeightLimit? = none,
+  weight_limit: WeightLimit? = none,
   is_final: Bool = false,
 }
 
@@ -121,21 +135,80 @@ pub fn Model.stale_warnings(self) -> List<Text> {
     .map(number => "P{number}'s load has changed since it was measured.")
 }
 
+fn Deck.height_with(self, on_it: [Packed]) -> Int {
+  if self is :wrapped { wrapped_height } else { @height + on_it.sum(carton => carton.kind.height) }
+}
+
+fn Deck.picograms_with(self, on_it: [Packed]) -> i128 {
+  (if self is :plastic { 11 * pound / 2 } else { @grams * gram })
+    + on_it.sum(carton => carton.kind.load().picograms)
+}
+
 // Returns none if the pallet is empty.
 pub fn Model.loaded(self, number: Int) -> Load? {
   (deck, on_it) = (@pallets[number], @cartons_at(number))
   if on_it.is_empty() { return none }
-  height = deck.height + on_it.sum(carton => carton.kind.height)
+  height = deck.height_with(on_it)
   Load {
     grams: deck.grams + on_it.sum(carton => carton.kind.grams),
     volume: if deck is :wrapped { wrapped_volume } else { (deck.area * height).ceil_div(100) },
-    picograms: (if deck is :plastic { 11 * pound / 2 } else { deck.grams * gram })
-      + on_it.sum(carton => carton.kind.load().picograms),
+    picograms: deck.picograms_with(on_it),
     cubic_micrometers: if deck is :wrapped {
       wrapped_volume * cubic_centimeter
     } else {
       deck.area * cubic_centimeter * height / 100
     },
+  }
+}
+
+fn Model.broken_limits(self, deck: Deck, on_it: [Packed]) -> List<Text> {
+  var broken = List<Text>()
+  if on_it.is_empty() { return broken }
+  if @height_limit is some(limit) and deck.height_with(on_it) > limit.height {
+    broken.push("height limit of {limit.typed}")
+  }
+
+  if @weight_limit is some(limit) and deck.picograms_with(on_it) > limit.picograms {
+    broken.push("weight limit of {limit.typed}")
+  }
+
+  broken
+}
+
+pub fn Model.limit_warnings(self) -> List<Text> {
+  @pallets.keys().sorted().flat_map(number => {
+    broken = @broken_limits(@pallets[number], @cartons_at(number))
+    broken.map(limit => "P{number} is over the {limit}.")
+  })
+}
+
+// Changes nothing if the build is refused. The deck has to be one that isn't measured.
+pub fn Model.build(edit self, numbers: [Int], deck: Deck) {
+  if @height_limit is none and @weight_limit is none { return }
+  if numbers.any(number => @times_listed(number) > 1) { return }
+
+  var stacks = List<List<Packed>>(), staying = List<Packed>()
+  for carton in @cartons.sorted_by(carton => carton.number) {
+    if not numbers.has(carton.number) or not @broken_limits(deck, [carton]).is_empty() {
+      staying.push(carton)
+    } else if stacks.last() is some(stack) and @broken_limits(deck, stack + [carton]).is_empty() {
+      stacks[stacks.size - 1].push(carton)
+    } else {
+      stacks.push([carton])
+    }
+  }
+
+  for number in @pallets.keys() {
+    if not @cartons_at(number).is_empty() and not staying.any(carton => carton.place == number) {
+      _ = @pallets.swap_remove(number)
+    }
+  }
+
+  @cartons = staying
+  for stack in stacks {
+    place = (@pallets.keys().max() else 0) + 1
+    @pallets[place] = deck
+    @cartons += stack.map(carton => Packed { ..carton, place })
   }
 }
 

@@ -5,7 +5,7 @@ import ./cartons { Row }
 import ./exported
 import ./figures
 import ./helpers { Desk, clear, down, escape, save, up }
-import ./model { Deck, Goods, Kind, Model, Packed, Terms, loose }
+import ./model { Deck, Goods, HeightLimit, Kind, Model, Packed, Terms, WeightLimit, loose }
 
 // There are few of each, so that steps often name the same cartons and pallets.
 type Number = Int where 1 <= it <= 9
@@ -31,6 +31,9 @@ type Step =
   | delete_pallet(Line)
   | move(Ranges, Place)
   | agree(Terms)
+  | limit(HeightLimit?, WeightLimit?)
+  // With no ranges, she leaves the loose cartons that the form starts with.
+  | build(Ranges?, Deck)
   | toggle_final
   | undo
 
@@ -200,6 +203,25 @@ fn Session.change(edit self, step: Step) {
       @fill("c", [terms.divisor, "5.25", "45 kg: 4.10", "75", none, terms.step, terms.basis])
       @model.terms = terms
     }
+    :limit(height, weight) => {
+      typed: List<Text?> = [height?.typed else "", weight?.typed else ""]
+      @fill("c\r\r\r\r\r\r\r", typed)
+      if @model.terms is not none {
+        (@model.height_limit, @model.weight_limit) = (height, weight)
+      }
+    }
+    :build(ranges, deck) => {
+      @fill("b", [ranges.map(typed => text_of(typed)), deck.base, deck.tare])
+      if not @model.can_move(ranges) { return }
+      numbers = if ranges is none {
+        @model.cartons_at(loose).map(carton => carton.number)
+      } else {
+        numbers_in(ranges)
+      }
+
+      // A wrapped deck is a wooden one that's been measured.
+      @model.build(numbers, if deck is :wrapped { :wooden } else { deck })
+    }
     :toggle_final | :undo => panic("that changes no line")
   }
 }
@@ -260,6 +282,7 @@ fn Session.expect_same_figures(edit self) {
       .map(finding => finding.message)
       .filter(message => message.contains("has changed"))
     == @model.stale_warnings()
+  expect @desk.findings().filter(message => message.contains("limit")) == @model.limit_warnings()
   for goods in Goods.all {
     (packed, invoiced) = (@model.packed(goods), @model.invoiced(goods))
     finding =
@@ -377,6 +400,20 @@ test "each way to edit such a pallet does what the plain version does, and undo 
     var session = copy start
     session.play([step, :move(from(6, 0), 3), :move(from(1, 0), loose), :undo, :undo, :undo])
   }
+}
+
+// Generated sessions seldom set a limit before they build.
+test "any builds under any limits do what the plain version does, and undo takes one back" (
+  height: HeightLimit?,
+  weight: WeightLimit?,
+  first: Step,
+  builds: [(Ranges?, Deck); 3],
+) {
+  set_time_limit(120s)
+  var session = started(:courier)
+  session.play([:limit(height, weight), first])
+  session.play(builds.map(((ranges, deck)) => Step.build(ranges, deck)))
+  session.play([:undo])
 }
 
 test "no step changes a final list" (step: Step) {
