@@ -151,3 +151,11 @@ test "long lists are cut short, so that with every notice the new pallet and the
     expect screen.contains(text)
   }
 }
+
+// test/large.py builds the same cartons onto 9,901 pallets.
+test "a build that would need 10,000 pallets is refused" {
+  var desk = Desk.with_limits(999_999, "25x24x20cm", "1kg")
+  _ = desk.set_limits("115 cm", "")
+  before = copy desk.app.list
+  expect desk.build("1-999999").contains("would pass 9,999.") and desk.app.list == before
+}

@@ -1,6 +1,7 @@
 #!/usr/bin/env python3
 """Runs the built program, $PROGRAM, on a list that uses every carton number, with the heaviest and
-largest cartons that it allows. Checks the exported totals against Python's exact arithmetic."""
+largest cartons that it allows. Checks the exported totals against Python's exact arithmetic. Then
+builds as many pallets as it allows."""
 import csv
 import fcntl
 import json
@@ -43,14 +44,14 @@ with open("job/shipment.json", "w") as file:
 
 
 
-def run(keys):
+def run(keys, seconds=120):
     """Types the keys and then q, and returns all that was drawn."""
     keyboard, terminal = pty.openpty()
     fcntl.ioctl(terminal, termios.TIOCSWINSZ, struct.pack("4H", 40, 120, 0, 0))
     started = time.monotonic()
     program = subprocess.Popen([os.environ["PROGRAM"], "job"], stdin=terminal, stdout=terminal)
     os.close(terminal)
-    watchdog = threading.Timer(120, program.kill)
+    watchdog = threading.Timer(seconds, program.kill)
     watchdog.daemon = True
     watchdog.start()
 
@@ -116,3 +117,40 @@ def shown(weight):
 
 
 assert exported()[-2][-2:] == [shown(sum(pounds)), shown(sum(map(ceil, pounds)))], exported()[-2]
+
+
+def start_again(new_rows):
+    rows[:] = new_rows
+    with open("job/shipment.json", "w") as file:
+        json.dump({"is_final": False, "shipment": {"rows": rows}}, file)
+
+
+def small_cartons(first, last, sides, unit):
+    carton = {
+        "contents": [{"product": "A", "quantity": 1}],
+        "size": size(*sides, "centimeter"),
+        "gross": {"amount": 1, "unit": unit},
+    }
+    return {"numbers": {"first": first, "last": last}, "carton": carton}
+
+
+def build(height, weight):
+    """Builds the loose cartons, within ten seconds. Returns the rows that were saved."""
+    terms = b"c\x156000\r\x155" + b"\r" * 6 + b"\x15%s\r\x15%s\r" % (height, weight)
+    run(terms + b"b\r120x100x15 cm\r20 kg\r", seconds=10)
+    with open("job/shipment.json") as file:
+        saved = json.load(file)["shipment"]["rows"]
+    return [(row["numbers"]["first"], row["numbers"]["last"], row.get("pallet")) for row in saved]
+
+
+start_again([small_cartons(1, CARTONS, (25, 24, 20), "kilogram")])
+assert build(b"", b"121 kg") == [(at * 101 + 1, min(at * 101 + 101, CARTONS), at + 1) for at in range(9901)]
+
+# They can be opened, built again from where they are, and exported.
+run(b"b1-999999\x13x")
+assert ["P9901", "No. 999901-999999", "99"] in [line[:3] for line in exported()]
+
+# Thousands of rows, of many heights, can all go on one pallet.
+ranges = [(first, min(first + PER_ROW - 1, CARTONS)) for first in range(1, CARTONS + 1, PER_ROW)]
+start_again([small_cartons(*numbers, (1, 1, 1 + at % 10), "gram") for at, numbers in enumerate(ranges)])
+assert build(b"20 m", b"") == [(*numbers, 1) for numbers in ranges]
