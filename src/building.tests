@@ -40,7 +40,7 @@ test "a carton that's left out stays on its pallet, which stays too" {
   after = built(whole, "1-9")
   expect after.places() == "1-4 P3, 5 P2, 6-9 P3"
     and cartons.describe_numbers(after.left_out) == "5"
-  expect after.shipment.pallets == [samples.pallet(2), samples.pallet(3)] and after.count == 1
+  expect after.shipment.pallets == [samples.pallet(2), samples.pallet(3)] and after.loads.size == 1
 }
 
 test "a duplicate stops a build only if it's chosen, even if it would be left out" {

@@ -206,6 +206,7 @@ fn Form.read_optional<T: Owned>(self, field: Field, parse: fn(Str) -> T fails Re
 // Returns what saving this form would do.
 pub fn Form.change_to(self, shipment: Shipment) -> Change {
   claim if succeeds and @purpose is :move { @asks_for_move(shipment, result.shipment) }
+  claim if succeeds and @purpose is :build { @moves_only_chosen(shipment, result.shipment) }
 
   var change = Change { shipment }
   match @purpose {
@@ -320,7 +321,14 @@ fn Form.move(self, edit shipment: Shipment) {
   shipment.move(ranges, destination)
 }
 
+spec fn Form.moves_only_chosen(self, before: Shipment, after: Shipment) -> Bool {
+  ranges = spans.parse(@text(:chosen)) catch _ { return false }
+  regroup.moves_only(before.rows, after.rows, ranges)
+}
+
 pub fn Form.build(self, shipment: Shipment) -> Build {
+  claim if succeeds { @moves_only_chosen(shipment, result.shipment) }
+
   ranges = @read(:chosen, text => parse_listed(text, shipment))
   (base, tare) = (@read(:base, units.parse_dimensions), @read(:tare, units.parse_weight))
   building.build(shipment, ranges, base, tare) catch refusal {
@@ -329,8 +337,10 @@ pub fn Form.build(self, shipment: Shipment) -> Build {
 }
 
 fn Form.put_build(self, edit change: Change) {
+  claim if succeeds { @moves_only_chosen(old change.shipment, change.shipment) }
+
   build = @build(change.shipment)
-  if build.count == 0 {
+  if build.loads.is_empty() {
     fail FieldError {
       field: :chosen,
       message: "Every carton would be left out. Alone on this pallet, each would break a limit or overhang.",

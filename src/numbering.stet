@@ -29,7 +29,7 @@ pub fn check(rows: [Row]) -> Numbering {
   Numbering { gaps: find_gaps(in_order), duplicates: find_duplicates(in_order) }
 }
 
-spec fn is_in_order(rows: [Row]) -> Bool {
+pub spec fn is_in_order(rows: [Row]) -> Bool {
   every i in 0..rows.size {
     every j in i..rows.size { rows[i].numbers.first <= rows[j].numbers.first }
   }

@@ -145,12 +145,71 @@ fn split(row: Row, span: Span, destination: PalletNumber?) -> List<Row> {
   parts
 }
 
+// Says whether every carton is still there, as it was, and only those in the ranges may have moved.
+pub spec fn moves_only(before: [Row], after: [Row], ranges: [Span]) -> Bool {
+  every listing: Listing {
+    times_anywhere(after, listing) == times_anywhere(before, listing)
+      and (covers(ranges, listing.number)
+        or times_found(after, listing) == times_found(before, listing))
+  }
+}
+
+// Says whether two lists have just the cartons of a third between them, each in the same place.
+pub spec fn are_parts_of(rows: [Row], first: [Row], second: [Row]) -> Bool {
+  (every listing: Listing {
+    times_anywhere(first, listing) + times_anywhere(second, listing)
+      == times_anywhere(rows, listing)
+  })
+    and every listing: Listing {
+      times_found(first, listing) + times_found(second, listing) == times_found(rows, listing)
+    }
+}
+
+pub spec fn is_separation(rows: [Row], ranges: [Span], chosen: [Row], others: [Row]) -> Bool {
+  are_parts_of(rows, chosen, others) and every listing: Listing {
+    if covers(ranges, listing.number) {
+      times_anywhere(others, listing) == 0
+    } else {
+      times_anywhere(chosen, listing) == 0 and times_found(chosen, listing) == 0
+    }
+  }
+}
+
+spec fn part_before(row: Row, number: Int) -> [Row] {
+  if not row.numbers.first < number <= row.numbers.last + 1 { return [] }
+  [Row { ..row, numbers: Span { first: row.numbers.first, last: number - 1 } }]
+}
+
 // Returns the cartons that are in any of the ranges, and then the others.
 pub fn separated(rows: [Row], ranges: [Span]) -> (List<Row>, List<Row>) {
+  claim is_separation(rows, ranges, result.0, result.1)
+  claim every row in result.0 + result.1 {
+    any was in rows { was.pallet == row.pallet }
+  }
+
   var chosen = List<Row>(), others = List<Row>()
-  for row in rows {
+  for at, row in rows {
+    invariant is_separation(rows[..at], ranges, chosen, others)
+    invariant every part in chosen {
+      any was in rows { was.pallet == part.pallet }
+    }
+
+    invariant every part in others {
+      any was in rows { was.pallet == part.pallet }
+    }
+
     var first: Int = row.numbers.first
     while first <= row.numbers.last {
+      invariant row.numbers.first <= first <= row.numbers.last + 1
+      invariant is_separation(rows[..at] + part_before(row, first), ranges, chosen, others)
+      invariant every part in chosen {
+        any was in rows { was.pallet == part.pallet }
+      }
+
+      invariant every part in others {
+        any was in rows { was.pallet == part.pallet }
+      }
+
       (is_chosen, numbers) = first_stretch(Span { first, last: row.numbers.last }, ranges)
       part = Row { ..row, numbers }
       if is_chosen { chosen.push(part) } else { others.push(part) }
@@ -164,9 +223,17 @@ pub fn separated(rows: [Row], ranges: [Span]) -> (List<Row>, List<Row>) {
 // Says whether the first of the numbers is in the ranges, and returns a run from it of which the
 // same is true.
 fn first_stretch(numbers: Span, ranges: [Span]) -> (Bool, Span) {
+  claim result.1.first == numbers.first and result.1.last <= numbers.last
+  claim every number: Int {
+    if result.1.first <= number <= result.1.last { covers(ranges, number) == result.0 }
+  }
+
   first = numbers.first
   var last = numbers.last
-  for span in ranges {
+  for at, span in ranges {
+    invariant first <= last <= numbers.last
+    invariant every earlier in ranges[..at] { earlier.last < first or last < earlier.first }
+
     if span.first <= first <= span.last {
       return (true, Span { first, last: min(numbers.last, span.last) })
     }
@@ -177,7 +244,30 @@ fn first_stretch(numbers: Span, ranges: [Span]) -> (Bool, Span) {
   (false, Span { first, last })
 }
 
-pub fn tidied(rows: [Row]) -> List<Row> { joined(rows.sorted_by(row => row.numbers.first)) }
+pub fn placed(rows: [Row], pallet: PalletNumber) -> List<Row> {
+  claim every row in result { row.pallet == pallet }
+  claim every listing: Listing {
+    times_anywhere(result, listing) == times_anywhere(rows, listing)
+      and times_found(result, listing)
+        == if listing.place == pallet { times_anywhere(rows, listing) } else { 0 }
+  }
+
+  rows.map(row => Row { ..row, pallet })
+}
+
+pub fn tidied(rows: [Row]) -> List<Row> {
+  claim every number: Int { times_listed(result, number) == times_listed(rows, number) }
+  claim every listing: Listing { times_found(result, listing) == times_found(rows, listing) }
+  claim every listing: Listing {
+    times_anywhere(result, listing) == times_anywhere(rows, listing)
+  }
+
+  claim every row in result {
+    any was in rows { was.pallet == row.pallet }
+  }
+
+  joined(rows.sorted_by(row => row.numbers.first))
+}
 
 // Makes one row of neighbors that are alike and in the same place, so that moving cartons back
 // undoes a split.

@@ -121,15 +121,19 @@ pub fn Shipment.remove_pallet(edit self, number: PalletNumber) {
   if @pallets.find_where(pallet => pallet.number == number) is some(at) { @pallets.remove(at) }
 }
 
+// Says whether a shipment could have these rows and pallets.
+pub spec fn is_grouping(rows: [Row], pallets: [Pallet]) -> Bool {
+  (every row in rows {
+    row.pallet is none or any pallet in pallets { row.pallet == pallet.number }
+  })
+    and every i in 0..pallets.size {
+      every j in 0..i { pallets[i].number != pallets[j].number }
+    }
+}
+
 // The same shipment, with these in place of its rows and pallets.
 pub fn Shipment.regrouped(self, take rows: List<Row>, take pallets: List<Pallet>) -> Shipment {
-  proved require every row in rows {
-    row.pallet is none or any pallet in pallets { row.pallet == pallet.number }
-  }
-
-  proved require every i in 0..pallets.size {
-    every j in 0..i { pallets[i].number != pallets[j].number }
-  }
+  proved require is_grouping(rows, pallets)
 
   Shipment { ..self, rows, pallets }
 }

@@ -19,7 +19,15 @@ pub spec fn is_queue(rows: [Row]) -> Bool {
   }
 }
 
+pub spec fn times_loaded(loads: [Load], listing: Listing) -> Int {
+  loads.sum(load => times_anywhere(load.rows, listing))
+}
+
 spec fn numbered(rows: [Row], first: Int, last: Int) -> [Row] {
+  claim every part in result {
+    any row in rows { row.carton == part.carton }
+  }
+
   if not 1 <= first <= last <= 999_999 { return [] }
   rows.filter_map(row => row.within(Span { first, last }))
 }
@@ -50,7 +58,7 @@ pub fn Stacker.divide(self, queue: [Row], most: Size) -> List<Load>? {
   // No carton is lost or repeated.
   claim if result is some(loads) {
     every listing: Listing {
-      loads.sum(load => times_anywhere(load.rows, listing)) == times_anywhere(queue, listing)
+      times_loaded(loads, listing) == times_anywhere(queue, listing)
     }
   }
 
@@ -66,7 +74,7 @@ pub fn Stacker.divide(self, queue: [Row], most: Size) -> List<Load>? {
     }
 
     invariant every listing: Listing {
-      loads.sum(load => times_anywhere(load.rows, listing))
+      times_loaded(loads, listing)
         == if listing.number < first { times_anywhere(queue, listing) } else { 0 }
     }
 
