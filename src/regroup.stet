@@ -147,6 +147,8 @@ fn split(row: Row, span: Span, destination: PalletNumber?) -> List<Row> {
 
 // Says whether every carton is still there, as it was, and only those in the ranges may have moved.
 pub spec fn moves_only(before: [Row], after: [Row], ranges: [Span]) -> Bool {
+  opaque
+
   every listing: Listing {
     times_anywhere(after, listing) == times_anywhere(before, listing)
       and (covers(ranges, listing.number)
@@ -230,10 +232,7 @@ fn first_stretch(numbers: Span, ranges: [Span]) -> (Bool, Span) {
 
   first = numbers.first
   var last = numbers.last
-  for at, span in ranges {
-    invariant first <= last <= numbers.last
-    invariant every earlier in ranges[..at] { earlier.last < first or last < earlier.first }
-
+  for span in ranges {
     if span.first <= first <= span.last {
       return (true, Span { first, last: min(numbers.last, span.last) })
     }

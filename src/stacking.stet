@@ -67,6 +67,7 @@ pub fn Stacker.divide(self, queue: [Row], most: Size) -> List<Load>? {
   end = queue[queue.size - 1].numbers.last
   var first: Int = queue[0].numbers.first
   while first <= end {
+    // The loads so far are right, and `first` is the carton that the last of them couldn't take.
     invariant loads.size <= most and @is_division(queue, loads)
     invariant first > end or any row in queue { row.numbers.first <= first <= row.numbers.last }
     invariant if first <= end and loads.last() is some(full) {
@@ -81,7 +82,6 @@ pub fn Stacker.divide(self, queue: [Row], most: Size) -> List<Load>? {
     if loads.size == most { return none }
     numbers = @longest_run(queue, first, end)
     proof cartons_in_run(queue, first, numbers.last)
-    proof one_more_number(queue, first, numbers.last)
     loads.push(Load { numbers, rows: within(queue, numbers) })
     first = numbers.last + 1
   }

@@ -7,13 +7,8 @@ proof fn no_duplicates_make_a_queue(rows: [Row]) {
   claim is_queue(rows)
 
   if rows.size > 0 {
-    prove every number: Int {
-      numbering.times_listed(rows[..rows.size - 1], number) <= numbering.times_listed(rows, number)
-    }
-
     no_duplicates_make_a_queue(rows[..rows.size - 1])
     prove numbering.times_listed(rows, rows[rows.size - 1].numbers.first) <= 1
-    prove numbering.times_listed(rows[..rows.size - 1], rows[rows.size - 1].numbers.first) == 0
   }
 }
 

@@ -1,16 +1,6 @@
 // Why runs of numbers that follow one another take each carton once.
 part of stacking
 
-// A run gains nothing from a number that isn't listed.
-proof fn one_more_number(rows: [Row], first: Int, last: Int) {
-  require 1 <= first <= last <= 999_999
-  claim last == 999_999
-    or identical(numbered(rows, first, last + 1), numbered(rows, first, last))
-    or any row in rows { row.numbers.first <= last + 1 <= row.numbers.last }
-
-  if rows.size > 0 { one_more_number(rows[..rows.size - 1], first, last) }
-}
-
 proof fn cartons_in_run(rows: [Row], first: Int, last: Int) {
   require 1 <= first <= last <= 999_999
   claim every listing: Listing {
