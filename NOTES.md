@@ -69,9 +69,9 @@
 - That warning goes when the old load is back, when the size is changed or cleared, or when it's
   confirmed by saving the pallet's form without changing the load. Confirming can be undone.
 - A measured size that was saved without its load, as by an earlier version, opens as confirmed.
-- The carrier's terms may limit a loaded pallet's height, its weight or both, with the pallet itself.
-  Its height is the measured one as typed, or else the estimate as shown, and its weight is as typed.
-  Each is compared exactly with the limit as typed, and equal is within.
+- The carrier's terms may limit a loaded pallet's height, its weight or both, with the pallet
+  itself. Its height is the measured one as typed, or else the estimate as shown, and its weight is
+  as typed. Each is compared exactly with the limit as typed, and equal is within.
 - A loaded pallet that's over a limit gets a warning, in the limit's own unit, which the export
   repeats. It stops no move and doesn't change the freight.
 - A build takes the chosen cartons from wherever they are, in order of number. Each goes on the
@@ -84,6 +84,7 @@
 - A build is refused if the list is final, no limit is set, a chosen carton's number is duplicated,
   every carton would be left out, or a pallet's number would pass 9,999. The first two are said as
   soon as b is pressed.
+- After a build, long lists of the cartons left out, or of pallets to measure again, are cut short.
 - One undo takes a whole build back. One that leaves the list just as it was isn't a change to undo.
 - A gap is only a warning, and no pallet's size stops a list from being final. A duplicate does.
 - A list with no cartons can't be final. A final one can't be changed until it's reopened.

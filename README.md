@@ -16,7 +16,8 @@ once, in shipment.json. The screen needs 80 columns and 24 rows.
 | Up, Down | Selects a line |
 | a, e, d, u | Adds a line, edits it, deletes it, or undoes a change |
 | m, p | Moves cartons to a pallet or sets them loose, or adds a pallet |
-| c, h | Enters the carrier's divisor and rates, or the list's heading |
+| b | Builds as many pallets as the cartons need, within the carrier's limits |
+| c, h | Enters the carrier's divisor, rates and pallet limits, or the list's heading |
 | f | Marks the list final, or reopens it |
 | x | Writes packing-list.csv and packing-list.txt in the folder |
 | q | Quits |
@@ -30,6 +31,12 @@ If a measured pallet's load changes, the checks warn of it until you type its ne
 the old one by saving its form unchanged. If the exported files no longer match the list, the screen
 says so until you press x. Nothing else writes them.
 
+The carrier's form ends with the most that a loaded pallet may measure in height and may weigh, with
+the pallet itself. The checks warn of any that's over. With either limit set, b loads cartons in
+order of number, and starts a new pallet when the next won't go on. A carton that would overhang, or
+break a limit by itself, stays where it is. Old pallets that end up emptied are removed, and one u
+takes it all back.
+
 ## Try it
 
     cp -r examples/tableware tmp/tableware
@@ -37,7 +44,11 @@ says so until you press x. Nothing else writes them.
 
 This list has a duplicate, a gap and a shortage. Press 2, and edit cartons `50-59` to be `51-60`
 and `61-67` to be `61-68`. Press m, and move `37-40` to pallet `1`, to see what that does to the
-weight by volume. Then press f and x.
+weight by volume.
+
+Now press c, and end the form with a pallet height of `160 cm` and a pallet weight of `400 kg`. P1
+is over that weight. Press b, and change the cartons to `1-68`. The form shows that it would build
+three pallets, and what they'd cost. Save it, and then press f and x.
 
 ## What's proved
 
@@ -54,6 +65,14 @@ rule out a stop, as on an overflow.
   cartons in all of its ranges are at the destination, the others stay where they were, and none is
   lost, repeated or altered. Removing a pallet sets its cartons loose, and moves no others. That a
   valid move is accepted and handed to the list is only tested, and so is what the other forms do.
+- **In the build form's answer,** no carton is lost, repeated or altered, and none has moved that
+  wasn't chosen.
+- **Each pallet that's built** is unmeasured, and has just the cartons of a load that isn't empty,
+  has no overhang and is within the limits by its estimate. Each load but the last couldn't have
+  taken the first carton of the next. A load's rows may be joined afterward, and it's only tested
+  that this leaves its estimate the same.
+- **The checks are never clear while a loaded pallet is over a limit,** as typed. Its weight and any
+  measured height count as typed too, and its height is otherwise its estimate.
 - **A change that's handed to the list** is refused if the list is final. Otherwise it's made, and
   marked to be saved and to be compared with the export.
 - **Each side and weight** is converted for printing to the nearest 0.1 mm or gram, by the
@@ -96,11 +115,16 @@ rule out a stop, as on an overflow.
 - **That the freight's sums don't overflow,** against a bill in integers of any size, up to a draft
   that lists every carton number a hundred times at the largest size.
 - **A pallet's estimated size,** against stacking its cartons one at a time.
+- **The rest of a build,** against loading the cartons one at a time, and by examples: which cartons
+  are left out and that they stay put, which pallets are removed, how new ones are numbered, when
+  it's refused, and that it's given the size and weight in its form.
+- **The wording of a limit's warning,** and that a pallet within the limits has none.
 - **The reminder and the warning to measure a pallet again,** for generated changes to what's on it,
   after a restart, and with a file from before loads were saved.
 - **The notice that the export is out of date,** and that only x writes the files.
 - **Saving and undo.** A save is tried with a crash, a power cut or a bad disk partway through.
-- **The largest list:** 999,999 cartons in 5,000 rows on 500 pallets, through the built program.
+- **The largest list:** 999,999 cartons in 5,000 rows on 500 pallets, and a build of 9,901 pallets,
+  through the built program.
 
 ## What's checked at run time
 

@@ -273,3 +273,22 @@ test "a pallet that's over the limits is warned of after a restart, and in the e
     }
   })
 }
+
+const example: [u8] = embed "../examples/tableware/shipment.json"
+
+test "the README's walk-through does what it says" with scenarios {
+  on_machine(() => {
+    scenarios.write_file("job/shipment.json", example)
+    program = start()
+    press(
+      program,
+      "2\x1b[B\x1b[B\x1b[Be\x1551-60\x13\x1b[Be\x1561-68\x13",
+      "Every quantity matches",
+    )
+    press(program, "m\x1537-40\r1\rc\r\r\r\r\r\r\r160 cm\r400 kg\r", "P1 is over the weight limit")
+    press(program, "b\x151-68", "Builds 3 pallets")
+    press(program, "\x13", "Built P1-P3.")
+    press(program, "f", "The list is final.")
+    press(program, "x", "Exported the final list")
+  })
+}
