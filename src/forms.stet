@@ -330,6 +330,10 @@ pub fn Form.build(self, shipment: Shipment) -> Build {
   claim if succeeds { @moves_only_chosen(shipment, result.shipment) }
 
   ranges = @read(:chosen, text => parse_listed(text, shipment))
+
+  // These are the ranges that the claim reads. Without this step, the proof takes a long search.
+  prove identical(ranges, spans.parse(@text(:chosen)))
+
   (base, tare) = (@read(:base, units.parse_dimensions), @read(:tare, units.parse_weight))
   building.build(shipment, ranges, base, tare) catch refusal {
     fail FieldError { field: :chosen, message: refusal.message }

@@ -1,7 +1,7 @@
 // Moving cartons on and off pallets. A row is in one place, so moving part of one splits it.
 import ./cartons { Carton, PalletNumber, Row }
 import ./numbering { times_listed }
-import ./spans { CartonNumber, Span, covers }
+import ./spans { Span, covers }
 
 // One carton: its number, all that's known about it, and where it is.
 pub spec data Listing { number: Int, carton: Carton, place: PalletNumber? }
