@@ -1,9 +1,12 @@
 # Notes
 
 ## Open questions
-- **Is overhang judged from the sides as typed, or as the estimate has them?** A build goes by the
-  estimate, which has each side to the nearest 0.1 mm. So a carton of 120.004 cm goes on a pallet of
-  120 cm, and one of 120.005 cm is left out.
+- **Which product gets a mixed carton's weight in the export's Products section?** Giving it to each
+  would break rule 3 or rule 6. So it all goes to the carton's first product, where the Cartons
+  section has it, and a product that's never first has 0.000 kg. If customs wants it shared, by what?
+  The products' own weights aren't kept.
+- **Should that section's total count a mixed carton once?** It counts under each of its products,
+  and the total adds up the column. So with mixed cartons it's more than the number shipped.
 
 ## Rules that must always hold
 1. Every carton is on one pallet or stands loose. Regrouping never loses a carton, repeats one, or
@@ -22,6 +25,8 @@
     last couldn't have taken the next carton that was loaded.
 11. A build never loses, repeats or alters a carton, and moves none that wasn't chosen.
 12. The checks are never clear while a loaded pallet is over a limit.
+13. Moving cartons, or adding, building or removing pallets, never changes the export's Products
+    section.
 
 ## Other rules
 - A product is known by its code, which is one word with no commas. The letters a to z are put in
@@ -79,6 +84,7 @@
   Earlier pallets are never topped up.
 - A carton is left out, and stays where it is, if alone on the pallet it would break a limit, or
   overhang however it's turned while upright. Neither that nor a gap ends a pallet.
+- Overhang is judged as the estimate has it, with each side to the nearest 0.1 mm.
 - A build removes the old pallets that it empties, but not those that were empty already. New ones
   are unmeasured, and numbered on from the highest that stays, or from 1.
 - A build is refused if the list is final, no limit is set, a chosen carton's number is duplicated,
@@ -95,6 +101,11 @@
 - The export is metric. It gives the chargeable weight but no prices, since the consignee sees it.
   It always notes, below that weight, that it's worked from unrounded figures. Until the carrier's
   terms are in, it has neither.
+- The export's Products section has one line for each product: the invoice's in its order, and then
+  the others by their lowest carton number. It gives how many cartons hold the product, duplicates
+  included, and their gross weight by the Cartons section's figures, without any pallet's own.
+- There a mixed carton counts under each of its products, but its weight only under the first. If
+  the list has such a carton, a note below the total says so.
 - A draft can be exported, and says that it's a draft and what's wrong with it.
 - While either exported file exists and differs from what x would write now, or can't be read,
   every tab says that the export is out of date. That's judged at the start, and after each change,
