@@ -4,6 +4,7 @@ import csv
 import unicode
 import ./cartons { Row }
 import ./figures { fixed }
+import ./packages { Packages }
 import ./packing_list { PackingList }
 import ./pallets { Outline }
 import ./review { Review }
@@ -196,26 +197,49 @@ fn loose_line(loose: [Row]) -> List<Text> {
   ]
 }
 
+const mixed_note: Text =
+  "A mixed carton counts under each of its products. Its weight is under the first only."
+
 fn product_section(shipment: Shipment, review: Review) -> Section {
+  by_product = packages.by_product(shipment.rows)
   var lines = List<List<Text>>()
   for product, tally in review.tallies {
     described = shipment.invoice.first_where(
       line => line.product == product and not line.description.is_empty()
     )
-    lines.push([product, described?.description else "", "{tally.invoiced}", "{tally.packed}"])
+    packed_in = by_product.get(product) else Packages {}
+    lines.push([
+      product,
+      described?.description else "",
+      "{tally.invoiced}",
+      "{tally.packed}",
+      "{packed_in.count}",
+      kilograms(packed_in.weight),
+    ])
   }
 
-  tallies = review.tallies.values()
+  (tallies, all_packages) = (review.tallies.values(), by_product.values())
+  carton_count = all_packages.sum(packed_in => packed_in.count)
   lines.push([
     "Total",
     "",
     "{tallies.sum(tally => tally.invoiced)}",
     "{tallies.sum(tally => tally.packed)}",
+    "{carton_count}",
+    kilograms(all_packages.sum(packed_in => packed_in.weight)),
   ])
   Section {
     title: "Products",
-    columns: [:words("Product"), :words("Description"), :number("Invoiced"), :number("Packed")],
+    columns: [
+      :words("Product"),
+      :words("Description"),
+      :number("Invoiced"),
+      :number("Packed"),
+      :number("Cartons"),
+      :number("Gross kg"),
+    ],
     lines,
+    note: if carton_count > cartons.count(shipment.rows) { mixed_note } else { none },
   }
 }
 

@@ -36,10 +36,11 @@ test "a final list is exported in metric units" {
     "loose|No. 10-12|3||29.937|0.000|29.937|0.094392",
     "Total||12||119.937|20.000|139.937|0.574392",
     "Products",
-    "Product|Description|Invoiced|Packed",
-    "MUG||234|234",
-    "LID||36|36",
-    "Total||270|270",
+    "Product|Description|Invoiced|Packed|Cartons|Gross kg",
+    "MUG||234|234|12|119.937",
+    "LID||36|36|3|0.000",
+    "Total||270|270|15|119.937",
+    "A mixed carton counts under each of its products. Its weight is under the first only.",
     "Chargeable weight",
     "Divisor|Compared by|Actual kg|By volume kg|Chargeable kg",
     "6000 cm3/kg|shipment|139.937|95.732|140.000",
@@ -88,11 +89,11 @@ test "a draft says that it's one, and what's wrong with it" {
 test "a spreadsheet won't run a description, or drop a code's zeros" {
   var whole = samples.shipment("007 1", [])
   whole.invoice[0].description = "=1+1"
-  expect csv_lines(PackingList.draft(whole)).has("'007|'=1+1|1|0")
+  expect csv_lines(PackingList.draft(whole)).has("'007|'=1+1|1|0|0|0.000")
 }
 
 test "a spreadsheet won't take a product's code for a date" {
-  expect csv_lines(PackingList.draft(samples.shipment("DEC-01 1", []))).has("'DEC-01||1|0")
+  expect csv_lines(PackingList.draft(samples.shipment("DEC-01 1", []))).has("'DEC-01||1|0|0|0.000")
 }
 
 // Exports a list that has this text wherever she can type one, and returns those cells.
@@ -224,6 +225,8 @@ test "the columns add up, and the sections agree with each other and with what w
   count = entered.sum(row => row.numbers.count())
   expect checked_total(cells, "Cartons", "Cartons") == count
   expect checked_total(cells, "As shipped", "Cartons") == count
+  expect checked_total(cells, "Products", "Cartons")
+    == entered.sum(row => row.numbers.count() * if row.is_mixed { 2 } else { 1 })
 
   quantity = entered.sum(row => row.numbers.count() * if row.is_mixed { 5 } else { 7 })
   expect checked_total(cells, "Cartons", "Quantity") == quantity
@@ -233,6 +236,7 @@ test "the columns add up, and the sections agree with each other and with what w
   weight = entered.sum(row => row.numbers.count() * row.gross.grams())
   expect checked_total(cells, "Cartons", "Gross kg") == weight
   expect checked_total(cells, "As shipped", "Cartons kg") == weight
+  expect checked_total(cells, "Products", "Gross kg") == weight
   expect checked_total(cells, "As shipped", "Gross kg")
     == checked_total(cells, "As shipped", "Pallet kg") + weight
 

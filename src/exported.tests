@@ -84,11 +84,28 @@ fn shipped_lines(model: Model) -> List<Text> {
   lines + ["Total||{model.cartons.size}||{weights(model.cartons, total.grams, total.volume)}"]
 }
 
+// In the order that they're typed in.
+fn goods_in(carton: Packed) -> List<Goods> {
+  carton.kind.contents.words().filter_map(word => Goods.from_name(word.lower_ascii()))
+}
+
+fn cartons_holding(model: Model, goods: Goods) -> Int {
+  model.cartons.count(carton => goods_in(carton).has(goods))
+}
+
+fn product_line(model: Model, goods: Goods) -> Text {
+  quantities = "{model.invoiced(goods)}|{model.packed(goods)}"
+  weighed = model.cartons.filter(carton => goods_in(carton)[0] == goods)
+  "{goods.code}||{quantities}|{cartons_holding(model, goods)}|{kilograms(grams_of(weighed))}"
+}
+
 fn product_lines(model: Model) -> List<Text> {
   named = Goods.all.filter(goods => model.invoiced(goods) + model.packed(goods) > 0)
   invoiced = named.sum(goods => model.invoiced(goods))
-  named.map(goods => "{goods.code}||{model.invoiced(goods)}|{model.packed(goods)}")
-    + ["Total||{invoiced}|{named.sum(goods => model.packed(goods))}"]
+  packed = named.sum(goods => model.packed(goods))
+  count = named.sum(goods => cartons_holding(model, goods))
+  named.map(goods => product_line(model, goods))
+    + ["Total||{invoiced}|{packed}|{count}|{kilograms(grams_of(model.cartons))}"]
 }
 
 fn chargeable_lines(model: Model) -> List<Text> {

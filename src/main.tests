@@ -255,6 +255,25 @@ test "either file is out of date if it was edited or can't be read, but not if i
   })
 }
 
+test "an export from before products had cartons and weights is out of date until she presses x"
+    with scenarios {
+  on_machine(() => {
+    first = start()
+    press(first, "{ready_list}x", "Exported")
+    quit(first)
+
+    current = exported()
+    earlier = (current[0] else panic("it wasn't written"))
+      .replace("Packed,Cartons,Gross kg", "Packed")
+      .replace("1200,1200,50,200.000", "1200,1200")
+    scenarios.write_file(exports[0], earlier)
+
+    program = start()
+    expect is_out_of_date_after(program, "") and exported()[0] == earlier
+    expect not is_out_of_date_after(program, "x") and exported() == current
+  })
+}
+
 test "a pallet that's over the limits is warned of after a restart, and in the export"
     with scenarios {
   on_machine(() => {

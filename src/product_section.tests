@@ -1,0 +1,82 @@
+// The export's Products section, for lists that are typed at the screen.
+import ./export
+import ./helpers { Desk, clear, save }
+
+fn Desk.csv(self) -> Text { export.to_csv(@app.list.value) }
+
+// The section's lines, from its header on.
+fn products_in(file: Str) -> List<Text> {
+  lines = file.lines().map(line => "{line}")
+  below = lines[(lines.find("Products") else panic("there's no such section")) + 1..]
+  copy below[..below.find("") else below.size]
+}
+
+fn Desk.products(self) -> List<Text> { products_in(@csv()) }
+
+fn Desk.pack(edit self, numbers: Str, contents: Str, gross: Str) {
+  _ = @press("2a{numbers}\r{contents}\r40x30x25 cm\r{gross}\r")
+}
+
+fn mugs_and_teapots() -> Desk {
+  var desk = Desk.new()
+  _ = desk.press("aMUG\rMug\r960\raPOT\rTeapot\r120\r")
+  desk.pack("1-40", "MUG x 24", "11.2 kg")
+  desk.pack("41-50", "POT x 12", "31 lb")
+  desk
+}
+
+test "each product has its cartons and their weight in both files, with no carrier's terms" {
+  desk = mugs_and_teapots()
+  expect desk.products() == [
+    "Product,Description,Invoiced,Packed,Cartons,Gross kg",
+    "MUG,Mug,960,960,40,448.000",
+    "POT,Teapot,120,120,10,140.610",
+    "Total,,1080,1080,50,588.610",
+  ]
+  expect products_in(export.to_text(desk.app.list.value)) == [
+    "Product  Description  Invoiced  Packed  Cartons  Gross kg",
+    "MUG      Mug               960     960       40   448.000",
+    "POT      Teapot            120     120       10   140.610",
+    "Total                     1080    1080       50   588.610",
+  ]
+}
+
+test "the figures follow the invoice and the cartons, and not the pallets" {
+  var desk = mugs_and_teapots()
+  before = desk.products()
+  _ = desk.press("p\r{clear}1-45\r120x100x15 cm\r20 kg{save}")
+  expect desk.csv().contains("Total,,50,,588.610,20.000,608.610,") and desk.products() == before
+
+  _ = desk.press("c6000\r5{save}")
+  _ = desk.set_limits("", "200 kg")
+  expect desk.press("b{clear}1-50{save}").contains("Built P1-P4.")
+  expect desk.products() == before
+
+  // A product that's on two invoice lines has one line here.
+  _ = desk.press("1aMUG\r\r60\r")
+  desk.pack("51-55", "MUG x 12", "5750 g")
+  expect desk.products()[1..] == [
+    "MUG,Mug,1020,1020,45,476.750",
+    "POT,Teapot,120,120,10,140.610",
+    "Total,,1140,1140,55,617.360",
+  ]
+
+  // One product isn't packed, and another isn't invoiced.
+  _ = desk.press("1aLID\rLid\r240\r")
+  desk.pack("56-63", "COSY x 50", "4.5 kg")
+  expect desk.products()[3..]
+    == ["LID,Lid,240,0,0,0.000", "COSY,,0,400,8,36.000", "Total,,1380,1540,63,653.360"]
+
+  // Cartons that share a number each count.
+  desk.pack("50-52", "POT x 12", "31 lb")
+  expect desk.findings().has("Duplicate: cartons 50-52 are listed more than once.")
+  expect desk.products()[2] == "POT,Teapot,120,156,13,182.793"
+  expect desk.products().last() == "Total,,1380,1576,66,695.543"
+}
+
+test "every carton number can be at the greatest weight" {
+  var desk = Desk.new()
+  _ = desk.press("aA\r\r999999\r")
+  desk.pack("1-999999", "A x 1", "50000 kg")
+  expect desk.products()[1] == "A,,999999,999999,999999,49999950000.000"
+}
