@@ -7,6 +7,7 @@ import ./figures { fixed }
 import ./packages { Packages }
 import ./packing_list { PackingList }
 import ./pallets { Outline }
+import ./reconcile
 import ./review { Review }
 import ./shipment { Shipment }
 import ./terms
@@ -27,7 +28,7 @@ fn sections(list: PackingList) -> List<Section> {
     heading(list),
     carton_section(list.shipment),
     pallet_section(list.shipment, review),
-    product_section(list.shipment, review),
+    product_section(list.shipment),
   ]
 
   if (list.shipment.carrier, review.quote) is (some(carrier), some(quote)) {
@@ -200,10 +201,13 @@ fn loose_line(loose: [Row]) -> List<Text> {
 const mixed_note: Text =
   "A mixed carton counts under each of its products. Its weight is under the first only."
 
-fn product_section(shipment: Shipment, review: Review) -> Section {
+fn product_section(shipment: Shipment) -> Section {
+  // Products that aren't invoiced come in the rows' order. A file that was edited by hand can have
+  // those out of order until a move sorts them, and a move mustn't change this section.
+  tallies = reconcile.tally(shipment.invoice, shipment.rows.sorted_by(row => row.numbers.first))
   by_product = packages.by_product(shipment.rows)
   var lines = List<List<Text>>()
-  for product, tally in review.tallies {
+  for product, tally in tallies {
     described = shipment.invoice.first_where(
       line => line.product == product and not line.description.is_empty()
     )
@@ -218,13 +222,13 @@ fn product_section(shipment: Shipment, review: Review) -> Section {
     ])
   }
 
-  (tallies, all_packages) = (review.tallies.values(), by_product.values())
+  (all_tallies, all_packages) = (tallies.values(), by_product.values())
   carton_count = all_packages.sum(packed_in => packed_in.count)
   lines.push([
     "Total",
     "",
-    "{tallies.sum(tally => tally.invoiced)}",
-    "{tallies.sum(tally => tally.packed)}",
+    "{all_tallies.sum(tally => tally.invoiced)}",
+    "{all_tallies.sum(tally => tally.packed)}",
     "{carton_count}",
     kilograms(all_packages.sum(packed_in => packed_in.weight)),
   ])

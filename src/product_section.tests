@@ -1,6 +1,10 @@
 // The export's Products section, for lists that are typed at the screen.
+import ./app { App }
+import ./cartons { Row }
 import ./export
-import ./helpers { Desk, clear, save }
+import ./helpers { Desk, clear, escape, save }
+import ./packing_list { PackingList }
+import ./samples
 
 fn Desk.csv(self) -> Text { export.to_csv(@app.list.value) }
 
@@ -79,4 +83,61 @@ test "every carton number can be at the greatest weight" {
   _ = desk.press("aA\r\r999999\r")
   desk.pack("1-999999", "A x 1", "50000 kg")
   expect desk.products()[1] == "A,,999999,999999,999999,49999950000.000"
+}
+
+// As from a file that was edited by hand, whose rows can be in any order.
+fn opened_with(rows: [Row]) -> Desk {
+  var shipment = samples.shipment("C 1", []).regrouped(rows, [samples.pallet(1)])
+  shipment.carrier = samples.airline()
+  var desk = Desk { ..Desk.new(), app: App.new(PackingList.draft(shipment)) }
+  _ = desk.set_limits("", "40 kg")
+  desk
+}
+
+test "a move that puts the rows in order leaves the products in theirs" {
+  var desk = opened_with(samples.rows("3-4", "A 1") + samples.rows("1-2", "B 1"))
+  before = desk.products()
+  _ = desk.press("m{clear}1\r1\r")
+  expect desk.app.list.shipment.rows[0].pallet == 1
+  expect desk.products() == before
+  expect before[1..4] == ["C,,1,0,0,0.000", "B,,0,2,2,20.000", "A,,0,2,2,20.000"]
+}
+
+// There are few numbers, so that rows often share them.
+type Number = Int where 1 <= it <= 8
+data Range { from: Number, to: Number }
+
+fn Range.text(self) -> Text { "{min(@from, @to)}-{max(@from, @to)}" }
+
+table Kind  | contents: Str | gross: Str {
+  plain     | "A 2"         | "4 kg"
+  mixed     | "A 1, B 4"    | "22 lb"
+  reversed  | "B 4, A 1"    | "22 lb"
+  invoiced  | "C 1, D 1"    | "90 oz"
+  too_heavy | "E 1"         | "21 kg"
+}
+
+type Regrouping = load(Range) | set_loose(Range) | add_pallet(Range) | build(Range) | remove_pallet
+
+fn Regrouping.keys(self) -> Text {
+  match self {
+    :load(range) => "m{clear}{range.text()}\r1{save}"
+    :set_loose(range) => "m{clear}{range.text()}\rloose{save}"
+    :add_pallet(range) => "p\r{clear}{range.text()}\r{clear}120x100x15cm\r{clear}20kg{save}"
+    :build(range) => "b{clear}{range.text()}\r{clear}120x100x15cm\r{clear}20kg{save}"
+    :remove_pallet => "3d"
+  }
+}
+
+test "no regrouping changes the section" (packed: [(Range, Kind); 4], steps: [Regrouping; 5]) {
+  set_time_limit(120s)
+  rows =
+    packed.flat_map(((range, kind)) => samples.rows(range.text(), kind.contents, gross: kind.gross))
+  var desk = opened_with(rows)
+  before = desk.products()
+  for step in steps {
+    _ = desk.press(step.keys())
+    if desk.app.form is not none { _ = desk.press(escape) }
+    expect desk.products() == before
+  }
 }
