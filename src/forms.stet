@@ -207,6 +207,9 @@ fn Form.read_optional<T: Owned>(self, field: Field, parse: fn(Str) -> T fails Re
 pub fn Form.change_to(self, shipment: Shipment) -> Change {
   claim if succeeds and @purpose is :move { @asks_for_move(shipment, result.shipment) }
   claim if succeeds and @purpose is :build { @moves_only_chosen(shipment, result.shipment) }
+  claim if succeeds and @purpose is :move | :build | :new_pallet | :pallet(_) {
+    regroup.has_same_cartons(shipment.rows, result.shipment.rows)
+  }
 
   var change = Change { shipment }
   match @purpose {
@@ -275,6 +278,8 @@ fn Form.read_carrier(self) -> Carrier {
 }
 
 fn Form.put_pallet(self, edit change: Change, number: PalletNumber) {
+  claim regroup.has_same_cartons(old change.shipment.rows, change.shipment.rows)
+
   edit shipment = change.shipment
   load = if @text(:load).is_empty() {
     []

@@ -1,5 +1,9 @@
 // Each product's cartons and gross weight, which a customs entry asks for.
-import ./cartons { Carton, Row }
+part proofs/packages
+
+import ./cartons { Carton, Item, Row }
+import ./reconcile { packed_total }
+import ./regroup { has_same_cartons }
 import ./units { Grams }
 
 pub data Packages { count: Int = 0, weight: Grams = 0 }
@@ -68,4 +72,17 @@ fn count_cartons(edit found: Map<Text, Packages>, row: Row) {
   for product in Set.of(row.carton.contents.map(item => item.product)) {
     found.get_or_insert(product, Packages {}).count += row.numbers.count()
   }
+}
+
+// A move, a build and any change to a pallet each claim to leave the same cartons.
+pub proof fn regrouping_changes_no_product(before: [Row], after: [Row], product: Text) {
+  require has_same_cartons(before, after)
+  claim packages_of(by_product(before), product) == packages_of(by_product(after), product)
+  claim packed_total(before, product) == packed_total(after, product)
+
+  same_sums(before, after, carton => count_for(carton, product))
+  same_sums(before, after, carton => weight_for(carton, product))
+  same_sums(before, after, carton => quantity_in(carton.contents, product))
+  packed_by_carton(before, product)
+  packed_by_carton(after, product)
 }

@@ -15,7 +15,7 @@ pub spec fn packed_total(rows: [Row], product: Text) -> Int {
   )
 }
 
-spec fn in_cartons(contents: [Item], count: Int, product: Text) -> Int {
+pub spec fn in_cartons(contents: [Item], count: Int, product: Text) -> Int {
   contents.sum(item => if item.product == product { item.quantity * count } else { 0 })
 }
 

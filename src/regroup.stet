@@ -18,6 +18,13 @@ pub spec fn times_anywhere(rows: [Row], listing: Listing) -> Int {
   rows.count(row => has_carton(row, listing))
 }
 
+// Says whether no carton was lost, repeated or altered, wherever each is now.
+pub spec fn has_same_cartons(before: [Row], after: [Row]) -> Bool {
+  every listing: Listing {
+    times_anywhere(after, listing) == times_anywhere(before, listing)
+  }
+}
+
 // The cartons that were named belong at the destination, and the others where they were.
 spec fn times_wanted(rows: [Row], listing: Listing, span: Span, destination: PalletNumber?) -> Int {
   is_named = span.first <= listing.number <= span.last
@@ -82,6 +89,7 @@ pub spec fn is_move(
 // The ranges can be in any order, and can overlap.
 pub fn all_moved(rows: [Row], ranges: [Span], destination: PalletNumber?) -> List<Row> {
   claim is_move(rows, result, ranges, destination)
+  claim has_same_cartons(rows, result)
   claim every number: Int { times_listed(result, number) == times_listed(rows, number) }
   claim every row in result {
     row.pallet == destination or any was in rows { was.pallet == row.pallet }
@@ -113,6 +121,7 @@ proof fn wanted_by_case(rows: [Row], listing: Listing, span: Span, destination: 
 
 // Makes the cartons on one pallet loose.
 pub fn unloaded(rows: [Row], pallet: PalletNumber) -> List<Row> {
+  claim has_same_cartons(rows, result)
   claim every listing: Listing {
     times_found(result, listing) == rows.count(
       row => has_carton(row, listing)

@@ -94,6 +94,7 @@ pub fn Shipment.move(edit self, ranges: [Span], destination: PalletNumber?) {
   require @has_place(destination)
   claim @rows == regroup.all_moved(old @rows, ranges, destination)
   claim regroup.is_move(old @rows, @rows, ranges, destination)
+  claim regroup.has_same_cartons(old @rows, @rows)
   claim @pallets == old @pallets and @invoice == old @invoice
 
   @rows = regroup.all_moved(@rows, ranges, destination)
@@ -102,6 +103,7 @@ pub fn Shipment.move(edit self, ranges: [Span], destination: PalletNumber?) {
 // Leaves the pallet's cartons loose.
 pub fn Shipment.unload(edit self, number: PalletNumber) {
   claim @rows == regroup.unloaded(old @rows, number)
+  claim regroup.has_same_cartons(old @rows, @rows)
   claim @pallets == old @pallets
 
   @rows = regroup.unloaded(@rows, number)
@@ -113,6 +115,7 @@ pub fn Shipment.remove_pallet(edit self, number: PalletNumber) {
   }
 
   claim @rows == regroup.unloaded(old @rows, number)
+  claim regroup.has_same_cartons(old @rows, @rows)
   claim every pallet: Pallet {
     @pallets.has(pallet) == ((old @pallets).has(pallet) and pallet.number != number)
   }
