@@ -83,6 +83,8 @@ pub proof fn regrouping_changes_no_product(before: [Row], after: [Row], product:
   same_sums(before, after, carton => count_for(carton, product))
   same_sums(before, after, carton => weight_for(carton, product))
   same_sums(before, after, carton => quantity_in(carton.contents, product))
+
+  // A packed quantity is such a sum too.
   packed_by_carton(before, product)
-  packed_by_carton(after, product)
+  packed_by_carton(after, product)  // The same holds afterward.
 }

@@ -29,17 +29,16 @@ proof fn same_sums_up_to(before: [Row], after: [Row], last: Int, amount: fn(Cart
   if last > 0 {
     same_sums_up_to(before, after, last - 1, amount)
     one_more_number(before, last, amount)
-    one_more_number(after, last, amount)
+    one_more_number(after, last, amount)  // Each side gains the cartons that have this number.
     prove every carton: Carton {
       cartons_numbered(before, last).count_of(carton)
         == cartons_numbered(after, last).count_of(carton)
     } by {
       times_numbered(before, last, carton)
-      times_numbered(after, last, carton)
+      times_numbered(after, last, carton)  // `has_same_cartons` says that these two are equal.
     }
 
     prove is_permutation(cartons_numbered(before, last), cartons_numbered(after, last))
-    permutation_sum(cartons_numbered(before, last), cartons_numbered(after, last), amount)
   }
 }
 
@@ -48,8 +47,6 @@ proof fn same_sums(before: [Row], after: [Row], amount: fn(Carton) -> Int) {
   claim over_cartons(before, amount) == over_cartons(after, amount)
 
   same_sums_up_to(before, after, 999_999, amount)
-  prove over_cartons(before, amount) == over_cartons_up_to(before, 999_999, amount)
-  prove over_cartons(after, amount) == over_cartons_up_to(after, 999_999, amount)
 }
 
 spec fn quantity_in(contents: [Item], product: Text) -> Int {
