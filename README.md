@@ -37,6 +37,10 @@ order of number, and starts a new pallet when the next won't go on. A carton tha
 break a limit by itself, stays where it is. Old pallets that end up emptied are removed, and one u
 takes it all back.
 
+For a customs entry, the export's Products section gives each product's cartons and their gross
+weight, without pallets. A mixed carton counts under each of its products, so that column's total
+can be more than the cartons shipped. Its weight is counted once, under the product you typed first.
+
 ## Try it
 
     cp -r examples/tableware tmp/tableware
@@ -80,7 +84,12 @@ rule out a stop, as on an overflow.
   rounded up to a whole cm³.
 - **The actual weight** adds up those grams. It counts each carton once, whatever it holds, and each
   loaded pallet once.
-- **The volume** counts each loose carton once, and each loaded pallet once at its measured size,
+- **Each product's cartons** are those that hold it, and its gross weight adds up the grams of those
+  that list it first. The products' weights add up to exactly the cartons' weight.
+- **A product's packed quantity, cartons and gross weight stay the same** when a pallet is removed,
+  and in the answer of the move form, the build form or a pallet's form. That the printed Products
+  section stays the same, in its order and its other columns too, is only tested.
+ each loose carton once, and each loaded pallet once at its measured size,
   or else at its estimated one. An estimate is never less than the space that the pallet and its
   cartons fill, and the checks are never clear while a measured size is. What an estimate comes to
   is only tested, and so is that a true measurement isn't flagged.
