@@ -57,60 +57,78 @@ three pallets, and what they'd cost. Save it, and then press f and x.
 ## What's proved
 
 The proofs start from the numbers that were read from a form or the file, and end at the figures
-that the screen and the export are given. They're about the answers that are returned, and don't
-rule out a stop, as on an overflow.
+that the screen and the export are given. They don't rule out a stop, as on an overflow. Three gaps
+are shared by the rules below:
+
+- Where a rule says that "the checks aren't clear", it's proved that they have some error or
+  warning. That it's the right one is only tested.
+- The rules on moves, builds and pallets are proved of the new list that's worked out. That a key or
+  a valid form puts that list in place is only tested, and so is what the other forms do.
+- A pallet that isn't measured counts at its estimated size, for the limits and the freight. It
+  isn't proved that the cartons really stack to that size, and it can be far too high or too low.
+  REVIEWS.md has examples.
+
+### The checks
 
 - **A final list** has every product's quantity exactly as invoiced, and no carton number twice,
   even if its file was edited by hand. Any such list that has a carton can be made final, and the
   checks find an error exactly when it can't.
-- **The gaps and duplicates** that are found are exactly those in the carton numbers, and the
-  checks are never clear while there's one.
-- **Each row of cartons** stands loose or is on exactly one pallet. In the move form's answer, the
-  cartons in all of its ranges are at the destination, the others stay where they were, and none is
-  lost, repeated or altered. Removing a pallet sets its cartons loose, and moves no others. That a
-  valid move is accepted and handed to the list is only tested, and so is what the other forms do.
-- **In the build form's answer,** no carton is lost, repeated or altered, and none has moved that
-  wasn't chosen.
-- **Each pallet that's built** is unmeasured, and has just the cartons of a load that isn't empty,
-  has no overhang and is within the limits by its estimate. Each load but the last couldn't have
-  taken the first carton of the next. A load's rows may be joined afterward, and it's only tested
-  that this leaves its estimate the same.
-- **The checks are never clear while a loaded pallet is over a limit,** as typed. Its weight and any
-  measured height count as typed too, and its height is otherwise its estimate.
-- **A change that's handed to the list** is refused if the list is final. Otherwise it's made, and
-  marked to be saved and to be compared with the export.
+- **Every gap and duplicate is found,** from carton 1 to the highest, and no false ones. The checks
+  aren't clear while there's one.
+- **The checks aren't clear while a loaded pallet is over a limit.** The limits, the weights and a
+  measured height count exactly as typed.
+- **The checks aren't clear while a measured size is too small** for the volume of the pallet and
+  its cartons, with sides to the nearest 0.1 mm. A true measurement can be warned of too: see
+  REVIEWS.md.
+- **The checks aren't clear while a measured size was recorded with another load:** another size of
+  empty pallet, or another number of cartons of some size, to the nearest 0.1 mm. When the load is
+  recorded, and when the warning goes, are only tested.
+
+### Moving cartons and building pallets
+
+- **Each row of cartons** stands loose or is on exactly one pallet.
+- **No carton is lost, repeated or altered** by a move, a build, or adding, editing or removing a
+  pallet. Nor does any product's packed quantity, number of cartons or gross weight change. That the
+  rest of the printed Products section stays the same is only tested.
+- **A move** puts the chosen cartons where you asked. Neither a move nor a build shifts any others.
+  Removing a pallet sets just its own cartons loose.
+- **Each pallet that's built** has cartons, is unmeasured and is within the limits. No carton on it
+  is larger than the pallet's top, to the nearest 0.1 mm. Each pallet but the last would be over a
+  limit with the first carton of the next. Rows that are alike are joined afterward, and it's only
+  tested that this leaves the estimate the same.
+
+### Weights and freight
+
 - **Each side and weight** is converted for printing to the nearest 0.1 mm or gram, by the
   definitions of the inch and the pound. A piece's printed volume is the product of those sides,
   rounded up to a whole cm³.
 - **The actual weight** adds up those grams. It counts each carton once, whatever it holds, and each
   loaded pallet once.
-- **Each product's cartons** are those that hold it, and its gross weight adds up the grams of those
-  that list it first. The products' weights add up to exactly the cartons' weight.
-- **A product's packed quantity, cartons and gross weight stay the same** when a pallet is removed,
-  and in the answer of the move form, the build form or a pallet's form. That the printed Products
-  section stays the same, in its order and its other columns too, is only tested.
- each loose carton once, and each loaded pallet once at its measured size,
-  or else at its estimated one. An estimate is never less than the space that the pallet and its
-  cartons fill, and the checks are never clear while a measured size is. What an estimate comes to
-  is only tested, and so is that a true measurement isn't flagged.
-- **The checks are never clear** while a pallet's measured size was recorded with another load:
-  another empty size, or another number of cartons of some size, to the nearest 0.1 mm. That a load
-  is recorded just when a size is entered or confirmed is only tested, and so is that the warning
-  goes.
-- **The chargeable weight** is the first of the carrier's steps that covers both the true weight
-  and the equivalent of the true volume. The sizes, the weights and the step count exactly as typed,
-  in any unit, and a pallet that isn't measured counts at its estimate. Piece by piece, it's the sum
-  of that for each loose carton and each loaded pallet. Either way, it's never below the shipment's
-  true weight, actual or by volume. It and the weight by volume are shown to the nearest gram.
-- **The price** is the chargeable weight as it's shown, at the rate of the heaviest break that the
-  exact one has reached, or else the base rate, to the nearest cent. It's at least the minimum,
-  unless nothing is shipped. A heavier break is picked out exactly when booking at it costs less,
-  and it's the cheapest of them.
-- **The totals, the quote and the checks** that the screen is given are those of the list as it is
-  now, after any change or undo.
+- **A product's cartons** are all those that hold it, but its gross weight counts only those in
+  which it was typed first. So a packed product can have 0 kg. The products' weights add up to
+  exactly the cartons' weight.
+- **The volume** counts each loose carton once, and each loaded pallet once. A pallet's estimated
+  volume is never less than that of the empty pallet and its cartons, by their printed sides.
+- **The chargeable weight** is the greater of the weight and the weight by volume, rounded up to the
+  carrier's step. The sizes, the weights and the step count exactly as typed, in any unit. If the
+  carrier compares piece by piece, it's the sum of that for each loose carton and each loaded
+  pallet, and is still never below the whole shipment's weight or weight by volume. It and the
+  weight by volume are shown to the nearest gram.
+- **The price** is the chargeable weight that's shown times the rate, to the nearest cent. The rate
+  is that of the heaviest break that the unrounded chargeable weight reaches, or else the base rate.
+  The price is at least the minimum, unless nothing is shipped. If booking at a heavier break would
+  cost less, the cheapest such break is picked out, and otherwise none is.
+
+### Changes and files
+
+- **A final list refuses changes.** On a draft, each change is made, and marked to be saved and to
+  be compared with the export.
+- **The totals, the freight and the checks** are those of the list as it is now, after any change or
+  undo.
 - **Nothing is saved** as shipment.json until a lock has been taken, and the file has been read and
   accepted or was found to be missing. That these are all in one folder, and that the lock keeps a
-  second run out, is only tested.
+  second run out, is only tested. The file is read only at the start, so if another program changes
+  it after that, the next save writes over it.
 - **Comparing the export with the list** changes no file.
 
 ## What's only tested
@@ -123,7 +141,7 @@ rule out a stop, as on an overflow.
   price.
 - **That the freight's sums don't overflow,** against a bill in integers of any size, up to a draft
   that lists every carton number a hundred times at the largest size.
-- **A pallet's estimated size,** against stacking its cartons one at a time.
+- **A pallet's estimated size,** against stacking its cartons one at a time by the same rules.
 - **The rest of a build,** against loading the cartons one at a time, and by examples: which cartons
   are left out and that they stay put, which pallets are removed, how new ones are numbered, when
   it's refused, and that it's given the size and weight in its form.
