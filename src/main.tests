@@ -311,3 +311,28 @@ test "the README's walk-through does what it says" with scenarios {
     press(program, "x", "Exported the final list")
   })
 }
+
+test "the mended example gives customs its 68 cartons, whichever product was typed first"
+    with scenarios {
+  on_machine(() => {
+    scenarios.write_file("job/shipment.json", example)
+    program = start()
+    contents = each("", "\r\x15LID-03 x 24, MUG-01 x 6")
+    press(
+      program,
+      "2\x1b[B\x1b[B\x1b[Be\x1551-60{contents}\x13\x1b[Be\x1561-68\x13fx",
+      "Exported the final list",
+    )
+
+    lines = (exported()[0] else panic("it wasn't written")).lines().map(line => "{line}")
+    expect lines[(lines.find("Products") else panic("there's no such section")) + 2..][..7] == [
+      `MUG-01,"Stoneware mug, 350 ml",1020,1020,40,448.000`,
+      `POT-02,"Teapot, 1 l",120,120,10,140.610`,
+      "LID-03,Bamboo lid,240,240,0,0.000",
+      "COSY-04,Quilted tea cosy,400,400,8,36.000",
+      "Mixed cartons,,,,10,48.000",
+      "Total,,1780,1780,68,672.610",
+      "A carton that holds several products is counted and weighed only under Mixed cartons.",
+    ]
+  })
+}

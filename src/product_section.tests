@@ -78,6 +78,34 @@ test "the figures follow the invoice and the cartons, and not the pallets" {
   expect desk.products().last() == "Total,,1380,1576,66,695.543"
 }
 
+const mixed_note: Text =
+  "A carton that holds several products is counted and weighed only under Mixed cartons."
+
+test "mixed cartons share one line, whatever they hold, and duplicates each count" {
+  var desk = Desk.new()
+  _ = desk.press("aA\r\r10\r")
+  desk.pack("1-2", "A x 1, B x 2", "3 kg")
+  desk.pack("2", "B x 1, C x 1", "10 lb")
+  desk.pack("3", "B x 5", "1 kg")
+  expect desk.products()[1..] == [
+    "A,,10,2,0,0.000",
+    "B,,0,10,1,1.000",
+    "C,,0,1,0,0.000",
+    "Mixed cartons,,,,3,10.536",
+    "Total,,10,13,4,11.536",
+    mixed_note,
+  ]
+  expect products_in(export.to_text(desk.app.list.value)) == [
+    "Product        Description  Invoiced  Packed  Cartons  Gross kg",
+    "A                                 10       2        0     0.000",
+    "B                                  0      10        1     1.000",
+    "C                                  0       1        0     0.000",
+    "Mixed cartons                                       3    10.536",
+    "Total                             10      13        4    11.536",
+    mixed_note,
+  ]
+}
+
 test "every carton number can be at the greatest weight" {
   var desk = Desk.new()
   _ = desk.press("aA\r\r999999\r")
