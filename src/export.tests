@@ -225,8 +225,7 @@ test "the columns add up, and the sections agree with each other and with what w
   count = entered.sum(row => row.numbers.count())
   expect checked_total(cells, "Cartons", "Cartons") == count
   expect checked_total(cells, "As shipped", "Cartons") == count
-  expect checked_total(cells, "Products", "Cartons")
-    == entered.sum(row => row.numbers.count() * if row.is_mixed { 2 } else { 1 })
+  expect checked_total(cells, "Products", "Cartons") == count
 
   quantity = entered.sum(row => row.numbers.count() * if row.is_mixed { 5 } else { 7 })
   expect checked_total(cells, "Cartons", "Quantity") == quantity

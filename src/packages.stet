@@ -34,7 +34,8 @@ pub fn by_product(rows: [Row]) -> Map<Text, Packages> {
         == over_cartons(rows, carton => weight_for(carton, product))
   }
 
-  // Customs is never told of more or less weight than the cartons have.
+  // Customs is never told of more or fewer cartons than there are, or of another weight.
+  claim result.values().sum(packages => packages.count) == over_cartons(rows, _ => 1)
   claim result.values().sum(packages => packages.weight)
     == over_cartons(rows, carton => carton.gross.grams())
 
