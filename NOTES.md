@@ -1,12 +1,7 @@
 # Notes
 
 ## Open questions
-- **Which product gets a mixed carton's weight in the export's Products section?** Giving it to each
-  would break rule 3 or rule 6. So it all goes to the carton's first product, where the Cartons
-  section has it, and a product that's never first has 0.000 kg. If customs wants it shared, by what?
-  The products' own weights aren't kept.
-- **Should that section's total count a mixed carton once?** It counts under each of its products,
-  and the total adds up the column. So with mixed cartons it's more than the number shipped.
+None.
 
 ## Rules that must always hold
 1. Every carton is on one pallet or stands loose. Regrouping never loses a carton, repeats one, or
@@ -27,6 +22,7 @@
 12. The checks are never clear while a loaded pallet is over a limit.
 13. Moving cartons, or adding, building or removing pallets, never changes the export's Products
     section.
+14. The Products section's total cartons and gross weight always equal the Cartons section's.
 
 ## Other rules
 - A product is known by its code, which is one word with no commas. The letters a to z are put in
@@ -102,10 +98,11 @@
   It always notes, below that weight, that it's worked from unrounded figures. Until the carrier's
   terms are in, it has neither.
 - The export's Products section has one line for each product: the invoice's in its order, and then
-  the others by their lowest carton number. It gives how many cartons hold the product, duplicates
-  included, and their gross weight by the Cartons section's figures, without any pallet's own.
-- There a mixed carton counts under each of its products, but its weight only under the first. If
-  the list has such a carton, a note below the total says so.
+  the others by their lowest carton number. It gives how many cartons hold that product and nothing
+  else, duplicates included, and their gross weight by the Cartons section's figures, without any
+  pallet's own.
+- The "Mixed cartons" line is just above that section's total, with no description or quantities,
+  and a note below the total explains it. With no mixed carton, there's neither.
 - A draft can be exported, and says that it's a draft and what's wrong with it.
 - While either exported file exists and differs from what x would write now, or can't be read,
   every tab says that the export is out of date. That's judged at the start, and after each change,

@@ -38,8 +38,8 @@ break a limit by itself, stays where it is. Old pallets that end up emptied are 
 takes it all back.
 
 For a customs entry, the export's Products section gives each product's cartons and their gross
-weight, without pallets. A mixed carton counts under each of its products, so that column's total
-can be more than the cartons shipped. Its weight is counted once, under the product you typed first.
+weight, without pallets. Those cover only the cartons that hold nothing else. Cartons with several
+products share one line, "Mixed cartons", so the totals are those of the Cartons section.
 
 ## Try it
 
@@ -88,8 +88,9 @@ are shared by the rules below:
 
 - **Each row of cartons** stands loose or is on exactly one pallet.
 - **No carton is lost, repeated or altered** by a move, a build, or adding, editing or removing a
-  pallet. Nor does any product's packed quantity, number of cartons or gross weight change. That the
-  rest of the printed Products section stays the same is only tested.
+  pallet. Nor does any product's packed quantity, number of cartons or gross weight change, or the
+  mixed cartons' number or weight. That the rest of the printed Products section stays the same is
+  only tested.
 - **A move** puts the chosen cartons where you asked. Neither a move nor a build shifts any others.
   Removing a pallet sets just its own cartons loose.
 - **Each pallet that's built** has cartons, is unmeasured and is within the limits. No carton on it
@@ -104,9 +105,9 @@ are shared by the rules below:
   rounded up to a whole cm³.
 - **The actual weight** adds up those grams. It counts each carton once, whatever it holds, and each
   loaded pallet once.
-- **A product's cartons** are all those that hold it, but its gross weight counts only those in
-  which it was typed first. So a packed product can have 0 kg. The products' weights add up to
-  exactly the cartons' weight.
+- **A product's cartons and gross weight** are those of the cartons that hold nothing else, and the
+  mixed cartons' are those of the rest. Together they're exactly the list's number of cartons and
+  their weight. That each gets its line in the export is only tested.
 - **The volume** counts each loose carton once, and each loaded pallet once. A pallet's estimated
   volume is never less than that of the empty pallet and its cartons, by their printed sides.
 - **The chargeable weight** is the greater of the weight and the weight by volume, rounded up to the

@@ -199,7 +199,7 @@ fn loose_line(loose: [Row]) -> List<Text> {
 }
 
 const mixed_note: Text =
-  "A mixed carton counts under each of its products. Its weight is under the first only."
+  "A carton that holds several products is counted and weighed only under Mixed cartons."
 
 fn product_section(shipment: Shipment) -> Section {
   // Products that aren't invoiced come in the rows' order. A file that was edited by hand can have
@@ -222,14 +222,17 @@ fn product_section(shipment: Shipment) -> Section {
     ])
   }
 
+  if by_product.get(none) is some(mixed) {
+    lines.push(["Mixed cartons", "", "", "", "{mixed.count}", kilograms(mixed.weight)])
+  }
+
   (all_tallies, all_packages) = (tallies.values(), by_product.values())
-  carton_count = all_packages.sum(packed_in => packed_in.count)
   lines.push([
     "Total",
     "",
     "{all_tallies.sum(tally => tally.invoiced)}",
     "{all_tallies.sum(tally => tally.packed)}",
-    "{carton_count}",
+    "{all_packages.sum(packed_in => packed_in.count)}",
     kilograms(all_packages.sum(packed_in => packed_in.weight)),
   ])
   Section {
@@ -243,7 +246,7 @@ fn product_section(shipment: Shipment) -> Section {
       :number("Gross kg"),
     ],
     lines,
-    note: if carton_count > cartons.count(shipment.rows) { mixed_note } else { none },
+    note: if by_product.has(none) { mixed_note } else { none },
   }
 }
 

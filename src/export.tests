@@ -37,10 +37,11 @@ test "a final list is exported in metric units" {
     "Total||12||119.937|20.000|139.937|0.574392",
     "Products",
     "Product|Description|Invoiced|Packed|Cartons|Gross kg",
-    "MUG||234|234|12|119.937",
-    "LID||36|36|3|0.000",
-    "Total||270|270|15|119.937",
-    "A mixed carton counts under each of its products. Its weight is under the first only.",
+    "MUG||234|234|9|90.000",
+    "LID||36|36|0|0.000",
+    "Mixed cartons||||3|29.937",
+    "Total||270|270|12|119.937",
+    "A carton that holds several products is counted and weighed only under Mixed cartons.",
     "Chargeable weight",
     "Divisor|Compared by|Actual kg|By volume kg|Chargeable kg",
     "6000 cm3/kg|shipment|139.937|95.732|140.000",

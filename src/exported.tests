@@ -84,28 +84,25 @@ fn shipped_lines(model: Model) -> List<Text> {
   lines + ["Total||{model.cartons.size}||{weights(model.cartons, total.grams, total.volume)}"]
 }
 
-// In the order that they're typed in.
 fn goods_in(carton: Packed) -> List<Goods> {
   carton.kind.contents.words().filter_map(word => Goods.from_name(word.lower_ascii()))
 }
 
-fn cartons_holding(model: Model, goods: Goods) -> Int {
-  model.cartons.count(carton => goods_in(carton).has(goods))
-}
+fn count_and_weight(packed: [Packed]) -> Text { "{packed.size}|{kilograms(grams_of(packed))}" }
 
 fn product_line(model: Model, goods: Goods) -> Text {
-  quantities = "{model.invoiced(goods)}|{model.packed(goods)}"
-  weighed = model.cartons.filter(carton => goods_in(carton)[0] == goods)
-  "{goods.code}||{quantities}|{cartons_holding(model, goods)}|{kilograms(grams_of(weighed))}"
+  alone = model.cartons.filter(carton => goods_in(carton) == [goods])
+  "{goods.code}||{model.invoiced(goods)}|{model.packed(goods)}|{count_and_weight(alone)}"
 }
 
 fn product_lines(model: Model) -> List<Text> {
   named = Goods.all.filter(goods => model.invoiced(goods) + model.packed(goods) > 0)
+  var lines = named.map(goods => product_line(model, goods))
+  mixed = model.cartons.filter(carton => goods_in(carton).size > 1)
+  if not mixed.is_empty() { lines.push("Mixed cartons||||{count_and_weight(mixed)}") }
   invoiced = named.sum(goods => model.invoiced(goods))
   packed = named.sum(goods => model.packed(goods))
-  count = named.sum(goods => cartons_holding(model, goods))
-  named.map(goods => product_line(model, goods))
-    + ["Total||{invoiced}|{packed}|{count}|{kilograms(grams_of(model.cartons))}"]
+  lines + ["Total||{invoiced}|{packed}|{count_and_weight(model.cartons)}"]
 }
 
 fn chargeable_lines(model: Model) -> List<Text> {

@@ -88,7 +88,8 @@ quantity = str(CARTONS * 2 * 4_999_999)
 cartons, shipped, products = [line for line in lines if line[:1] == ["Total"]]
 assert (cartons[3], cartons[6]) == (str(CARTONS), quantity), cartons
 assert shipped[6:] == [f"{kilograms}.000", f"{cubic_meters}.000000"], shipped
-assert products[2:] == [quantity, quantity, str(CARTONS * 2), f"{CARTONS * 50_000}.000"], products
+assert products[2:] == [quantity, quantity, str(CARTONS), f"{CARTONS * 50_000}.000"], products
+assert ["Mixed cartons", "", "", "", *products[4:]] in lines
 assert ["loose", "No. 101-300", "200"] in [line[:3] for line in lines]
 assert lines[-2][-1] == f"{cubic_meters * 1_000_000}.000", lines[-2]
 assert "unrounded figures" in lines[-1][0], lines[-1]
