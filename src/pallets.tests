@@ -94,6 +94,37 @@ test "an estimate is what stacking the cartons one at a time comes to" (kinds: L
   expect estimated(load) == "{length}x{width}x{height}"
 }
 
+fn expect_no_smaller(pallet: Pallet, load: [Row]) {
+  whole = pallet.estimate(load)
+  for at, row in load {
+    // The same load before this row's last carton was added.
+    var fewer = copy load
+    if row.numbers.count() == 1 { fewer.remove(at) } else { fewer[at].numbers.last -= 1 }
+    for before in [fewer, load[..at] + load[at + 1..]].map(rows => pallet.estimate(rows)) {
+      expect whole.height >= before.height
+      expect whole.length >= before.length and whole.width >= before.width
+    }
+  }
+}
+
+test "adding cartons never makes an estimate lower, shorter or narrower" (
+  pallet: Pallet,
+  stacks: List<(Dimensions, Span)>,
+) {
+  expect_no_smaller(pallet, rows_of(stacks))
+}
+
+// Generated sizes are seldom near enough to each other's, or to the pallet's, to share a layer.
+test "nor does adding one of an everyday size" (kinds: [Boxes; 5], added: [Centimeters; 3]) {
+  load = kinds.flat_map(
+    kind => samples.rows("1-{kind.count}", size: "{kind.length}x{kind.width}x{kind.height}cm")
+  )
+  for stretch in 1..=3 {
+    one = samples.rows("1", size: "{added[0] * stretch}x{added[1]}x{added[2]}cm")
+    expect_no_smaller(samples.pallet(1), load + one)
+  }
+}
+
 test "splitting a row doesn't change an estimate" (size: Dimensions, first: Few, second: Few) {
   whole = rows_of([(size, Span { first: 1, last: first + second })])
   parts = rows_of([(size, Span { first: 1, last: first }), (size, Span { first: 1, last: second })])
