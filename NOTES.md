@@ -23,6 +23,7 @@ None.
 13. Moving cartons, or adding, building or removing pallets, never changes the export's Products
     section.
 14. The Products section's total cartons and gross weight always equal the Cartons section's.
+15. Adding a carton to a pallet never makes its estimate lower, shorter or narrower.
 
 ## Other rules
 - A product is known by its code, which is one word with no commas. The letters a to z are put in
@@ -57,7 +58,11 @@ None.
 - Moving a duplicated number moves every carton that has it. Saving a pallet's form with the same
   carton numbers moves none.
 - Until a loaded pallet is measured, its size is estimated. Its cartons stand upright in layers,
-  the tallest first, and one that's larger than the pallet overhangs it.
+  the tallest first, and shorter ones fill out a layer by its free share. One that's larger than the
+  pallet overhangs it, and the estimate's length and width cover every carton.
+- How many of a carton go in a layer depends only on it and the pallet. They all face one way, on
+  the pallet's top, lengthened or widened only as far as that carton needs with its longer side
+  along the pallet's.
 - A pallet adds its own weight and its whole loaded volume. An empty one isn't shipped. Deleting
   one leaves its cartons loose.
 - A measured size gets a warning unless it covers the empty pallet, and the space above that has

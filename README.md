@@ -27,6 +27,10 @@ and Esc cancels. A form shows what it would do to the freight as you type. Type 
 `1-10, 15`, a mixed carton's contents as `MUG-01 x 6, LID-03 x 24`, a size as `16x12x10 in` (or mm,
 cm, m, ft) and a weight as `22 lb` (or g, kg, oz).
 
+Until you type a pallet's loaded size, it's estimated. With cartons of mixed sizes that's a guess,
+and it can be too low: two that each fill half of a layer are taken to share it, even if their
+shapes wouldn't. Measure such pallets.
+
 If a measured pallet's load changes, the checks warn of it until you type its new size, or confirm
 the old one by saving its form unchanged. If the exported files no longer match the list, the screen
 says so until you press x. Nothing else writes them.
@@ -65,8 +69,7 @@ are shared by the rules below:
 - The rules on moves, builds and pallets are proved of the new list that's worked out. That a key or
   a valid form puts that list in place is only tested, and so is what the other forms do.
 - A pallet that isn't measured counts at its estimated size, for the limits and the freight. It
-  isn't proved that the cartons really stack to that size, and it can be far too high or too low.
-  REVIEWS.md has examples.
+  isn't proved that the cartons really stack to that size, and it can be too high or too low.
 
 ### The checks
 
@@ -142,7 +145,8 @@ are shared by the rules below:
   price.
 - **That the freight's sums don't overflow,** against a bill in integers of any size, up to a draft
   that lists every carton number a hundred times at the largest size.
-- **A pallet's estimated size,** against stacking its cartons one at a time by the same rules.
+- **A pallet's estimated size,** against stacking its cartons one at a time by the same rules,
+  and that adding a carton never makes it lower, shorter or narrower.
 - **The rest of a build,** against loading the cartons one at a time, and by examples: which cartons
   are left out and that they stay put, which pallets are removed, how new ones are numbered, when
   it's refused, and that it's given the size and weight in its form.

@@ -148,7 +148,8 @@ spec fn stack_space(stack: (Outline, Int)) -> Int {
 }
 
 // Stacks the cartons upright in layers, the tallest first. Shorter cartons fill out a layer that
-// taller ones began, and a carton that's larger than the pallet overhangs it.
+// taller ones began. A carton that's larger than the pallet overhangs it, but that gives no other
+// carton more room.
 pub fn Pallet.estimate(self, load: [Row]) -> Outline {
   claim never panics
 
@@ -160,7 +161,8 @@ pub fn Pallet.estimate(self, load: [Row]) -> Outline {
   stacks.sort_by(((box, _)) => (-box.height, box.length, box.width))
   prove every stack in stacks { 0 < stack.0.height <= 200_000 and 1 <= stack.1 <= 999_999 }
 
-  var outline = Outline.of(@base).lengthwise()
+  base = Outline.of(@base).lengthwise()
+  var outline = base
   for at, (box, _) in stacks {
     invariant every stack in stacks[..at] {
       stack.0.length <= outline.length and stack.0.width <= outline.width
@@ -186,7 +188,7 @@ pub fn Pallet.estimate(self, load: [Row]) -> Outline {
     // The space that nothing fills yet is at least the free share of the top layer.
     invariant spare >= 0 and spare * places >= free * area * top
 
-    per_layer = cartons_per_layer(outline, box)
+    per_layer = cartons_per_layer(base, box)
     room = free * per_layer / places
     layers = max(count - room, 0).ceil_div(per_layer)
     proof one_more_stack(spare, area, top, free, places, box, count, per_layer, room, layers)
@@ -225,12 +227,15 @@ proof fn one_more_stack(
   prove 0 <= room < per_layer and room * places <= free * per_layer
 }
 
-// All the cartons in a layer face the same way, whichever way fits more.
-fn cartons_per_layer(floor: Outline, box: Outline) -> Int {
-  claim result <= 400_000_000 and result * (box.length * box.width) <= floor.length * floor.width
-  claim if box.length <= floor.length and box.width <= floor.width { result >= 1 }
+// They stand on the pallet's top, lengthened or widened only as far as one of them needs, and all
+// face the same way, whichever way fits more. Both boxes have their longer side first.
+fn cartons_per_layer(base: Outline, box: Outline) -> Int {
+  claim 1 <= result <= 400_000_000
+  claim result * (box.length * box.width)
+    <= max(base.length, box.length) * max(base.width, box.width)
 
-  along = (floor.length / box.length) * (floor.width / box.width)
-  across = (floor.length / box.width) * (floor.width / box.length)
+  (length, width) = (max(base.length, box.length), max(base.width, box.width))
+  along = (length / box.length) * (width / box.width)
+  across = (length / box.width) * (width / box.length)
   max(along, across)
 }

@@ -78,9 +78,11 @@ test "an estimate is what stacking the cartons one at a time comes to" (kinds: L
   )
   var height = 15, free = 0, places = 1
   for kind in tallest_first {
+    (long, short) = (max(kind.length, kind.width), min(kind.length, kind.width))
+    (along, across) = (max(120, long), max(100, short))
     full_layer = max(
-      fitting(kind.length, length) * fitting(kind.width, width),
-      fitting(kind.width, length) * fitting(kind.length, width),
+      fitting(long, along) * fitting(short, across),
+      fitting(short, along) * fitting(long, across),
     )
 
     // They get the same share of a layer's places as the cartons before them left free.

@@ -103,8 +103,8 @@ pub spec fn Stacker.is_division(self, queue: [Row], loads: [Load]) -> Bool {
     }
 }
 
-// Another carton that doesn't overhang never lowers an estimate. So this finds what adding them one
-// at a time would, by doubling the run until it's too long and then halving the difference.
+// Another carton never lowers an estimate. So this finds what adding them one at a time would, by
+// doubling the run until it's too long and then halving the difference.
 fn Stacker.longest_run(self, queue: [Row], first: CartonNumber, end: CartonNumber) -> Span {
   proved require is_queue(queue)
   claim result.first == first and result.last <= end
