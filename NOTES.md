@@ -24,6 +24,7 @@ None.
     section.
 14. The Products section's total cartons and gross weight always equal the Cartons section's.
 15. Adding a carton to a pallet never makes its estimate lower, shorter or narrower.
+16. An exact fit, or a height exactly at the limit, is accepted in any unit.
 
 ## Other rules
 - A product is known by its code, which is one word with no commas. The letters a to z are put in
@@ -37,9 +38,9 @@ None.
 - For printing, each side is converted to the nearest 0.1 mm, and each piece's weight to the nearest
   gram. A half rounds up. A piece's volume is rounded up to a whole cm³. The totals and the actual
   weight are exact sums of those.
-- The freight comes from the sizes, weights, step and breaks exactly as typed, and from a pallet's
-  estimated size as it's shown. Nothing is rounded before the carrier's step. So the chargeable
-  weight can be slightly below the printed actual weight.
+- The freight comes from the sizes, weights, step and breaks exactly as typed, and so does a
+  pallet's estimated size. Nothing is rounded before the carrier's step. So the chargeable weight
+  can be slightly below the printed actual weight.
 - A break is reached when the exact chargeable weight is at least the break. Two breaks are refused
   as the same only if their weights are exactly equal.
 - The volume weight and the chargeable weight are shown to the nearest gram, halves up. The price is
@@ -76,8 +77,8 @@ None.
   confirmed by saving the pallet's form without changing the load. Confirming can be undone.
 - A measured size that was saved without its load, as by an earlier version, opens as confirmed.
 - The carrier's terms may limit a loaded pallet's height, its weight or both, with the pallet
-  itself. Its height is the measured one as typed, or else the estimate as shown, and its weight is
-  as typed. Each is compared exactly with the limit as typed, and equal is within.
+  itself. Its height is the measured one as typed, or else the unrounded estimate, and its weight
+  is as typed. Each is compared exactly with the limit as typed, and equal is within.
 - A loaded pallet that's over a limit gets a warning, in the limit's own unit, which the export
   repeats. It stops no move and doesn't change the freight.
 - A build takes the chosen cartons from wherever they are, in order of number. Each goes on the
@@ -85,7 +86,7 @@ None.
   Earlier pallets are never topped up.
 - A carton is left out, and stays where it is, if alone on the pallet it would break a limit, or
   overhang however it's turned while upright. Neither that nor a gap ends a pallet.
-- Overhang is judged as the estimate has it, with each side to the nearest 0.1 mm.
+- Overhang is judged by the sizes exactly as typed.
 - A build removes the old pallets that it empties, but not those that were empty already. New ones
   are unmeasured, and numbered on from the highest that stays, or from 1.
 - A build is refused if the list is final, no limit is set, a chosen carton's number is duplicated,

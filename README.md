@@ -79,7 +79,7 @@ are shared by the rules below:
 - **Every gap and duplicate is found,** from carton 1 to the highest, and no false ones. The checks
   aren't clear while there's one.
 - **The checks aren't clear while a loaded pallet is over a limit.** The limits, the weights and a
-  measured height count exactly as typed.
+  measured height count exactly as typed, and an estimated height isn't rounded.
 - **The checks aren't clear while a measured size is too small** for the volume of the pallet and
   its cartons, with sides to the nearest 0.1 mm. A true measurement can be warned of too: see
   REVIEWS.md.
@@ -97,7 +97,7 @@ are shared by the rules below:
 - **A move** puts the chosen cartons where you asked. Neither a move nor a build shifts any others.
   Removing a pallet sets just its own cartons loose.
 - **Each pallet that's built** has cartons, is unmeasured and is within the limits. No carton on it
-  is larger than the pallet's top, to the nearest 0.1 mm. Each pallet but the last would be over a
+  is larger than the pallet's top, by the sizes as typed. Each pallet but the last would be over a
   limit with the first carton of the next. Rows that are alike are joined afterward, and it's only
   tested that this leaves the estimate the same.
 
@@ -112,7 +112,8 @@ are shared by the rules below:
   mixed cartons' are those of the rest. Together they're exactly the list's number of cartons and
   their weight. That each gets its line in the export is only tested.
 - **The volume** counts each loose carton once, and each loaded pallet once. A pallet's estimated
-  volume is never less than that of the empty pallet and its cartons, by their printed sides.
+  volume is never less than that of the empty pallet and its cartons, by their sides as typed. Its
+  sides are shown to the nearest 0.1 mm, and are charged for unrounded.
 - **The chargeable weight** is the greater of the weight and the weight by volume, rounded up to the
   carrier's step. The sizes, the weights and the step count exactly as typed, in any unit. If the
   carrier compares piece by piece, it's the sum of that for each loose carton and each loaded
@@ -146,7 +147,8 @@ are shared by the rules below:
 - **That the freight's sums don't overflow,** against a bill in integers of any size, up to a draft
   that lists every carton number a hundred times at the largest size.
 - **A pallet's estimated size,** against stacking its cartons one at a time by the same rules,
-  and that adding a carton never makes it lower, shorter or narrower.
+  and that adding a carton never makes it lower, shorter or narrower. Cartons that fill a pallet
+  exactly, in any units, are compared with their true size.
 - **The rest of a build,** against loading the cartons one at a time, and by examples: which cartons
   are left out and that they stay put, which pallets are removed, how new ones are numbered, when
   it's refused, and that it's given the size and weight in its form.

@@ -188,11 +188,11 @@ fn shipped_pieces(rows: [Row], measured: Dimensions) -> List<Pieces> {
     pieces.push(Pieces {
       count: 1,
       weight: 20_000 + load.sum(row => row.carton.gross.grams() * row.numbers.count()),
-      volume: if number == 1 { estimate.volume() } else { measured.volume() },
+      volume: if number == 1 { estimate.rounded().volume() } else { measured.volume() },
       exact_weight: 20_000_000_000_000_000
         + load.sum(row => row.carton.gross.picograms() * row.numbers.count()),
       exact_volume: if number == 1 {
-        estimate.height * estimate.length * estimate.width * 1_000_000_000
+        estimate.height * estimate.length * estimate.width
       } else {
         measured.attoliters()
       },

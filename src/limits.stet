@@ -7,8 +7,7 @@ import ./units { Length, Weight, exact_side }
 // Both include the pallet itself. Where one is none, there's no limit.
 pub data Limits { height: Length? = none, weight: Weight? = none }
 
-// A measured height counts as it was typed, and an estimate as it's shown. That's in tenths of a
-// millimeter, each of which is 1000 times 100 nm.
+// Neither a measured height nor an estimate is rounded.
 pub spec fn Limits.allow_height(self, pallet: Pallet, load: [Row]) -> Bool {
   opaque
 
@@ -16,7 +15,7 @@ pub spec fn Limits.allow_height(self, pallet: Pallet, load: [Row]) -> Bool {
 
   limit = @height else return true
   if pallet.measured is some(size) { return exact_side(size.height) <= exact_side(limit) }
-  pallet.estimate(load).height * 1000 <= exact_side(limit)
+  pallet.estimate(load).height <= exact_side(limit)
 }
 
 pub spec fn Limits.allow_weight(self, pallet: Pallet, load: [Row]) -> Bool {
@@ -34,17 +33,11 @@ pub fn Limits.broken_by(self, pallet: Pallet, load: [Row]) -> Limits {
   claim result.weight == if @allow_weight(pallet, load) { none } else { @weight }
 
   var broken = Limits {}
-  if @height is some(limit) and height_of(pallet, load) > limit.hundreds_of_nanometers() {
+  if @height is some(limit) and pallet.extent(load).height > limit.hundreds_of_nanometers() {
     broken.height = limit
   }
 
   if @weight is some(limit) and pallet.picograms(load) > limit.picograms() { broken.weight = limit }
 
   broken
-}
-
-// In units of 100 nm.
-fn height_of(pallet: Pallet, load: [Row]) -> i128 {
-  if pallet.measured is some(size) { return size.height.hundreds_of_nanometers() }
-  pallet.estimate(load).height * 1000
 }

@@ -53,11 +53,13 @@ test "a weight is compared as it was typed, and not as it's printed" {
   expect desk.findings().is_empty() == not is_over
 }
 
-test "a measured height is compared as it was typed, and an estimate as it's shown" {
-  // The carton's height is rounded to 25 cm, so the estimate is 40 cm.
+test "a measured height is compared as it was typed, and an estimate unrounded" {
+  // The estimate is 40.004 cm, though it's shown as 40.
   var desk = Desk.with_limits(1, "40x30x25.004cm")
   (measured, limit, is_over) = each(
-    ("", "40 cm", false),
+    ("", "40.004 cm", false),
+    ("", "400.039 mm", true),
+    ("", "40 cm", true),
     ("", "399.999 mm", true),
     ("120x100x160cm", "1.6 m", false),
     ("120x100x160.001cm", "1.6 m", true),

@@ -1,7 +1,10 @@
 // A pallet, and the space that it takes up once it's loaded.
 import ./cartons { PalletNumber, Row }
 import ./figures
-import ./units { Attoliters, CubicCentimeters, Dimensions, Picograms, Side, Weight }
+import ./units {
+  Attoliters, CubicCentimeters, Dimensions, ExactSide, Picograms, Side, Weight, exact_side,
+  exact_volume_of, is_nearest,
+}
 
 pub data Pallet {
   number: PalletNumber,
@@ -18,7 +21,8 @@ pub data Pallet {
 // are on it.
 pub data LoadShape { base: Outline, cartons: Map<Outline, Int> }
 
-// The box around a pallet or a carton, in tenths of a millimeter. An estimate can be any height.
+// The box around a pallet or a carton as it's shown, in tenths of a millimeter. An estimate can be
+// any height.
 pub data Outline { length: Side, width: Side, height: i128 } where height > 0
 
 pub fn Outline.of(size: Dimensions) -> Outline {
@@ -37,14 +41,44 @@ fn Outline.lengthwise(self) -> Outline {
   Outline { length: max(@length, @width), width: min(@length, @width), height: @height }
 }
 
-pub fn Pallet.outline(self, load: [Row]) -> Outline {
-  if @measured is some(size) { Outline.of(size) } else { @estimate(load) }
+// The same box with nothing rounded, in units of 100 nm. Any fit or limit is judged by this.
+pub data Extent { length: ExactSide, width: ExactSide, height: i128 } where height >= 9_500
+
+fn Extent.of(size: Dimensions) -> Extent {
+  Extent {
+    length: size.length.hundreds_of_nanometers(),
+    width: size.width.hundreds_of_nanometers(),
+    height: size.height.hundreds_of_nanometers(),
+  }
 }
 
-// A measured size counts as it was typed, and an estimate as it's shown.
-pub fn Pallet.attoliters(self, load: [Row]) -> Attoliters {
-  if @measured is some(size) { size.attoliters() } else { @estimate(load).space() * 1_000_000_000 }
+// The same box, still upright, with its longer side first.
+fn Extent.lengthwise(self) -> Extent {
+  Extent { length: max(@length, @width), width: min(@length, @width), height: @height }
 }
+
+fn Extent.attoliters(self) -> Attoliters { @height * @length * @width }
+
+pub fn Extent.rounded(self) -> Outline {
+  claim is_nearest(result.length, @length, 1000) and is_nearest(result.width, @width, 1000)
+  claim is_nearest(result.height, @height, 1000)
+
+  Outline {
+    length: (@length + 500) / 1000,
+    width: (@width + 500) / 1000,
+    height: (@height + 500) / 1000,
+  }
+}
+
+pub fn Pallet.extent(self, load: [Row]) -> Extent {
+  if @measured is some(size) { Extent.of(size) } else { @estimate(load) }
+}
+
+pub fn Pallet.outline(self, load: [Row]) -> Outline {
+  if @measured is some(size) { Outline.of(size) } else { @estimate(load).rounded() }
+}
+
+pub fn Pallet.attoliters(self, load: [Row]) -> Attoliters { @extent(load).attoliters() }
 
 pub fn Pallet.picograms(self, load: [Row]) -> Picograms {
   load.sum(row => row.carton.gross.picograms() * row.numbers.count()) + @tare.picograms()
@@ -131,59 +165,62 @@ pub fn Pallet.is_measured_too_small(self, load: [Row]) -> Bool {
 
 // Says whether an upright carton stays inside the pallet's edges, facing one way or the other.
 pub spec fn Pallet.has_room_for(self, size: Dimensions) -> Bool {
-  (length, width) = (@base.length.tenths(), @base.width.tenths())
-  (size.length.tenths() <= length and size.width.tenths() <= width)
-    or (size.width.tenths() <= length and size.length.tenths() <= width)
+  (length, width) = (exact_side(@base.length), exact_side(@base.width))
+  (exact_side(size.length) <= length and exact_side(size.width) <= width)
+    or (exact_side(size.width) <= length and exact_side(size.length) <= width)
 }
 
 pub fn Pallet.is_overhung_by(self, size: Dimensions) -> Bool {
   claim result == not @has_room_for(size)
 
-  (floor, box) = (Outline.of(@base).lengthwise(), Outline.of(size).lengthwise())
+  (floor, box) = (Extent.of(@base).lengthwise(), Extent.of(size).lengthwise())
   box.length > floor.length or box.width > floor.width
 }
 
-spec fn stack_space(stack: (Outline, Int)) -> Int {
+spec fn stack_space(stack: (Extent, Int)) -> Int {
   stack.0.length * stack.0.width * stack.0.height * stack.1
 }
 
 // Stacks the cartons upright in layers, the tallest first. Shorter cartons fill out a layer that
 // taller ones began. A carton that's larger than the pallet overhangs it, but that gives no other
 // carton more room.
-pub fn Pallet.estimate(self, load: [Row]) -> Outline {
+pub fn Pallet.estimate(self, load: [Row]) -> Extent {
   claim never panics
 
   // She's never quoted for less space than the pallet and its cartons fill.
   claim result.length * result.width * result.height
-    >= exact_space(@base) + load.sum(row => exact_space(row.carton.size) * row.numbers.count())
+    >= exact_volume_of(@base)
+      + load.sum(row => exact_volume_of(row.carton.size) * row.numbers.count())
 
-  var stacks = load.map(row => (Outline.of(row.carton.size).lengthwise(), row.numbers.count()))
+  var stacks = load.map(row => (Extent.of(row.carton.size).lengthwise(), row.numbers.count()))
   stacks.sort_by(((box, _)) => (-box.height, box.length, box.width))
-  prove every stack in stacks { 0 < stack.0.height <= 200_000 and 1 <= stack.1 <= 999_999 }
+  prove every stack in stacks {
+    0 < stack.0.height <= 200_000_500 and 1 <= stack.1 <= 999_999
+  }
 
-  base = Outline.of(@base).lengthwise()
-  var outline = base
+  base = Extent.of(@base).lengthwise()
+  var whole = base
   for at, (box, _) in stacks {
     invariant every stack in stacks[..at] {
-      stack.0.length <= outline.length and stack.0.width <= outline.width
+      stack.0.length <= whole.length and stack.0.width <= whole.width
     }
 
-    invariant outline.length >= max(@base.length.tenths(), @base.width.tenths())
-    invariant outline.width >= min(@base.length.tenths(), @base.width.tenths())
+    invariant whole.length >= max(exact_side(@base.length), exact_side(@base.width))
+    invariant whole.width >= min(exact_side(@base.length), exact_side(@base.width))
 
-    outline.length = max(outline.length, box.length)
-    outline.width = max(outline.width, box.width)
+    whole.length = max(whole.length, box.length)
+    whole.width = max(whole.width, box.width)
   }
 
   // The top layer has `free` of its `places` left, for cartons like the last that was added.
   var free = 0, places = 1
-  spec area = outline.length * outline.width
-  spec var top = 200_000
+  spec area = whole.length * whole.width
+  spec var top = 200_000_500
   for at, (box, count) in stacks {
     spec spare =
-      area * outline.height - exact_space(@base) - stacks[..at].sum(stack => stack_space(stack))
+      area * whole.height - exact_volume_of(@base) - stacks[..at].sum(stack => stack_space(stack))
 
-    invariant 0 <= free < places <= 400_000_000 and outline.height <= (at + 1) * 200_000_000_000
+    invariant 0 <= free < places <= 500_000_000 and whole.height <= (at + 1) * 200_000_500_000_000
 
     // The space that nothing fills yet is at least the free share of the top layer.
     invariant spare >= 0 and spare * places >= free * area * top
@@ -193,12 +230,12 @@ pub fn Pallet.estimate(self, load: [Row]) -> Outline {
     layers = max(count - room, 0).ceil_div(per_layer)
     proof one_more_stack(spare, area, top, free, places, box, count, per_layer, room, layers)
     spec top = box.height
-    outline.height += box.height * layers
+    whole.height += box.height * layers
     free = room + layers * per_layer - count
     places = per_layer
   }
 
-  outline
+  whole
 }
 
 proof fn one_more_stack(
@@ -207,7 +244,7 @@ proof fn one_more_stack(
   top: Int,
   free: Int,
   places: Int,
-  box: Outline,
+  box: Extent,
   count: Int,
   per_layer: Int,
   room: Int,
@@ -229,8 +266,8 @@ proof fn one_more_stack(
 
 // They stand on the pallet's top, lengthened or widened only as far as one of them needs, and all
 // face the same way, whichever way fits more. Both boxes have their longer side first.
-fn cartons_per_layer(base: Outline, box: Outline) -> Int {
-  claim 1 <= result <= 400_000_000
+fn cartons_per_layer(base: Extent, box: Extent) -> Int {
+  claim 1 <= result <= 500_000_000
   claim result * (box.length * box.width)
     <= max(base.length, box.length) * max(base.width, box.width)
 

@@ -35,15 +35,12 @@ fn rows_of(stacks: [(Dimensions, Span)]) -> List<Row> {
   stacks.map(((size, numbers)) => Row { numbers, carton: Carton { ..carton, size } })
 }
 
-fn exact_volume(box: Outline) -> i128 { box.height * box.length * box.width }
-
 test "an estimate always has room for the pallet and its cartons" (
   pallet: Pallet,
   stacks: List<(Dimensions, Span)>,
 ) {
-  needed = stacks.sum(((size, numbers)) => exact_volume(Outline.of(size)) * numbers.count())
-  expect exact_volume(pallet.estimate(rows_of(stacks)))
-    >= needed + exact_volume(Outline.of(pallet.base))
+  needed = stacks.sum(((size, numbers)) => size.attoliters() * numbers.count())
+  expect pallet.estimate(rows_of(stacks)).attoliters() >= needed + pallet.base.attoliters()
 }
 
 test "an estimate doesn't depend on the order of the rows" (

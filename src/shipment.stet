@@ -178,8 +178,8 @@ pub spec fn loaded_volume(pallet: Pallet, load: [Row]) -> Int {
   require load.size <= 1 << 48
 
   if pallet.measured is some(size) { return volume_of(size) }
-  estimate = pallet.estimate(load)
-  space_in(estimate.length, estimate.width, estimate.height)
+  shown = pallet.estimate(load).rounded()
+  space_in(shown.length, shown.width, shown.height)
 }
 
 pub spec fn Shipment.load_of(self, pallet: Pallet) -> [Row] {
@@ -223,7 +223,6 @@ pub spec fn exact_loaded_weight(pallet: Pallet, load: [Row]) -> Int {
   load.sum(row => exact_weight_of(row)) + pallet.tare.picograms()
 }
 
-// An estimate's sides are in tenths of a millimeter, each of which is 1000 times 100 nm.
 pub spec fn exact_loaded_volume(pallet: Pallet, load: [Row]) -> Int {
   opaque
 
@@ -231,7 +230,7 @@ pub spec fn exact_loaded_volume(pallet: Pallet, load: [Row]) -> Int {
 
   if pallet.measured is some(size) { return exact_volume_of(size) }
   estimate = pallet.estimate(load)
-  estimate.length * estimate.width * estimate.height * 1000 * 1000 * 1000
+  estimate.length * estimate.width * estimate.height
 }
 
 spec fn Shipment.exact_volume_if_used(self, pallet: Pallet) -> Int {

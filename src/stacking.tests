@@ -33,7 +33,8 @@ test "a carton can be loaded if it's within the limits alone, and stands upright
   (size, gross, can_load) = each(
     ("120x100x145cm", "980kg", true),
     ("100x120x145cm", "980kg", true),
-    ("120.004x100x25cm", "1kg", true),
+    ("1200.001mm x 100x25cm", "1kg", false),
+    ("120.004x100x25cm", "1kg", false),
     ("120.005x100x25cm", "1kg", false),
     ("101x101x25cm", "1kg", false),
     ("130x40x30cm", "1kg", false),
@@ -76,5 +77,5 @@ test "the loads are those that come of adding the cartons one at a time" (
   }
 
   expect stacker.divided(queue) == loads.map(load => cartons.describe_numbers(load))
-  expect loads.all(load => stacker.empty.estimate(load).text().starts_with("120x100x"))
+  expect loads.all(load => stacker.empty.outline(load).text().starts_with("120x100x"))
 }

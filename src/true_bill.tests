@@ -1,5 +1,5 @@
 // The carrier's bill, worked out from what was typed in integers of any size. Apart from a pallet's
-// estimate, which counts as it's shown, it uses none of the program's arithmetic.
+// estimate, it uses none of the program's arithmetic.
 import big { Integer }
 import ./cartons { Carton, PalletNumber, Row }
 import ./freight { Break, Carrier, Divisor }
@@ -72,8 +72,8 @@ fn handed_over(shipment: Shipment) -> List<(Bulk, Int)> {
   for pallet in shipment.pallets {
     load = shipment.rows.filter(row => row.pallet == pallet.number)
     if load.is_empty() { continue }
-    shown = pallet.estimate(load)
-    estimate = whole(shown.height * shown.length * shown.width).mul(whole(100_000).pow(3))
+    box = pallet.estimate(load)
+    estimate = whole(box.height).mul_int(box.length).mul_int(box.width).mul(whole(100).pow(3))
     weight = together(counted(load)).weight.add(picograms(pallet.tare))
     all.push((Bulk { weight, space: pallet.measured.map(space) else estimate }, 1))
   }

@@ -1,6 +1,7 @@
 // Lengths and weights. Each is kept in the unit that it was typed in, so that it can be checked
 // against the supplier's paper, and is converted to a whole number of small metric units for sums.
-// What's printed is rounded to those. The freight uses far smaller ones, in which it's all exact.
+// What's printed is rounded to those. The freight and a pallet's estimate use far smaller ones, in
+// which it's all exact.
 import unicode
 import ./typed { Refusal }
 
@@ -25,6 +26,9 @@ pub type Amount = Thousandths where 0 < it <= 100_000_000
 
 // A side, in tenths of a millimeter: from 1 mm to 20 m, which is longer than any container.
 pub type Side = Int where 10 <= it <= 200_000
+
+// A side in units of 100 nm, of which a millimeter has 10,000. These are all that round to a Side.
+pub type ExactSide = Int where 9_500 <= it < 200_000_500
 
 // One piece's weight in grams: up to 50 tonnes, which is more than any container carries.
 pub type PieceWeight = Int where 1 <= it <= 50_000_000
@@ -129,7 +133,7 @@ pub fn nearest_gram(weight: Picograms) -> Grams {
   (weight + picograms_per_gram / 2) / picograms_per_gram
 }
 
-// A side in units of 100 nm, of which a millimeter has 10,000.
+// In units of 100 nm.
 pub spec fn exact_side(side: Length) -> Int {
   match side.unit {
     :millimeter => side.amount.units * 10
@@ -140,8 +144,8 @@ pub spec fn exact_side(side: Length) -> Int {
   }
 }
 
-pub fn Length.hundreds_of_nanometers(self) -> Int {
-  claim result == exact_side(self) and result > 0
+pub fn Length.hundreds_of_nanometers(self) -> ExactSide {
+  claim result == exact_side(self)
 
   @amount.units * (@unit.micrometers / 100)
 }
