@@ -1,4 +1,5 @@
 // A measured size, as its pallet's load changes.
+import ./export
 import ./helpers { Desk, clear, escape, save }
 
 const warning = "! P1's load has changed since it was measured."
@@ -85,4 +86,20 @@ test "each tab says how to confirm a size, but only while one is out of date" {
   expect not desk.press(tab).contains("To confirm")
   expect desk.press("{unload}{tab}")
     .contains("To confirm a size, save its pallet's form unchanged: press 3, e and Ctrl-S.")
+}
+
+test "a true measurement in fractions of an inch isn't called too small, but any less is" {
+  (count, size, base, loaded, is_too_small) = each(
+    (1, "44x36x30.25 in", "48x40x5.75 in", "48x40x36 in", false),
+    (1, "44x36x30.25 in", "48x40x5.75 in", "48x40x35.999 in", true),
+    (64, "12x11.25x10 in", "48x45x6 in", "48x45x46 in", false),
+  )
+
+  var desk = Desk.new()
+  _ = desk.press("aA\r\r{count}\r2a1-{count}\rA x 1\r{size}\r200 lb\r")
+  screen = desk.press("p\r\r{base}\r40 lb\r{loaded}\r")
+  expect screen.contains(all_clear) == not is_too_small
+  for shown in [screen, export.to_csv(desk.app.list.value), export.to_text(desk.app.list.value)] {
+    expect shown.contains("P1's loaded size is too small to hold its cartons.") == is_too_small
+  }
 }
