@@ -109,3 +109,16 @@ test "a carton that's the least bit larger than the pallet is left out of a buil
     expect built(block.shipment(pallet, block.height())).loads.is_empty()
   }
 }
+
+fn Block.is_too_small(self, measured: units.Dimensions) -> Bool {
+  whole = @shipment(Pallet { ..@pallet(), measured }, @height())
+  Review.of(whole).pallets[0].is_measured_too_small
+}
+
+test "its true size isn't called too small, but the least bit less on any side is" (block: Block) {
+  (length, width, height) = (block.along.whole(), block.across.whole(), block.height())
+  expect not block.is_too_small(block.true_size())
+  expect block.is_too_small(block.size(length - block.along.step(), width, height))
+  expect block.is_too_small(block.size(length, width - block.across.step(), height))
+  expect block.is_too_small(block.size(length, width, height - block.up.step()))
+}
