@@ -67,7 +67,7 @@ None.
 - A pallet adds its own weight and its whole loaded volume. An empty one isn't shipped. Deleting
   one leaves its cartons loose.
 - A measured size gets a warning unless it covers the empty pallet, and the space above that has
-  room for each carton, with any side up, and for the volume of them all.
+  room for each carton, with any side up, and for the volume of them all. Sizes count as typed.
 - A measured size belongs to the load with which it was last entered or confirmed. A load is the
   empty pallet's size and how many cartons of each size are on it, with sides to the nearest 0.1 mm.
 - While the load differs, the size is still used, and the checks and the export warn of it, even

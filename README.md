@@ -81,8 +81,7 @@ are shared by the rules below:
 - **The checks aren't clear while a loaded pallet is over a limit.** The limits, the weights and a
   measured height count exactly as typed, and an estimated height isn't rounded.
 - **The checks aren't clear while a measured size is too small** for the volume of the pallet and
-  its cartons, with sides to the nearest 0.1 mm. A true measurement can be warned of too: see
-  REVIEWS.md.
+  its cartons, by their sides as typed. That a true measurement isn't warned of is only tested.
 - **The checks aren't clear while a measured size was recorded with another load:** another size of
   empty pallet, or another number of cartons of some size, to the nearest 0.1 mm. When the load is
   recorded, and when the warning goes, are only tested.

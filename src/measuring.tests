@@ -92,6 +92,7 @@ test "a true measurement in fractions of an inch isn't called too small, but any
   (count, size, base, loaded, is_too_small) = each(
     (1, "44x36x30.25 in", "48x40x5.75 in", "48x40x36 in", false),
     (1, "44x36x30.25 in", "48x40x5.75 in", "48x40x35.999 in", true),
+    (1, "44x36x30.25 in", "48x40x5.75 in", "48x40x5.751 in", true),
     (64, "12x11.25x10 in", "48x45x6 in", "48x45x46 in", false),
   )
 

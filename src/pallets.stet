@@ -36,11 +36,6 @@ pub fn Outline.text(self) -> Text {
   "{figures.centimeters(@length)}x{figures.centimeters(@width)}x{figures.centimeters(@height)}"
 }
 
-// The same box, still upright, with its longer side first.
-fn Outline.lengthwise(self) -> Outline {
-  Outline { length: max(@length, @width), width: min(@length, @width), height: @height }
-}
-
 // The same box with nothing rounded, in units of 100 nm. Any fit or limit is judged by this.
 pub data Extent { length: ExactSide, width: ExactSide, height: i128 } where height >= 9_500
 
@@ -74,9 +69,7 @@ pub fn Pallet.extent(self, load: [Row]) -> Extent {
   if @measured is some(size) { Extent.of(size) } else { @estimate(load) }
 }
 
-pub fn Pallet.outline(self, load: [Row]) -> Outline {
-  if @measured is some(size) { Outline.of(size) } else { @estimate(load).rounded() }
-}
+pub fn Pallet.outline(self, load: [Row]) -> Outline { @extent(load).rounded() }
 
 pub fn Pallet.attoliters(self, load: [Row]) -> Attoliters { @extent(load).attoliters() }
 
@@ -122,27 +115,20 @@ pub fn Pallet.is_size_stale(self, load: [Row]) -> Bool {
   @measured is not none and not load.is_empty() and @measured_with != @shape(load)
 }
 
-spec fn exact_space(size: Dimensions) -> Int {
-  size.length.tenths() * size.width.tenths() * size.height.tenths()
-}
-
 // Says whether a pallet's measured size, if it has one, is at least the space that it and its
 // cartons fill.
 pub spec fn Pallet.is_measured_in_full(self, load: [Row]) -> Bool {
   size = @measured else return true
-  exact_space(size)
-    >= exact_space(@base) + load.sum(row => exact_space(row.carton.size) * row.numbers.count())
+  exact_volume_of(size)
+    >= exact_volume_of(@base)
+      + load.sum(row => exact_volume_of(row.carton.size) * row.numbers.count())
 }
 
-fn Outline.space(self) -> i128 { @height * @length * @width }
-
-// Says whether a box fits inside this one with any of its sides up.
-fn Outline.fits_around(self, box: Outline) -> Bool {
-  (outer, inner) = (@shortest_first(), box.shortest_first())
+// Says whether a box fits inside these three sides with any of its own up.
+fn Extent.fits_in(self, sides: [i128; 3]) -> Bool {
+  (inner, outer) = ([i128(@length), i128(@width), @height].sorted(), sides.sorted())
   inner[0] <= outer[0] and inner[1] <= outer[1] and inner[2] <= outer[2]
 }
-
-fn Outline.shortest_first(self) -> List<i128> { [i128(@length), i128(@width), @height].sorted() }
 
 // A measured size can't be right unless it covers the empty pallet, and what's above that has room
 // for each carton, and for the volume of them all.
@@ -150,17 +136,18 @@ pub fn Pallet.is_measured_too_small(self, load: [Row]) -> Bool {
   claim result or @is_measured_in_full(load)
 
   size = @measured else return false
-  (whole, base) = (Outline.of(size).lengthwise(), Outline.of(@base).lengthwise())
+  (whole, base) = (Extent.of(size).lengthwise(), Extent.of(@base).lengthwise())
   if whole.length < base.length or whole.width < base.width or whole.height <= base.height {
     return true
   }
 
-  above = Outline { ..whole, height: whole.height - base.height }
-  filled = load.sum(row => Outline.of(row.carton.size).space() * row.numbers.count())
-  prove whole.space() == exact_space(size) and base.space() == exact_space(@base)
+  above: [i128; 3] = [whole.length, whole.width, whole.height - base.height]
+  filled = load.sum(row => row.carton.size.attoliters() * row.numbers.count())
+  prove whole.attoliters() == exact_volume_of(size) and base.attoliters() == exact_volume_of(@base)
   prove whole.length * whole.width >= base.length * base.width
 
-  filled > above.space() or load.any(row => not above.fits_around(Outline.of(row.carton.size)))
+  filled > above[0] * above[1] * above[2]
+    or load.any(row => not Extent.of(row.carton.size).fits_in(above))
 }
 
 // Says whether an upright carton stays inside the pallet's edges, facing one way or the other.
