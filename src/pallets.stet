@@ -52,6 +52,11 @@ fn Extent.lengthwise(self) -> Extent {
   Extent { length: max(@length, @width), width: min(@length, @width), height: @height }
 }
 
+// Lengthens or widens this box only as far as another needs.
+fn Extent.covering(self, box: Extent) -> Extent {
+  Extent { length: max(@length, box.length), width: max(@width, box.width), height: @height }
+}
+
 fn Extent.attoliters(self) -> Attoliters { @height * @length * @width }
 
 pub fn Extent.rounded(self) -> Outline {
@@ -180,6 +185,13 @@ pub fn Pallet.estimate(self, load: [Row]) -> Extent {
       + load.sum(row => exact_volume_of(row.carton.size) * row.numbers.count())
 
   var stacks = load.map(row => (Extent.of(row.carton.size).lengthwise(), row.numbers.count()))
+  prove every at, row in load {
+    stack_space(stacks[at]) == exact_volume_of(row.carton.size) * row.numbers.count()
+  }
+
+  prove stacks.sum(stack => stack_space(stack))
+    == load.sum(row => exact_volume_of(row.carton.size) * row.numbers.count())
+
   stacks.sort_by(((box, _)) => (-box.height, box.length, box.width))
   prove every stack in stacks {
     0 < stack.0.height <= 200_000_500 and 1 <= stack.1 <= 999_999
@@ -192,74 +204,109 @@ pub fn Pallet.estimate(self, load: [Row]) -> Extent {
       stack.0.length <= whole.length and stack.0.width <= whole.width
     }
 
-    invariant whole.length >= max(exact_side(@base.length), exact_side(@base.width))
-    invariant whole.width >= min(exact_side(@base.length), exact_side(@base.width))
+    invariant whole.length >= base.length and whole.width >= base.width
+    invariant whole.height == base.height
 
-    whole.length = max(whole.length, box.length)
-    whole.width = max(whole.width, box.width)
+    whole = whole.covering(box)
   }
 
-  // The top layer has `free` of its `places` left, for cartons like the last that was added.
-  var free = 0, places = 1
+  var top = Layer {}
   spec area = whole.length * whole.width
-  spec var top = 200_000_500
+  spec var top_height = 200_000_500
+  prove base.length * base.width * base.height == exact_volume_of(@base)
+  prove area >= base.length * base.width
+  prove area * whole.height >= exact_volume_of(@base)
   for at, (box, count) in stacks {
     spec spare =
       area * whole.height - exact_volume_of(@base) - stacks[..at].sum(stack => stack_space(stack))
 
-    invariant 0 <= free < places <= 500_000_000 and whole.height <= (at + 1) * 200_000_500_000_000
+    invariant whole.height <= (at + 1) * 200_000_500_000_000
 
     // The space that nothing fills yet is at least the free share of the top layer.
-    invariant spare >= 0 and spare * places >= free * area * top
+    invariant spare >= 0 and spare * top.places >= top.free * area * top_height
 
-    per_layer = cartons_per_layer(base, box)
-    room = free * per_layer / places
-    layers = max(count - room, 0).ceil_div(per_layer)
-    proof one_more_stack(spare, area, top, free, places, box, count, per_layer, room, layers)
-    spec top = box.height
+    floor = base.covering(box)
+    prove floor.length <= whole.length and floor.width <= whole.width
+    prove floor.length * floor.width <= area
+    spec before = top
+    layers = top.add(count, cartons_per_layer(floor, box))
+    proof one_more_stack(spare, area, top_height, before, top, box, count, layers)
+    spec top_height = box.height
     whole.height += box.height * layers
-    free = room + layers * per_layer - count
-    places = per_layer
   }
 
   whole
 }
 
+// More than the smallest cartons that fit on the largest pallet.
+const max_per_layer = 500_000_000
+
+// A pallet's top layer has `free` of its `places` left, for cartons like the last that was added.
+data Layer { free: Int = 0, places: Int = 1 } where 0 <= free < places <= max_per_layer
+
+// Fills out this layer and stacks the rest of the cartons above it. Returns the layers that adds.
+fn Layer.add(edit self, count: Int, per_layer: Int) -> Int {
+  require 1 <= count <= 999_999, 1 <= per_layer <= max_per_layer
+  claim 0 <= result <= count and @places == per_layer
+  claim (old self).has_share_for(count + @free - result * per_layer, per_layer)
+
+  room = @free * per_layer / @places
+  prove 0 <= room < per_layer
+  layers = max(count - room, 0).ceil_div(per_layer)
+  self = Layer { free: room + layers * per_layer - count, places: per_layer }
+  layers
+}
+
+spec fn Layer.has_share_for(self, count: Int, per_layer: Int) -> Bool {
+  count * @places <= @free * per_layer
+}
+
 proof fn one_more_stack(
   spare: Int,
   area: Int,
-  top: Int,
-  free: Int,
-  places: Int,
+  top_height: Int,
+  before: Layer,
+  after: Layer,
   box: Extent,
   count: Int,
-  per_layer: Int,
-  room: Int,
   layers: Int,
 ) {
-  require 0 <= free < places, spare * places >= free * area * top
-  require count > 0, box.height <= top, per_layer > 0, per_layer * (box.length * box.width) <= area
-  require room == free * per_layer / places, layers == max(count - room, 0).ceil_div(per_layer)
-
-  spec now_free = room + layers * per_layer - count
+  spec room = count + after.free - layers * after.places
   spec now_spare = spare + layers * area * box.height - box.length * box.width * box.height * count
-  claim 0 <= room < per_layer and 0 <= layers <= count and 0 <= now_free < per_layer
-  claim now_spare * per_layer >= now_free * area * box.height
+
+  require spare * before.places >= before.free * area * top_height
+  require count > 0, box.height <= top_height, after.places * (box.length * box.width) <= area
+  require before.has_share_for(room, after.places)
+
+  claim now_spare * after.places >= after.free * area * box.height
   claim now_spare >= 0
 
   prove area > 0
-  prove 0 <= room < per_layer and room * places <= free * per_layer
+  prove spare * before.places >= before.free * area * box.height
+  prove spare * before.places * after.places >= before.free * after.places * (area * box.height)
+  prove before.free * after.places * (area * box.height)
+    >= room * before.places * (area * box.height)
+  prove spare * after.places >= room * area * box.height
+  prove after.places * (box.length * box.width) * (box.height * count)
+    <= area * (box.height * count)
 }
 
-// They stand on the pallet's top, lengthened or widened only as far as one of them needs, and all
-// face the same way, whichever way fits more. Both boxes have their longer side first.
-fn cartons_per_layer(base: Extent, box: Extent) -> Int {
-  claim 1 <= result <= 500_000_000
-  claim result * (box.length * box.width)
-    <= max(base.length, box.length) * max(base.width, box.width)
+// All the cartons in a layer face the same way, whichever way fits more.
+fn cartons_per_layer(floor: Extent, box: Extent) -> Int {
+  claim result <= max_per_layer and result * (box.length * box.width) <= floor.length * floor.width
+  claim if box.length <= floor.length and box.width <= floor.width { result >= 1 }
 
-  (length, width) = (max(base.length, box.length), max(base.width, box.width))
-  along = (length / box.length) * (width / box.width)
-  across = (length / box.width) * (width / box.length)
+  along = (floor.length / box.length) * (floor.width / box.width)
+  across = (floor.length / box.width) * (floor.width / box.length)
+  proof grid_fits(floor.length, floor.width, box.length, box.width)
+  proof grid_fits(floor.length, floor.width, box.width, box.length)
   max(along, across)
+}
+
+proof fn grid_fits(length: Int, width: Int, long: Int, wide: Int) {
+  require length > 0, width > 0, long > 0, wide > 0
+  claim (length / long) * (width / wide) * (long * wide) <= length * width
+
+  prove 0 <= (length / long) * long <= length and 0 <= (width / wide) * wide <= width
+  prove ((length / long) * long) * ((width / wide) * wide) <= length * width
 }

@@ -178,9 +178,12 @@ pub spec fn loaded_volume(pallet: Pallet, load: [Row]) -> Int {
   require load.size <= 1 << 48
 
   if pallet.measured is some(size) { return volume_of(size) }
-  shown = pallet.estimate(load).rounded()
-  space_in(shown.length, shown.width, shown.height)
+  estimate = pallet.estimate(load)
+  space_in(in_tenths(estimate.length), in_tenths(estimate.width), in_tenths(estimate.height))
 }
+
+// The tenths of a millimeter that are nearest to a side in units of 100 nm. A half rounds up.
+spec fn in_tenths(side: Int) -> Int { (side + 500) / 1000 }
 
 pub spec fn Shipment.load_of(self, pallet: Pallet) -> [Row] {
   @rows.filter(row => row.pallet == pallet.number)
