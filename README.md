@@ -113,6 +113,8 @@ are shared by the rules below:
 - **The volume** counts each loose carton once, and each loaded pallet once. A pallet's estimated
   volume is never less than that of the empty pallet and its cartons, by their sides as typed. Its
   sides are shown to the nearest 0.1 mm, and are charged for unrounded.
+- **An estimate's length and width** are just enough to cover the pallet and each carton, with
+  their longer sides together. So another carton can't make it shorter or narrower.
 - **The chargeable weight** is the greater of the weight and the weight by volume, rounded up to the
   carrier's step. The sizes, the weights and the step count exactly as typed, in any unit. If the
   carrier compares piece by piece, it's the sum of that for each loose carton and each loaded

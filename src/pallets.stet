@@ -169,6 +169,18 @@ pub fn Pallet.is_overhung_by(self, size: Dimensions) -> Bool {
   box.length > floor.length or box.width > floor.width
 }
 
+spec fn longer_side(size: Dimensions) -> Int {
+  max(exact_side(size.length), exact_side(size.width))
+}
+
+spec fn shorter_side(size: Dimensions) -> Int {
+  min(exact_side(size.length), exact_side(size.width))
+}
+
+spec fn Extent.covers(self, size: Dimensions) -> Bool {
+  longer_side(size) <= @length and shorter_side(size) <= @width
+}
+
 spec fn stack_space(stack: (Extent, Int)) -> Int {
   stack.0.length * stack.0.width * stack.0.height * stack.1
 }
@@ -183,6 +195,14 @@ pub fn Pallet.estimate(self, load: [Row]) -> Extent {
   claim result.length * result.width * result.height
     >= exact_volume_of(@base)
       + load.sum(row => exact_volume_of(row.carton.size) * row.numbers.count())
+
+  // Its length and width cover the pallet and every carton, and are no more than one of those
+  // needs.
+  claim result.covers(@base) and every row in load { result.covers(row.carton.size) }
+  claim result.length == longer_side(@base)
+    or any row in load { result.length == longer_side(row.carton.size) }
+  claim result.width == shorter_side(@base)
+    or any row in load { result.width == shorter_side(row.carton.size) }
 
   var stacks = load.map(row => (Extent.of(row.carton.size).lengthwise(), row.numbers.count()))
   prove every at, row in load {
@@ -206,6 +226,8 @@ pub fn Pallet.estimate(self, load: [Row]) -> Extent {
 
     invariant whole.length >= base.length and whole.width >= base.width
     invariant whole.height == base.height
+    invariant whole.length == base.length or any stack in stacks { whole.length == stack.0.length }
+    invariant whole.width == base.width or any stack in stacks { whole.width == stack.0.width }
 
     whole = whole.covering(box)
   }
