@@ -336,3 +336,63 @@ test "the mended example gives customs its 68 cartons, whichever product was typ
     ]
   })
 }
+
+const saved_file = "job/shipment.json"
+const changed_outside = "Not saved: the file was changed outside this program"
+
+fn add_cartons(numbers: Str) -> Text { "2a{numbers}\rA x 1\r40x30x25cm\r4kg\r" }
+
+fn move_file_away() {
+  scenarios.main_host().edit_disk(disk => { _ = disk.files.swap_remove(saved_file) })
+}
+
+// The carton numbers in the saved file, as in "1-5, 6".
+fn saved_cartons() -> Text {
+  words = (scenarios.read_file(saved_file) else "").replace(",", "").words().map(word => "{word}")
+  List
+    .filled_by(words.size, at => at)
+    .filter(at => words[at] == `"first":`)
+    .map(at => "{words[at + 1]}-{words[at + 3]}")
+    .join(", ")
+}
+
+test "a shipment that's replaced while it's open is left alone, until it's moved or put back"
+    with scenarios {
+  on_machine(() => {
+    program = start()
+    press(program, add_cartons("1-5"), "20 kg")
+    own = scenarios.read_file_bytes(saved_file) else panic("it wasn't saved")
+    other: List<u8> = each(copy example, copy "not a shipment".bytes)
+    scenarios.write_file(saved_file, other)
+    press(program, add_cartons("6"), changed_outside)
+    scenarios.wait(10s)
+    expect shows(program, changed_outside) and scenarios.read_file_bytes(saved_file) == other
+
+    ending = each("quit", "moved away", "put back")
+    if ending == "quit" {
+      program.type_text("q")
+      expect program.wait_for_exit(5s) == 1
+      printed = program.terminal_output()
+      expect printed.contains(`"last": 5`) and printed.contains(`"last": 6`)
+      expect scenarios.read_file_bytes(saved_file) == other
+      return
+    }
+
+    if ending == "moved away" { move_file_away() } else { scenarios.write_file(saved_file, own) }
+    expect becomes_true(3s, () => not screen_of(program).contains("Not saved"))
+    expect saved_cartons() == "1-5, 6-6"
+    quit(program)
+  })
+}
+
+test "a file that's replaced by a copy of itself is saved over as usual" with scenarios {
+  on_machine(() => {
+    program = start()
+    press(program, add_cartons("1-5"), "20 kg")
+    own = scenarios.read_file_bytes(saved_file) else panic("it wasn't saved")
+    move_file_away()
+    scenarios.write_file(saved_file, own)
+    press(program, add_cartons("6"), "24 kg")
+    expect saved_cartons() == "1-5, 6-6" and not screen_of(program).contains("Not saved")
+  })
+}
