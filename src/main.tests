@@ -396,3 +396,85 @@ test "a file that's replaced by a copy of itself is saved over as usual" with sc
     expect saved_cartons() == "1-5, 6-6" and not screen_of(program).contains("Not saved")
   })
 }
+
+type Calls = Int where 0 <= it <= 12
+type Version = Int where 0 <= it <= 3
+type Replacement = example | nonsense | empty | one_digit_edited | backup(Version)
+
+type Event =
+  | change
+  // Two changes in a row, and each count of the disk's writes and syncs is followed by a failure.
+  | change_on_bad_disk([Calls; 3])
+  | replace(Replacement)
+  | move_away
+  | put_back
+
+// What has happened to the folder. `versions` are what the program has left in the file, and
+// `other` is what someone else has put there.
+data History {
+  versions: List<List<u8>>,
+  other: List<u8>? = none,
+  changes: Int = 0,
+  is_unsaved: Bool = false,
+}
+
+fn History.own(self) -> List<u8> { @versions[@versions.size - 1] }
+
+fn History.change(edit self, program: HostProcess) {
+  (@changes, @is_unsaved) = (@changes + 1, true)
+  program.type_text("aNEW-{@changes}\r\r1\r")
+  scenarios.wait(500ms)
+}
+
+fn History.write(edit self, contents: [u8]) {
+  scenarios.write_file(saved_file, contents)
+  @other = if contents == @own() { none } else { copy contents }
+}
+
+fn History.play(edit self, program: HostProcess, event: Event) {
+  match event {
+    :change => @change(program)
+    :change_on_bad_disk(counts) => {
+      scenarios.main_host().edit_disk(disk => { disk.failing_changes = counts.map(n => Int(n)) })
+      for _ in 0..2 { @change(program) }
+      scenarios.main_host().edit_disk(disk => disk.failing_changes.clear())
+    }
+    :replace(:example) => @write(example)
+    :replace(:nonsense) => @write("not a shipment")
+    :replace(:empty) => @write("")
+    :replace(:one_digit_edited) => @write(@own().replace("1020", "1021"))
+    :replace(:backup(at)) => @write(@versions[at % @versions.size])
+    :move_away => {
+      move_file_away()
+      @other = none
+    }
+    :put_back => @write(@own())
+  }
+}
+
+test "no save writes over another's file, and every other save is made" (events: [Event; 6])
+    with scenarios {
+  set_time_limit(120s)
+  on_machine(() => {
+    // It isn't laid out as the program would write it.
+    var history = History { versions: [concat([example, "\n"])] }
+    scenarios.write_file(saved_file, history.own())
+    program = start()
+    for event in events {
+      history.play(program, event)
+      scenarios.wait(3s)
+      held = scenarios.read_file_bytes(saved_file)
+      if history.other is some(other) {
+        expect held == other
+      } else if history.is_unsaved {
+        expect held is some(saved) and saved.contains(`"NEW-` + "{history.changes}\"")
+        history.versions.push(held else [])
+        history.is_unsaved = false
+      }
+
+      screen = screen_of(program)
+      expect screen.contains("Not saved") == history.is_unsaved
+      expect screen.contains(changed_outside) == history.is_unsaved
+    }
+  })
+}
