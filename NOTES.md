@@ -25,6 +25,8 @@ None.
 14. The Products section's total cartons and gross weight always equal the Cartons section's.
 15. Adding a carton to a pallet never makes its estimate lower, shorter or narrower.
 16. An exact fit, or a height exactly at the limit, is accepted in any unit.
+17. A save leaves the saved shipment alone if it no longer holds what this run last read or wrote
+    there. The program's own saves never count as such a change, even one that failed partway.
 
 ## Other rules
 - A product is known by its code, which is one word with no commas. The letters a to z are put in
@@ -100,6 +102,9 @@ None.
 - Only one run at a time can have a shipment's folder open.
 - If a save fails, the screen says so and it's tried again every two seconds. Work that's still
   unsaved at the end is printed.
+- A change from outside is judged by the file's bytes, and only when a save is tried. A file that
+  the program isn't allowed to read counts as one, and so does a folder or a pipe in its place. A
+  missing file doesn't, and is saved again.
 - The export is metric. It gives the chargeable weight but no prices, since the consignee sees it.
   It always notes, below that weight, that it's worked from unrounded figures. Until the carrier's
   terms are in, it has neither.

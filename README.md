@@ -45,6 +45,17 @@ For a customs entry, the export's Products section gives each product's cartons 
 weight, without pallets. Those cover only the cartons that hold nothing else. Cartons with several
 products share one line, "Mixed cartons", so the totals are those of the Cartons section.
 
+If shipment.json is replaced while it's open, as by restoring a backup, your next change isn't saved
+over it. The screen says "Not saved: the file was changed outside this program", and you can go on
+working.
+
+- **To keep what's on the screen,** move the other file away, or put the old contents back. Your
+  work is saved within two seconds.
+- **To keep the other file,** quit and start again. Your unsaved list is printed as you quit, and
+  that text can be kept as a shipment.json in another folder.
+
+A replacement in the very moment of a save can still be missed, so it's safest to quit first.
+
 ## Try it
 
     cp -r examples/tableware tmp/tableware
@@ -133,8 +144,9 @@ are shared by the rules below:
   undo.
 - **Nothing is saved** as shipment.json until a lock has been taken, and the file has been read and
   accepted or was found to be missing. That these are all in one folder, and that the lock keeps a
-  second run out, is only tested. The file is read only at the start, so if another program changes
-  it after that, the next save writes over it.
+  second run out, is only tested.
+- **A save** only goes ahead if it has just found the file missing, or holding contents that are on
+  record as this run's own. That the record is right is only tested.
 - **Comparing the export with the list** changes no file.
 
 ## What's only tested
@@ -157,7 +169,8 @@ are shared by the rules below:
 - **The reminder and the warning to measure a pallet again,** for generated changes to what's on it,
   after a restart, and with a file from before loads were saved.
 - **The notice that the export is out of date,** and that only x writes the files.
-- **Saving and undo.** A save is tried with a crash, a power cut or a bad disk partway through.
+- **Saving and undo.** A save is tried with a crash, a power cut or a bad disk partway through,
+  and between generated changes to the file from outside.
 - **The largest list:** 999,999 cartons in 5,000 rows on 500 pallets, and a build of 9,901 pallets,
   through the built program.
 

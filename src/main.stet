@@ -39,7 +39,8 @@ fn save(folder: Path, edit app: App) {
   app.saving = :saved
 }
 
-// She can go on working while the disk is full, and the save is tried again.
+// She can go on working while the disk is full or the file is another's, and the save is tried
+// again.
 fn autosave(folder: Path, edit app: App) {
   is_due = match app.saving {
     :saved => false

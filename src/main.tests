@@ -397,6 +397,52 @@ test "a file that's replaced by a copy of itself is saved over as usual" with sc
   })
 }
 
+test "a file that can't be opened is left alone too, and so is a folder in its place"
+    with scenarios {
+  on_machine(() => {
+    program = start()
+    press(program, add_cartons("1-5"), "20 kg")
+    move_file_away()
+    name = each("job/shipment.json", "job/shipment.json/notes")
+    scenarios.write_file(name, "private")
+    scenarios.main_host().edit_disk(disk => disk.denied.push(name))
+    press(program, add_cartons("6"), changed_outside)
+    scenarios.main_host().edit_disk(disk => disk.denied.clear())
+    expect scenarios.read_file(name) == "private"
+  })
+}
+
+test "a save that fails at any point isn't taken for an outside change, and is made good"
+    with scenarios {
+  on_machine(() => {
+    program = start()
+    press(program, add_cartons("1-5"), "20 kg")
+    (passing, is_followed) = (each(0..=40), each(false, true))
+    scenarios.main_host().edit_disk(disk => disk.failing_calls.push(passing))
+    press(program, add_cartons("6"), "24 kg")
+    if passing == 40 { expect not screen_of(program).contains("Not saved") }  // So none was missed.
+    scenarios.main_host().edit_disk(disk => disk.failing_calls.clear())
+    if is_followed { press(program, add_cartons("7"), "28 kg") }
+    scenarios.wait(3s)
+    expect not program.terminal_output().contains("outside")
+    expect not screen_of(program).contains("Not saved")
+    scenarios.power_loss()
+    expect saved_cartons() == if is_followed { "1-5, 6-6, 7-7" } else { "1-5, 6-6" }
+  })
+}
+
+test "a replacement is seen even if it comes while a slow disk is taking the save" with scenarios {
+  on_machine(() => {
+    program = start()
+    press(program, add_cartons("1-5"), "20 kg")
+    scenarios.set_disk_fault(:slow(3s))
+    program.type_text(add_cartons("6"))
+    scenarios.wait(1s)
+    scenarios.write_file(saved_file, "a backup")
+    expect shows(program, changed_outside) and scenarios.read_file(saved_file) == "a backup"
+  })
+}
+
 type Calls = Int where 0 <= it <= 12
 type Version = Int where 0 <= it <= 3
 type Replacement = example | nonsense | empty | one_digit_edited | backup(Version)

@@ -1,4 +1,5 @@
 // The files in a shipment's folder: the shipment itself, which is JSON, and its exports.
+import file_changes { Snapshot }
 import io
 import json { Json }
 import ./export
@@ -32,6 +33,32 @@ fn decode(bytes: [u8]) -> PackingList {
   PackingList.final(shipment) else fail NotReady {}
 }
 
+// What this run last read from shipment.json or wrote to it, and what any saves that have failed
+// since may have left there. It isn't in the App, since a panic takes that back, but not the file.
+port OwnContents {
+  has(contents: [u8]) readonly -> Bool
+  largest_size() readonly -> Size
+  set(contents: [u8])
+  add(contents: [u8])
+}
+
+shared type Versions { all: List<List<u8>> = [] }
+
+Versions is OwnContents {
+  fn has(self, contents: [u8]) -> Bool { @all.any(version => version == contents) }
+  fn largest_size(self) -> Size { @all.map(version => version.size).max() else 0 }
+  fn set(edit self, contents: [u8]) { @all = [copy contents] }
+  fn add(edit self, contents: [u8]) { @all.push_unique(copy contents) }
+}
+
+default OwnContents = Versions {}
+
+pub data ChangedOutside {}
+
+ChangedOutside is Shown {
+  fn text(self) -> LogLine { "the file was changed outside this program" }
+}
+
 // A folder with no file holds a new shipment.
 pub fn load(folder: Path) -> PackingList {
   claim never uses files except [io.read]
@@ -45,10 +72,43 @@ pub fn load(folder: Path) -> PackingList {
     return PackingList.draft(Shipment.new())
   }
 
+  OwnContents.set(bytes)
   decode(bytes)
 }
 
-pub fn save(folder: Path, list: PackingList) { io.save("{folder}/shipment.json", encode(list)) }
+pub fn save(folder: Path, list: PackingList) {
+  claim never uses files except [io.stat, file_changes.snapshot, Snapshot.replace_if_unchanged]
+
+  // Nothing is replaced but a missing file, or one that was found to hold this run's own contents.
+  claim before Snapshot.replace_if_unchanged(replaced, _, _, _) {
+    if replaced.bytes is some(held) { OwnContents.has(held) returned true }
+  }
+
+  file: Path = "{folder}/shipment.json"
+  contents = encode(list)
+  found = snapshot(file) catch io.Error { reason: :too_large | :denied, .. } {
+    fail ChangedOutside {}
+  }
+
+  if found.bytes is some(held) {
+    if not OwnContents.has(held) { fail ChangedOutside {} }
+    OwnContents.set(held)
+  }
+
+  // A save can fail after its contents are in place.
+  OwnContents.add(contents)
+  found.replace_if_unchanged(file, contents) catch io.Error { reason: :changed, .. } {
+    fail ChangedOutside {}
+  }
+
+  OwnContents.set(contents)
+}
+
+fn snapshot(file: Path) -> Snapshot {
+  // Reading a named pipe would wait for a writer.
+  if io.stat(file) is some(found) and found.kind is not :file { fail ChangedOutside {} }
+  file_changes.snapshot(file, OwnContents.largest_size())
+}
 
 pub fn save_exports(folder: Path, list: PackingList) {
   io.save("{folder}/packing-list.csv", export.to_csv(list))

@@ -44,7 +44,7 @@ with open("job/shipment.json", "w") as file:
 
 
 
-def run(keys, seconds=120):
+def run(keys, seconds=120, once_open=lambda: None, exit_code=0):
     """Types the keys and then q, and returns all that was drawn."""
     keyboard, terminal = pty.openpty()
     fcntl.ioctl(terminal, termios.TIOCSWINSZ, struct.pack("4H", 40, 120, 0, 0))
@@ -59,6 +59,7 @@ def run(keys, seconds=120):
     while b"Product" not in screen:
         screen += os.read(keyboard, 65536)
 
+    once_open()
     os.write(keyboard, keys + b"q")
     try:
         while drawn := os.read(keyboard, 65536):
@@ -66,7 +67,7 @@ def run(keys, seconds=120):
     except OSError:
         pass  # On Linux, this is how a read says that the program has closed the terminal.
 
-    assert program.wait() == 0
+    assert program.wait() == exit_code
     print(f"{len(rows)} rows in {time.monotonic() - started:.1f} s")
     return screen
 
@@ -100,6 +101,17 @@ os.remove("job/packing-list.txt")
 os.mkfifo("job/packing-list.txt")
 assert b"out of date" in run(b"")
 os.remove("job/packing-list.txt")
+
+
+def put_pipe_in_its_place():
+    os.rename("job/shipment.json", "kept.json")
+    os.mkfifo("job/shipment.json")
+
+
+# Nor is one that takes the shipment's place while it's open. It's left, and the list is printed.
+assert b'"is_final": false' in run(b"f", 30, put_pipe_in_its_place, exit_code=1)
+assert not os.path.isfile("job/shipment.json")
+os.replace("kept.json", "job/shipment.json")
 
 # Reopen it, and bill each piece in pounds. Every one of them is charged by its volume.
 run(b"fc\x15139 in3/lb\r\r\r\r\r\x151 lb\r\x15piece\x13x")
