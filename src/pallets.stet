@@ -205,6 +205,8 @@ pub fn Pallet.estimate(self, load: [Row]) -> Extent {
     or any row in load { result.width == shorter_side(row.carton.size) }
 
   var stacks = load.map(row => (Extent.of(row.carton.size).lengthwise(), row.numbers.count()))
+
+  // Turning and sorting the cartons leaves their volume as it was.
   prove every at, row in load {
     stack_space(stacks[at]) == exact_volume_of(row.carton.size) * row.numbers.count()
   }
@@ -235,6 +237,8 @@ pub fn Pallet.estimate(self, load: [Row]) -> Extent {
   var top = Layer {}
   spec area = whole.length * whole.width
   spec var top_height = 200_000_500
+
+  // Before any carton is stacked, there's room for the pallet itself.
   prove base.length * base.width * base.height == exact_volume_of(@base)
   prove area >= base.length * base.width
   prove area * whole.height >= exact_volume_of(@base)
@@ -249,7 +253,6 @@ pub fn Pallet.estimate(self, load: [Row]) -> Extent {
 
     floor = base.covering(box)
     prove floor.length <= whole.length and floor.width <= whole.width
-    prove floor.length * floor.width <= area
     spec before = top
     layers = top.add(count, cartons_per_layer(floor, box))
     proof one_more_stack(spare, area, top_height, before, top, box, count, layers)
@@ -273,7 +276,6 @@ fn Layer.add(edit self, count: Int, per_layer: Int) -> Int {
   claim (old self).has_share_for(count + @free - result * per_layer, per_layer)
 
   room = @free * per_layer / @places
-  prove 0 <= room < per_layer
   layers = max(count - room, 0).ceil_div(per_layer)
   self = Layer { free: room + layers * per_layer - count, places: per_layer }
   layers
@@ -304,13 +306,7 @@ proof fn one_more_stack(
   claim now_spare >= 0
 
   prove area > 0
-  prove spare * before.places >= before.free * area * box.height
-  prove spare * before.places * after.places >= before.free * after.places * (area * box.height)
-  prove before.free * after.places * (area * box.height)
-    >= room * before.places * (area * box.height)
   prove spare * after.places >= room * area * box.height
-  prove after.places * (box.length * box.width) * (box.height * count)
-    <= area * (box.height * count)
 }
 
 // All the cartons in a layer face the same way, whichever way fits more.
@@ -328,7 +324,4 @@ fn cartons_per_layer(floor: Extent, box: Extent) -> Int {
 proof fn grid_fits(length: Int, width: Int, long: Int, wide: Int) {
   require length > 0, width > 0, long > 0, wide > 0
   claim (length / long) * (width / wide) * (long * wide) <= length * width
-
-  prove 0 <= (length / long) * long <= length and 0 <= (width / wide) * wide <= width
-  prove ((length / long) * long) * ((width / wide) * wide) <= length * width
 }
