@@ -121,9 +121,9 @@ are shared by the rules below:
 - **A product's cartons and gross weight** are those of the cartons that hold nothing else, and the
   mixed cartons' are those of the rest. Together they're exactly the list's number of cartons and
   their weight. That each gets its line in the export is only tested.
-- **The volume** counts each loose carton once, and each loaded pallet once. A pallet's estimated
-  volume is never less than that of the empty pallet and its cartons, by their sides as typed. Its
-  sides are shown to the nearest 0.1 mm, and are charged for unrounded.
+- **The volume** counts each loose carton once, and each loaded pallet once. A pallet's estimate is
+  charged for unrounded, and then has at least the volume of the empty pallet and its cartons, by
+  their sides as typed. For printing, its sides are rounded to the nearest 0.1 mm.
 - **An estimate's length and width** are just enough to cover the pallet and each carton, with
   their longer sides together. So another carton can't make it shorter or narrower.
 - **The chargeable weight** is the greater of the weight and the weight by volume, rounded up to the

@@ -1,5 +1,9 @@
 # Reviews
 
+Bugs 1 to 3 below have since been fixed. So have the points on a product's weight for customs, a
+pallet that's exactly at an inch limit, and a shipment.json that's replaced while it's open. The
+owner has left the other points as they are.
+
 ## 2027-01-08, at ac5a45d
 
 I read the code, and typed at the built program in an 80x24 terminal. I found two bugs.

@@ -17,8 +17,8 @@ pub data Pallet {
   measured_with: LoadShape? = none,
 }
 
-// All that a loaded pallet's size depends on: the empty pallet's, and how many cartons of each size
-// are on it.
+// All that a measured size depends on: the empty pallet's size, and how many cartons of each size
+// are on it, as they're shown.
 pub data LoadShape { base: Outline, cartons: Map<Outline, Int> }
 
 // The box around a pallet or a carton as it's shown, in tenths of a millimeter. An estimate can be
