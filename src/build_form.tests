@@ -9,7 +9,7 @@ fn Desk.build(edit self, numbers: Str) -> Text { @press("b{clear}{numbers}{usual
 // Each pallet's cartons, height and weight.
 fn Desk.pallets(self) -> List<Text> {
   @app.review.pallets.map(loaded => {
-    height = figures.centimeters(loaded.outline.height)
+    height = figures.centimeters(loaded.box.height)
     weight = figures.kilograms(loaded.piece.weight)
     "P{loaded.pallet.number}: {loaded.numbers}; {height} cm; {weight} kg"
   })

@@ -2,11 +2,11 @@
 // metric, and is written to the last gram and cm³, so that each column adds up to its total.
 import csv
 import unicode
+import ./boxes { RoundedBox }
 import ./cartons { Row }
 import ./figures { fixed }
 import ./packages { Packages }
 import ./packing_list { PackingList }
-import ./pallets { Outline }
 import ./reconcile
 import ./review { Review }
 import ./shipment { Shipment }
@@ -87,7 +87,7 @@ fn carton_section(shipment: Shipment) -> Section {
       ]
       what: List<Text> = [item.product, "{item.quantity}", "{item.quantity * count}"]
       measures: List<Text> = [
-        Outline.of(row.carton.size).text(),
+        RoundedBox.of(row.carton.size).text(),
         kilograms(row.carton.gross.grams()),
         kilograms(row.weight()),
         cubic_meters(row.volume()),
@@ -139,7 +139,7 @@ fn pallet_section(shipment: Shipment, review: Review) -> Section {
   var lines = List<List<Text>>(), tare: Grams = 0
   for loaded in review.pallets {
     if loaded.carton_count == 0 { continue }
-    size = loaded.outline.text() + if loaded.pallet.measured is none { " (estimated)" } else { "" }
+    size = loaded.box.text() + if loaded.pallet.measured is none { " (estimated)" } else { "" }
     own_weight = loaded.pallet.tare.grams()
     tare += own_weight
     lines.push([

@@ -3,6 +3,7 @@ import ./invoice { InvoiceLine }
 import ./samples
 import ./spans { Span }
 import ./units { Dimensions, Weight }
+import ./pallets
 
 const note: Text = "The chargeable weight is worked from unrounded figures."
 

@@ -33,7 +33,7 @@ pub fn Limits.broken_by(self, pallet: Pallet, load: [Row]) -> Limits {
   claim result.weight == if @allow_weight(pallet, load) { none } else { @weight }
 
   var broken = Limits {}
-  if @height is some(limit) and pallet.extent(load).height > limit.hundreds_of_nanometers() {
+  if @height is some(limit) and pallet.exact_box(load).height > limit.hundreds_of_nanometers() {
     broken.height = limit
   }
 

@@ -1,10 +1,7 @@
 // A pallet, and the space that it takes up once it's loaded.
+import ./boxes { ExactBox, RoundedBox, longer_side, shorter_side }
 import ./cartons { PalletNumber, Row }
-import ./figures
-import ./units {
-  Attoliters, CubicCentimeters, Dimensions, ExactSide, Picograms, Side, Weight, exact_side,
-  exact_volume_of, is_nearest,
-}
+import ./units { Attoliters, Dimensions, Picograms, Weight, exact_side, exact_volume_of }
 
 pub data Pallet {
   number: PalletNumber,
@@ -19,71 +16,22 @@ pub data Pallet {
 
 // All that a measured size depends on: the empty pallet's size, and how many cartons of each size
 // are on it, as they're shown.
-pub data LoadShape { base: Outline, cartons: Map<Outline, Int> }
+pub data LoadShape { base: RoundedBox, cartons: Map<RoundedBox, Int> }
 
-// The box around a pallet or a carton as it's shown, in tenths of a millimeter. An estimate can be
-// any height.
-pub data Outline { length: Side, width: Side, height: i128 } where height > 0
-
-pub fn Outline.of(size: Dimensions) -> Outline {
-  Outline { length: size.length.tenths(), width: size.width.tenths(), height: size.height.tenths() }
+pub fn Pallet.exact_box(self, load: [Row]) -> ExactBox {
+  if @measured is some(size) { ExactBox.of(size) } else { @estimate(load) }
 }
 
-pub fn Outline.volume(self) -> CubicCentimeters { units.box_volume(@length, @width, @height) }
+pub fn Pallet.rounded_box(self, load: [Row]) -> RoundedBox { @exact_box(load).rounded() }
 
-// Gives the three sides in centimeters.
-pub fn Outline.text(self) -> Text {
-  "{figures.centimeters(@length)}x{figures.centimeters(@width)}x{figures.centimeters(@height)}"
-}
-
-// The same box with nothing rounded, in units of 100 nm. Any fit or limit is judged by this.
-pub data Extent { length: ExactSide, width: ExactSide, height: i128 } where height >= 9_500
-
-fn Extent.of(size: Dimensions) -> Extent {
-  Extent {
-    length: size.length.hundreds_of_nanometers(),
-    width: size.width.hundreds_of_nanometers(),
-    height: size.height.hundreds_of_nanometers(),
-  }
-}
-
-// The same box, still upright, with its longer side first.
-fn Extent.lengthwise(self) -> Extent {
-  Extent { length: max(@length, @width), width: min(@length, @width), height: @height }
-}
-
-// Lengthens or widens this box only as far as another needs.
-fn Extent.covering(self, box: Extent) -> Extent {
-  Extent { length: max(@length, box.length), width: max(@width, box.width), height: @height }
-}
-
-fn Extent.attoliters(self) -> Attoliters { @height * @length * @width }
-
-pub fn Extent.rounded(self) -> Outline {
-  claim is_nearest(result.length, @length, 1000) and is_nearest(result.width, @width, 1000)
-  claim is_nearest(result.height, @height, 1000)
-
-  Outline {
-    length: (@length + 500) / 1000,
-    width: (@width + 500) / 1000,
-    height: (@height + 500) / 1000,
-  }
-}
-
-pub fn Pallet.extent(self, load: [Row]) -> Extent {
-  if @measured is some(size) { Extent.of(size) } else { @estimate(load) }
-}
-
-pub fn Pallet.outline(self, load: [Row]) -> Outline { @extent(load).rounded() }
-
-pub fn Pallet.attoliters(self, load: [Row]) -> Attoliters { @extent(load).attoliters() }
+pub fn Pallet.attoliters(self, load: [Row]) -> Attoliters { @exact_box(load).attoliters() }
 
 pub fn Pallet.picograms(self, load: [Row]) -> Picograms {
   load.sum(row => row.carton.gross.picograms() * row.numbers.count()) + @tare.picograms()
 }
 
-spec fn count_of_size(load: [Row], size: Outline) -> Int {
-  load.sum(row => if Outline.of(row.carton.size) == size {
+spec fn count_of_size(load: [Row], size: RoundedBox) -> Int {
+  load.sum(row => if RoundedBox.of(row.carton.size) == size {
     row.numbers.last - row.numbers.first + 1
   } else {
     0
@@ -91,21 +39,23 @@ spec fn count_of_size(load: [Row], size: Outline) -> Int {
 }
 
 spec fn LoadShape.describes(self, pallet: Pallet, load: [Row]) -> Bool {
-  @base == Outline.of(pallet.base)
-    and every size: Outline { (@cartons.get(size) else 0) == count_of_size(load, size) }
+  @base == RoundedBox.of(pallet.base)
+    and every size: RoundedBox { (@cartons.get(size) else 0) == count_of_size(load, size) }
 }
 
 pub fn Pallet.shape(self, load: [Row]) -> LoadShape {
   claim result.describes(self, load)
 
-  var counts = Map<Outline, Int>()
+  var counts = Map<RoundedBox, Int>()
   for at, row in load {
-    invariant every size: Outline { (counts.get(size) else 0) == count_of_size(load[..at], size) }
+    invariant every size: RoundedBox {
+      (counts.get(size) else 0) == count_of_size(load[..at], size)
+    }
 
-    counts.get_or_insert(Outline.of(row.carton.size), 0) += row.numbers.count()
+    counts.get_or_insert(RoundedBox.of(row.carton.size), 0) += row.numbers.count()
   }
 
-  LoadShape { base: Outline.of(@base), cartons: counts }
+  LoadShape { base: RoundedBox.of(@base), cartons: counts }
 }
 
 // Says whether a pallet's measured size, if it has one, belongs to this load.
@@ -129,19 +79,13 @@ pub spec fn Pallet.is_measured_in_full(self, load: [Row]) -> Bool {
       + load.sum(row => exact_volume_of(row.carton.size) * row.numbers.count())
 }
 
-// Says whether a box fits inside these three sides with any of its own up.
-fn Extent.fits_in(self, sides: [i128; 3]) -> Bool {
-  (inner, outer) = ([i128(@length), i128(@width), @height].sorted(), sides.sorted())
-  inner[0] <= outer[0] and inner[1] <= outer[1] and inner[2] <= outer[2]
-}
-
 // A measured size can't be right unless it covers the empty pallet, and what's above that has room
 // for each carton, and for the volume of them all.
 pub fn Pallet.is_measured_too_small(self, load: [Row]) -> Bool {
   claim result or @is_measured_in_full(load)
 
   size = @measured else return false
-  (whole, base) = (Extent.of(size).lengthwise(), Extent.of(@base).lengthwise())
+  (whole, base) = (ExactBox.of(size).lengthwise(), ExactBox.of(@base).lengthwise())
   if whole.length < base.length or whole.width < base.width or whole.height <= base.height {
     return true
   }
@@ -152,7 +96,7 @@ pub fn Pallet.is_measured_too_small(self, load: [Row]) -> Bool {
   prove whole.length * whole.width >= base.length * base.width
 
   filled > above[0] * above[1] * above[2]
-    or load.any(row => not Extent.of(row.carton.size).fits_in(above))
+    or load.any(row => not ExactBox.of(row.carton.size).fits_in(above))
 }
 
 // Says whether an upright carton stays inside the pallet's edges, facing one way or the other.
@@ -165,30 +109,18 @@ pub spec fn Pallet.has_room_for(self, size: Dimensions) -> Bool {
 pub fn Pallet.is_overhung_by(self, size: Dimensions) -> Bool {
   claim result == not @has_room_for(size)
 
-  (floor, box) = (Extent.of(@base).lengthwise(), Extent.of(size).lengthwise())
+  (floor, box) = (ExactBox.of(@base).lengthwise(), ExactBox.of(size).lengthwise())
   box.length > floor.length or box.width > floor.width
 }
 
-spec fn longer_side(size: Dimensions) -> Int {
-  max(exact_side(size.length), exact_side(size.width))
-}
-
-spec fn shorter_side(size: Dimensions) -> Int {
-  min(exact_side(size.length), exact_side(size.width))
-}
-
-spec fn Extent.covers(self, size: Dimensions) -> Bool {
-  longer_side(size) <= @length and shorter_side(size) <= @width
-}
-
-spec fn stack_space(stack: (Extent, Int)) -> Int {
+spec fn exact_stack_volume(stack: (ExactBox, Int)) -> Int {
   stack.0.length * stack.0.width * stack.0.height * stack.1
 }
 
 // Stacks the cartons upright in layers, the tallest first. Shorter cartons fill out a layer that
 // taller ones began. A carton that's larger than the pallet overhangs it, but that gives no other
 // carton more room.
-pub fn Pallet.estimate(self, load: [Row]) -> Extent {
+pub fn Pallet.estimate(self, load: [Row]) -> ExactBox {
   claim never panics
 
   // She's never quoted for less space than the pallet and its cartons fill.
@@ -204,14 +136,14 @@ pub fn Pallet.estimate(self, load: [Row]) -> Extent {
   claim result.width == shorter_side(@base)
     or any row in load { result.width == shorter_side(row.carton.size) }
 
-  var stacks = load.map(row => (Extent.of(row.carton.size).lengthwise(), row.numbers.count()))
+  var stacks = load.map(row => (ExactBox.of(row.carton.size).lengthwise(), row.numbers.count()))
 
   // Turning and sorting the cartons leaves their volume as it was.
   prove every at, row in load {
-    stack_space(stacks[at]) == exact_volume_of(row.carton.size) * row.numbers.count()
+    exact_stack_volume(stacks[at]) == exact_volume_of(row.carton.size) * row.numbers.count()
   }
 
-  prove stacks.sum(stack => stack_space(stack))
+  prove stacks.sum(stack => exact_stack_volume(stack))
     == load.sum(row => exact_volume_of(row.carton.size) * row.numbers.count())
 
   stacks.sort_by(((box, _)) => (-box.height, box.length, box.width))
@@ -219,7 +151,7 @@ pub fn Pallet.estimate(self, load: [Row]) -> Extent {
     0 < stack.0.height <= 200_000_500 and 1 <= stack.1 <= 999_999
   }
 
-  base = Extent.of(@base).lengthwise()
+  base = ExactBox.of(@base).lengthwise()
   var whole = base
   for at, (box, _) in stacks {
     invariant every stack in stacks[..at] {
@@ -243,8 +175,9 @@ pub fn Pallet.estimate(self, load: [Row]) -> Extent {
   prove area >= base.length * base.width
   prove area * whole.height >= exact_volume_of(@base)
   for at, (box, count) in stacks {
-    spec spare =
-      area * whole.height - exact_volume_of(@base) - stacks[..at].sum(stack => stack_space(stack))
+    spec spare = area * whole.height
+      - exact_volume_of(@base)
+      - stacks[..at].sum(stack => exact_stack_volume(stack))
 
     invariant whole.height <= (at + 1) * 200_000_500_000_000
 
@@ -291,7 +224,7 @@ proof fn one_more_stack(
   top_height: Int,
   before: Layer,
   after: Layer,
-  box: Extent,
+  box: ExactBox,
   count: Int,
   layers: Int,
 ) {
@@ -310,7 +243,7 @@ proof fn one_more_stack(
 }
 
 // All the cartons in a layer face the same way, whichever way fits more.
-fn cartons_per_layer(floor: Extent, box: Extent) -> Int {
+fn cartons_per_layer(floor: ExactBox, box: ExactBox) -> Int {
   claim result <= max_per_layer and result * (box.length * box.width) <= floor.length * floor.width
   claim if box.length <= floor.length and box.width <= floor.width { result >= 1 }
 

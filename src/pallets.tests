@@ -2,7 +2,7 @@ import ./cartons { Carton }
 import ./samples
 import ./spans { Span }
 
-fn estimated(load: [Row]) -> Text { samples.pallet(1).outline(load).text() }
+fn estimated(load: [Row]) -> Text { samples.pallet(1).rounded_box(load).text() }
 
 test "a layer that's begun counts in full" {
   // Nine cartons of 40 x 30 cm fit on 120 x 100 cm.
@@ -27,7 +27,7 @@ test "a long carton overhangs" {
 
 test "a measured size takes the place of the estimate" {
   pallet = Pallet { ..samples.pallet(1), measured: units.parse_dimensions("48x40x50in") }
-  expect pallet.outline(samples.rows("1-9")).text() == "121.92x101.6x127"
+  expect pallet.rounded_box(samples.rows("1-9")).text() == "121.92x101.6x127"
 }
 
 fn rows_of(stacks: [(Dimensions, Span)]) -> List<Row> {

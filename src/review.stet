@@ -1,14 +1,15 @@
 // All that's worked out from a shipment, and what the clerk should be told about it.
+import ./boxes { RoundedBox }
 import ./cartons { Row }
 import ./figures
 import ./freight { Pieces, Quote }
 import ./limits { Limits }
 import ./numbering { Numbering }
 import ./packing_list { is_ready }
-import ./pallets { Outline, Pallet }
+import ./pallets { Pallet }
 import ./reconcile { Tally }
 import ./shipment { Shipment, exact_loaded_volume, loaded_volume, loaded_weight }
-import ./units { CubicCentimeters, Grams, space_in }
+import ./units { CubicCentimeters, Grams, rounded_volume }
 
 // An error keeps the list from being final, and a warning doesn't.
 pub type Severity = error | warning
@@ -22,7 +23,7 @@ pub data LoadedPallet {
   is_measured_too_small: Bool,
   is_size_stale: Bool,
   broken_limits: Limits,
-  outline: Outline,
+  box: RoundedBox,
   piece: Pieces,
 }
 
@@ -34,7 +35,7 @@ spec fn LoadedPallet.describes(self, pallet: Pallet, load: [Row], allowed: Limit
     and @piece.weight == loaded_weight(pallet, load)
     and @piece.volume == loaded_volume(pallet, load)
     and @piece.exact_volume == exact_loaded_volume(pallet, load)
-    and @piece.volume == space_in(@outline.length, @outline.width, @outline.height)
+    and @piece.volume == rounded_volume(@box.length, @box.width, @box.height)
     and (@is_measured_too_small or pallet.is_measured_in_full(load))
     and (@is_size_stale or @carton_count == 0 or pallet.is_measured_with(load))
     and (@broken_limits.height is none) == (load.size == 0 or allowed.allow_height(pallet, load))
@@ -51,7 +52,7 @@ fn LoadedPallet.of(pallet: Pallet, load: [Row], allowed: Limits) -> LoadedPallet
     is_measured_too_small: pallet.is_measured_too_small(load),
     is_size_stale: pallet.is_size_stale(load),
     broken_limits: if load.is_empty() { Limits {} } else { allowed.broken_by(pallet, load) },
-    outline: pallet.outline(load),
+    box: pallet.rounded_box(load),
     piece: shipment.loaded_piece(pallet, load),
   }
 }

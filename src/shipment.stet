@@ -13,7 +13,9 @@ import ./numbering { times_listed }
 import ./pallets { Pallet }
 import ./regroup
 import ./spans { Span }
-import ./units { Grams, exact_volume_of, is_nearest, picograms_per_gram, space_in, volume_of }
+import ./units {
+  Grams, exact_volume_of, is_nearest, picograms_per_gram, rounded_volume, rounded_volume_of,
+}
 
 // What the exported list says at its top.
 pub data Details { invoice_number: Text = "", shipper: Text = "", consignee: Text = "" }
@@ -177,9 +179,9 @@ pub spec fn loaded_volume(pallet: Pallet, load: [Row]) -> Int {
 
   require load.size <= 1 << 48
 
-  if pallet.measured is some(size) { return volume_of(size) }
+  if pallet.measured is some(size) { return rounded_volume_of(size) }
   estimate = pallet.estimate(load)
-  space_in(in_tenths(estimate.length), in_tenths(estimate.width), in_tenths(estimate.height))
+  rounded_volume(in_tenths(estimate.length), in_tenths(estimate.width), in_tenths(estimate.height))
 }
 
 // The tenths of a millimeter that are nearest to a side in units of 100 nm. A half rounds up.
@@ -194,7 +196,9 @@ spec fn Shipment.volume_if_used(self, pallet: Pallet) -> Int {
 }
 
 spec fn Shipment.loose_volume(self) -> Int {
-  @rows.filter(row => row.pallet is none).sum(row => volume_of(row.carton.size) * count_of(row))
+  @rows
+    .filter(row => row.pallet is none)
+    .sum(row => rounded_volume_of(row.carton.size) * count_of(row))
 }
 
 pub spec fn Shipment.shipped_weight(self) -> Int {
@@ -323,7 +327,7 @@ pub fn Shipment.pieces(self) -> List<Pieces> {
 
 pub fn loose_pieces(row: Row) -> Pieces {
   claim result.count == count_of(row) and result.weight == row.carton.gross.grams()
-  claim result.volume == volume_of(row.carton.size)
+  claim result.volume == rounded_volume_of(row.carton.size)
   claim result.exact_weight == row.carton.gross.picograms()
   claim result.exact_volume == exact_volume_of(row.carton.size)
 
@@ -346,7 +350,7 @@ pub fn loaded_piece(pallet: Pallet, load: [Row]) -> Pieces {
   Pieces {
     count: 1,
     weight: cartons_weight + pallet.tare.grams(),
-    volume: pallet.outline(load).volume(),
+    volume: pallet.rounded_box(load).volume(),
     exact_weight: pallet.picograms(load),
     exact_volume: pallet.attoliters(load),
   }

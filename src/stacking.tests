@@ -77,5 +77,5 @@ test "the loads are those that come of adding the cartons one at a time" (
   }
 
   expect stacker.divided(queue) == loads.map(load => cartons.describe_numbers(load))
-  expect loads.all(load => stacker.empty.outline(load).text().starts_with("120x100x"))
+  expect loads.all(load => stacker.empty.rounded_box(load).text().starts_with("120x100x"))
 }

@@ -133,7 +133,8 @@ fn pallet_cell(loaded: LoadedPallet, carrier: Carrier?, column: Size) -> Text {
     1 => "{loaded.carton_count}"
     2 => loaded.numbers
     _ if loaded.carton_count == 0 => ""
-    3 => "{loaded.outline.text()} {if loaded.pallet.measured is none { "estimated" } else { "measured" }}"
+    3 =>
+      "{loaded.box.text()} {if loaded.pallet.measured is none { "estimated" } else { "measured" }}"
     4 => figures.kilograms(loaded.piece.weight)
     else => carrier.map(
       known => figures.kilograms(known.divisor.weight_of(loaded.piece.exact_volume))

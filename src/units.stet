@@ -92,23 +92,25 @@ pub fn Weight.grams(self) -> PieceWeight {
 }
 
 // The cm³ in a box whose sides are in tenths of a millimeter, with any part of one counted whole.
-pub spec fn space_in(length: Int, width: Int, height: Int) -> Int {
+pub spec fn rounded_volume(length: Int, width: Int, height: Int) -> Int {
   (length * width * height).ceil_div(100 * 100 * 100)
 }
 
-pub spec fn volume_of(size: Dimensions) -> Int {
-  space_in(size.length.tenths(), size.width.tenths(), size.height.tenths())
+pub spec fn rounded_volume_of(size: Dimensions) -> Int {
+  rounded_volume(size.length.tenths(), size.width.tenths(), size.height.tenths())
 }
 
 // Takes tenths of a millimeter, and rounds up, so that nothing has no volume.
 pub fn box_volume(length: Side, width: Side, height: i128) -> CubicCentimeters {
-  claim if height > 0 { result == space_in(length, width, height) and result > 0 }
+  claim if height > 0 {
+    result == rounded_volume(length, width, height) and result > 0
+  }
 
   (height * length * width + 999_999) / 1_000_000
 }
 
 pub fn Dimensions.volume(self) -> CubicCentimeters {
-  claim result == volume_of(self) and result > 0
+  claim result == rounded_volume_of(self) and result > 0
 
   box_volume(@length.tenths(), @width.tenths(), @height.tenths())
 }

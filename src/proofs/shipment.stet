@@ -57,7 +57,7 @@ proof fn loose_rows_add_up(shipment: Shipment, pieces: [Pieces]) {
   require every i in 0..loose.size {
     pieces[i].count == count_of(loose[i])
       and pieces[i].weight == loose[i].carton.gross.grams()
-      and pieces[i].volume == volume_of(loose[i].carton.size)
+      and pieces[i].volume == rounded_volume_of(loose[i].carton.size)
       and pieces[i].exact_weight == loose[i].carton.gross.picograms()
       and pieces[i].exact_volume == exact_volume_of(loose[i].carton.size)
   }
