@@ -38,7 +38,7 @@ spec fn count_of_size(load: [Row], size: RoundedBox) -> Int {
   })
 }
 
-spec fn LoadShape.describes(self, pallet: Pallet, load: [Row]) -> Bool {
+pub spec fn LoadShape.describes(self, pallet: Pallet, load: [Row]) -> Bool {
   @base == RoundedBox.of(pallet.base)
     and every size: RoundedBox { (@cartons.get(size) else 0) == count_of_size(load, size) }
 }
@@ -56,47 +56,6 @@ pub fn Pallet.shape(self, load: [Row]) -> LoadShape {
   }
 
   LoadShape { base: RoundedBox.of(@base), cartons: counts }
-}
-
-// Says whether a pallet's measured size, if it has one, belongs to this load.
-pub spec fn Pallet.is_measured_with(self, load: [Row]) -> Bool {
-  @measured is none or (@measured_with is some(shape) and shape.describes(self, load))
-}
-
-// An empty pallet isn't shipped, so its size doesn't matter.
-pub fn Pallet.is_size_stale(self, load: [Row]) -> Bool {
-  claim result or load.is_empty() or @is_measured_with(load)
-
-  @measured is not none and not load.is_empty() and @measured_with != @shape(load)
-}
-
-// Says whether a pallet's measured size, if it has one, is at least the space that it and its
-// cartons fill.
-pub spec fn Pallet.is_measured_in_full(self, load: [Row]) -> Bool {
-  size = @measured else return true
-  exact_volume_of(size)
-    >= exact_volume_of(@base)
-      + load.sum(row => exact_volume_of(row.carton.size) * row.numbers.count())
-}
-
-// A measured size can't be right unless it covers the empty pallet, and what's above that has room
-// for each carton, and for the volume of them all.
-pub fn Pallet.is_measured_too_small(self, load: [Row]) -> Bool {
-  claim result or @is_measured_in_full(load)
-
-  size = @measured else return false
-  (whole, base) = (ExactBox.of(size).lengthwise(), ExactBox.of(@base).lengthwise())
-  if whole.length < base.length or whole.width < base.width or whole.height <= base.height {
-    return true
-  }
-
-  above: [i128; 3] = [whole.length, whole.width, whole.height - base.height]
-  filled = load.sum(row => row.carton.size.attoliters() * row.numbers.count())
-  prove whole.attoliters() == exact_volume_of(size) and base.attoliters() == exact_volume_of(@base)
-  prove whole.length * whole.width >= base.length * base.width
-
-  filled > above[0] * above[1] * above[2]
-    or load.any(row => not ExactBox.of(row.carton.size).fits_in(above))
 }
 
 // Says whether an upright carton stays inside the pallet's edges, facing one way or the other.

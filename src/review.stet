@@ -4,6 +4,7 @@ import ./cartons { Row }
 import ./figures
 import ./freight { Pieces, Quote }
 import ./limits { Limits }
+import ./measuring { is_measured_in_full, is_measured_too_small, is_measured_with, is_size_stale }
 import ./numbering { Numbering }
 import ./packing_list { is_ready }
 import ./pallets { Pallet }
@@ -36,8 +37,8 @@ spec fn LoadedPallet.describes(self, pallet: Pallet, load: [Row], allowed: Limit
     and @piece.volume == loaded_volume(pallet, load)
     and @piece.exact_volume == exact_loaded_volume(pallet, load)
     and @piece.volume == rounded_volume(@box.length, @box.width, @box.height)
-    and (@is_measured_too_small or pallet.is_measured_in_full(load))
-    and (@is_size_stale or @carton_count == 0 or pallet.is_measured_with(load))
+    and (@is_measured_too_small or is_measured_in_full(pallet, load))
+    and (@is_size_stale or @carton_count == 0 or is_measured_with(pallet, load))
     and (@broken_limits.height is none) == (load.size == 0 or allowed.allow_height(pallet, load))
     and (@broken_limits.weight is none) == (load.size == 0 or allowed.allow_weight(pallet, load))
 }
@@ -49,8 +50,8 @@ fn LoadedPallet.of(pallet: Pallet, load: [Row], allowed: Limits) -> LoadedPallet
     pallet,
     numbers: cartons.describe_numbers(load),
     carton_count: cartons.count(load),
-    is_measured_too_small: pallet.is_measured_too_small(load),
-    is_size_stale: pallet.is_size_stale(load),
+    is_measured_too_small: is_measured_too_small(pallet, load),
+    is_size_stale: is_size_stale(pallet, load),
     broken_limits: if load.is_empty() { Limits {} } else { allowed.broken_by(pallet, load) },
     box: pallet.rounded_box(load),
     piece: shipment.loaded_piece(pallet, load),
@@ -83,12 +84,12 @@ pub fn Review.of(shipment: Shipment) -> Review {
   // space than it fills.
   claim if result.findings.is_empty() { result.numbering.gaps.is_empty() }
   claim if result.findings.is_empty() {
-    every pallet in shipment.pallets { pallet.is_measured_in_full(shipment.load_of(pallet)) }
+    every pallet in shipment.pallets { is_measured_in_full(pallet, shipment.load_of(pallet)) }
   }
 
   // Nor while a pallet is quoted at a size that was measured with another load.
   claim if result.findings.is_empty() {
-    every pallet in shipment.pallets { pallet.is_measured_with(shipment.load_of(pallet)) }
+    every pallet in shipment.pallets { is_measured_with(pallet, shipment.load_of(pallet)) }
   }
 
   // Nor while the carrier would turn a loaded pallet away.
@@ -216,7 +217,7 @@ fn needs_reminder(pallet: Pallet, before: Shipment, after: Shipment) -> Bool {
   if pallet.measured is none { return false }
   was = before.pallets.first_where(other => other.number == pallet.number) else return false
   load = after.rows_at(pallet.number)
-  pallet.is_size_stale(load) and pallet.shape(load) != was.shape(before.rows_at(pallet.number))
+  is_size_stale(pallet, load) and pallet.shape(load) != was.shape(before.rows_at(pallet.number))
 }
 
 // Says what a change does to the freight, or nothing if there's no carrier.

@@ -9,6 +9,7 @@ import ./freight {
 }
 import ./invoice { InvoiceLine }
 import ./limits { Limits }
+import ./measuring { is_measured_with }
 import ./numbering { times_listed }
 import ./pallets { Pallet }
 import ./regroup
@@ -85,7 +86,7 @@ pub fn Shipment.put_pallet(edit self, pallet: Pallet) -> Size {
 pub fn Shipment.confirm_size(edit self, index: Size) {
   require index < @pallets.size
   claim @pallets.size == (old @pallets).size and @rows == old @rows
-  claim @pallets[index].is_measured_with(@load_of(@pallets[index]))
+  claim is_measured_with(@pallets[index], @load_of(@pallets[index]))
 
   pallet = @pallets[index]
   shape = pallet.measured.map(_ => pallet.shape(@rows_at(pallet.number)))
