@@ -1,4 +1,5 @@
 import ./cartons { Carton }
+import ./pallets { Pallet }
 import ./samples
 import ./spans { Span }
 
