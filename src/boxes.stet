@@ -1,6 +1,8 @@
 // The box around a carton or a pallet, either rounded as it's shown or exactly as it was typed.
 import ./figures
-import ./units { Attoliters, CubicCentimeters, Dimensions, ExactSide, Side, exact_side, is_nearest }
+import ./units {
+  Attoliters, CubicCentimeters, Dimensions, ExactSide, Side, exact_side, is_nearest, min_exact_side,
+}
 
 // Its sides are in tenths of a millimeter. An estimate can be any height.
 pub data RoundedBox { length: Side, width: Side, height: i128 } where height > 0
@@ -21,7 +23,8 @@ pub fn RoundedBox.text(self) -> Text {
 }
 
 // Its sides are in units of 100 nm, so nothing is rounded. Any fit or limit is judged by this.
-pub data ExactBox { length: ExactSide, width: ExactSide, height: i128 } where height >= 9_500
+pub data ExactBox { length: ExactSide, width: ExactSide, height: i128 }
+  where height >= min_exact_side
 
 pub fn ExactBox.of(size: Dimensions) -> ExactBox {
   ExactBox {

@@ -3,11 +3,8 @@ part proofs/estimating
 
 import ./boxes { ExactBox, longer_side, shorter_side }
 import ./cartons { Row }
-import ./units { Dimensions, exact_volume_of }
-
-spec fn exact_stack_volume(stack: (ExactBox, Int)) -> Int {
-  stack.0.length * stack.0.width * stack.0.height * stack.1
-}
+import ./spans { max_carton_number }
+import ./units { Dimensions, exact_volume_of, max_exact_side }
 
 // Stacks the cartons upright in layers, the tallest first. Shorter cartons fill out a layer that
 // taller ones began. A carton that's larger than the pallet overhangs it, but that gives no other
@@ -28,64 +25,86 @@ pub fn estimate(base: Dimensions, load: [Row]) -> ExactBox {
   claim result.width == shorter_side(base)
     or any row in load { result.width == shorter_side(row.carton.size) }
 
-  var stacks = load.map(row => (ExactBox.of(row.carton.size).lengthwise(), row.numbers.count()))
-
-  // Turning and sorting the cartons leaves their volume as it was.
-  prove every at, row in load {
-    exact_stack_volume(stacks[at]) == exact_volume_of(row.carton.size) * row.numbers.count()
-  }
-
-  prove stacks.sum(stack => exact_stack_volume(stack))
-    == load.sum(row => exact_volume_of(row.carton.size) * row.numbers.count())
-
-  stacks.sort_by(((box, _)) => (-box.height, box.length, box.width))
-  prove every stack in stacks {
-    0 < stack.0.height <= 200_000_500 and 1 <= stack.1 <= 999_999
-  }
-
   deck = ExactBox.of(base).lengthwise()
+  stacks = tallest_first(load)
+  bottom = footprint(deck, stacks)
+  proof footprint_holds_pallet(bottom, base)
+  stacked(stacks, deck, bottom)
+}
+
+// One row's cartons, each with its longer side along the pallet's.
+data Stack { box: ExactBox, count: Int }
+  where box.height <= max_exact_side and 1 <= count <= max_carton_number
+
+spec fn Stack.exact_volume(self) -> Int { @box.length * @box.width * @box.height * @count }
+
+fn Stack.of(row: Row) -> Stack {
+  claim result.exact_volume() == exact_volume_of(row.carton.size) * row.numbers.count()
+
+  Stack { box: ExactBox.of(row.carton.size).lengthwise(), count: row.numbers.count() }
+}
+
+spec fn is_tallest_first(stacks: [Stack]) -> Bool {
+  every i in 1..stacks.size { stacks[i].box.height <= stacks[i - 1].box.height }
+}
+
+fn tallest_first(load: [Row]) -> List<Stack> {
+  claim result.sum(stack => stack.exact_volume())
+    == load.sum(row => exact_volume_of(row.carton.size) * row.numbers.count())
+  claim is_tallest_first(result)
+  claim every row in load { result.has(Stack.of(row)) }
+  claim every stack in result {
+    any row in load { stack == Stack.of(row) }
+  }
+
+  var stacks = load.map(row => Stack.of(row))
+  stacks.sort_by(stack => (-stack.box.height, stack.box.length, stack.box.width))
+  stacks
+}
+
+spec fn lies_within(box: ExactBox, floor: ExactBox) -> Bool {
+  box.length <= floor.length and box.width <= floor.width
+}
+
+// The empty pallet, lengthened and widened to take in any overhang.
+fn footprint(deck: ExactBox, stacks: [Stack]) -> ExactBox {
+  claim lies_within(deck, result) and every stack in stacks { lies_within(stack.box, result) }
+  claim result.length == deck.length or any stack in stacks { result.length == stack.box.length }
+  claim result.width == deck.width or any stack in stacks { result.width == stack.box.width }
+  claim result.height == deck.height
+
   var whole = deck
-  for at, (box, _) in stacks {
-    invariant every stack in stacks[..at] {
-      stack.0.length <= whole.length and stack.0.width <= whole.width
-    }
-
-    invariant whole.length >= deck.length and whole.width >= deck.width
-    invariant whole.height == deck.height
-    invariant whole.length == deck.length or any stack in stacks { whole.length == stack.0.length }
-    invariant whole.width == deck.width or any stack in stacks { whole.width == stack.0.width }
-
-    whole = whole.covering(box)
-  }
-
-  var top = Layer {}
-  spec area = whole.length * whole.width
-  spec var top_height = 200_000_500
-
-  // Before any carton is stacked, there's room for the pallet itself.
-  prove deck.length * deck.width * deck.height == exact_volume_of(base)
-  prove area >= deck.length * deck.width
-  prove area * whole.height >= exact_volume_of(base)
-  for at, (box, count) in stacks {
-    spec spare = area * whole.height
-      - exact_volume_of(base)
-      - stacks[..at].sum(stack => exact_stack_volume(stack))
-
-    invariant whole.height <= (at + 1) * 200_000_500_000_000
-
-    // The space that nothing fills yet is at least the free share of the top layer.
-    invariant spare >= 0 and spare * top.places >= top.free * area * top_height
-
-    floor = deck.covering(box)
-    prove floor.length <= whole.length and floor.width <= whole.width
-    spec before = top
-    layers = top.add(count, cartons_per_layer(floor, box))
-    proof one_more_stack(spare, area, top_height, before, top, box, count, layers)
-    spec top_height = box.height
-    whole.height += box.height * layers
-  }
-
+  for stack in stacks { whole = whole.covering(stack.box) }
   whole
+}
+
+// The exact volume that the cartons leave free, from the top of `bottom` up to this height.
+spec fn unfilled(bottom: ExactBox, height: Int, stacks: [Stack]) -> Int {
+  bottom.length * bottom.width * (height - bottom.height)
+    - stacks.sum(stack => stack.exact_volume())
+}
+
+// Raises the footprint by each layer of cartons.
+fn stacked(stacks: [Stack], deck: ExactBox, bottom: ExactBox) -> ExactBox {
+  proved require is_tallest_first(stacks), bottom.height <= max_exact_side
+  proved require lies_within(deck, bottom)
+    and every stack in stacks { lies_within(stack.box, bottom) }
+  claim result.length == bottom.length and result.width == bottom.width
+  claim unfilled(bottom, result.height, stacks) >= 0
+
+  var height = bottom.height, top = Layer {}
+  for at, stack in stacks {
+    // The height can't overflow, even if each carton takes a layer of its own.
+    invariant bottom.height <= height <= bottom.height + at * max_carton_number * max_exact_side
+    invariant has_room(bottom, height, top, stacks[..at])
+
+    spec before = top
+    layers = top.add(stack.count, cartons_per_layer(deck.covering(stack.box), stack.box))
+    proof stacking_keeps_room(bottom, height, before, top, stacks, at, layers)
+    height += stack.box.height * layers
+  }
+
+  ExactBox { ..bottom, height }
 }
 
 // More than the smallest cartons that fit on the largest pallet.

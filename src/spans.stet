@@ -2,7 +2,7 @@
 import unicode
 import ./typed { Refusal }
 
-const max_carton_number = 999_999
+pub const max_carton_number = 999_999
 
 pub type CartonNumber = Int where 1 <= it <= max_carton_number
 

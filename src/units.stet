@@ -28,7 +28,9 @@ pub type Amount = Thousandths where 0 < it <= 100_000_000
 pub type Side = Int where 10 <= it <= 200_000
 
 // A side in units of 100 nm, of which a millimeter has 10,000. These are all that round to a Side.
-pub type ExactSide = Int where 9_500 <= it < 200_000_500
+pub type ExactSide = Int where min_exact_side <= it <= max_exact_side
+pub const min_exact_side = 9_500
+pub const max_exact_side = 200_000_499
 
 // One piece's weight in grams: up to 50 tonnes, which is more than any container carries.
 pub type PieceWeight = Int where 1 <= it <= 50_000_000
