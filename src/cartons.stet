@@ -31,6 +31,11 @@ pub fn Row.within(self, span: Span) -> Row? {
   Row { ..self, numbers: Span { first, last } }
 }
 
+// A list in a proof can be of any size, but one in a running program has at most 2^48 items. So a
+// spec has to say this of its rows before it passes them to real code, such as a pallet's estimate.
+// It leaves out no list that the program could hold.
+pub spec fn fits_in_memory(rows: [Row]) -> Bool { rows.size <= 1 << 48 }
+
 pub fn count(rows: [Row]) -> Int { rows.sum(row => row.numbers.count()) }
 
 pub fn describe_numbers(rows: [Row]) -> Text {

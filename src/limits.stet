@@ -1,5 +1,5 @@
 // How high and how heavy a loaded pallet the carrier will take.
-import ./cartons { Row }
+import ./cartons { Row, fits_in_memory }
 import ./pallets { Pallet }
 import ./shipment { exact_loaded_weight }
 import ./units { Length, Weight, exact_side }
@@ -11,7 +11,7 @@ pub data Limits { height: Length? = none, weight: Weight? = none }
 pub spec fn Limits.allow_height(self, pallet: Pallet, load: [Row]) -> Bool {
   opaque
 
-  require load.size <= 1 << 48
+  require fits_in_memory(load)
 
   limit = @height else return true
   if pallet.measured is some(size) { return exact_side(size.height) <= exact_side(limit) }

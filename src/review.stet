@@ -1,6 +1,6 @@
 // All that's worked out from a shipment, and what the clerk should be told about it.
 import ./boxes { RoundedBox }
-import ./cartons { Row }
+import ./cartons { Row, fits_in_memory }
 import ./figures
 import ./freight { Pieces, Quote }
 import ./limits { Limits }
@@ -29,7 +29,7 @@ pub data LoadedPallet {
 }
 
 spec fn LoadedPallet.describes(self, pallet: Pallet, load: [Row], allowed: Limits) -> Bool {
-  require load.size <= 1 << 48
+  require fits_in_memory(load)
 
   @pallet == pallet
     and @carton_count == load.sum(row => row.numbers.last - row.numbers.first + 1)

@@ -2,7 +2,7 @@
 part proofs/shipment
 
 import json { Json }
-import ./cartons { PalletNumber, Row }
+import ./cartons { PalletNumber, Row, fits_in_memory }
 import ./freight {
   Carrier, Pieces, Quote, billed, billed_one_by_one, is_chargeable, is_price, is_volume_weight,
   volume_in, weight_in,
@@ -178,7 +178,7 @@ spec fn tare_if_used(pallet: Pallet, rows: [Row]) -> Int {
 pub spec fn loaded_volume(pallet: Pallet, load: [Row]) -> Int {
   opaque
 
-  require load.size <= 1 << 48
+  require fits_in_memory(load)
 
   if pallet.measured is some(size) { return rounded_volume_of(size) }
   estimate = pallet.estimate(load)
@@ -234,7 +234,7 @@ pub spec fn exact_loaded_weight(pallet: Pallet, load: [Row]) -> Int {
 pub spec fn exact_loaded_volume(pallet: Pallet, load: [Row]) -> Int {
   opaque
 
-  require load.size <= 1 << 48
+  require fits_in_memory(load)
 
   if pallet.measured is some(size) { return exact_volume_of(size) }
   estimate = pallet.estimate(load)

@@ -1,7 +1,7 @@
 // Dividing cartons among pallets, in order of number, within the carrier's limits.
 part proofs/stacking
 
-import ./cartons { Row }
+import ./cartons { Row, fits_in_memory }
 import ./limits { Limits }
 import ./pallets { Pallet }
 import ./regroup { Listing, times_anywhere }
@@ -33,7 +33,7 @@ spec fn numbered(rows: [Row], first: Int, last: Int) -> [Row] {
 }
 
 pub spec fn Stacker.allows(self, load: [Row]) -> Bool {
-  load.size <= 1 << 48 and @limits.allow_height(@empty, load) and @limits.allow_weight(@empty, load)
+  fits_in_memory(load) and @limits.allow_height(@empty, load) and @limits.allow_weight(@empty, load)
 }
 
 fn Stacker.fits(self, load: [Row]) -> Bool {
