@@ -1,10 +1,7 @@
 // Building pallets at the screen.
 import ./figures
-import ./helpers { Desk, clear, escape, save }
-
-const usual_pallet = "\r{clear}120x100x15cm\r{clear}20kg"
-
-fn Desk.build(edit self, numbers: Str) -> Text { @press("b{clear}{numbers}{usual_pallet}\r") }
+import ./fill
+import ./helpers { Desk, escape, save }
 
 // Each pallet's cartons, height and weight.
 fn Desk.pallets(self) -> List<Text> {
@@ -17,7 +14,7 @@ fn Desk.pallets(self) -> List<Text> {
 
 fn on_one_pallet() -> Desk {
   var desk = Desk.with_limits(240)
-  _ = desk.press("p\r{usual_pallet}{save}")
+  _ = desk.press(fill.add_pallet("1-240"))
   desk
 }
 
@@ -26,7 +23,7 @@ test "b is shown with the other keys, and is refused for a final list or with no
   expect desk.press("f").contains("p new pallet b build pallets\n")
   expect desk.press("b").contains("The list is final. Press f") and desk.app.form is none
   _ = desk.press("f")
-  _ = desk.set_limits("", "")
+  _ = desk.press(fill.limits("", ""))
   expect desk.press("b").contains("No limit is set. To build pallets, press c")
   expect desk.app.form is none and desk.findings() == []
 }
@@ -34,7 +31,8 @@ test "b is shown with the other keys, and is refused for a final list or with no
 test "a pallet that's far too high becomes six, and one undo brings it back" {
   var desk = on_one_pallet()
   before = copy desk.app.list
-  form = desk.press("b{each("1-240", "200-240, 1-210")}")
+  numbers = each("1-240", "200-240, 1-210")
+  form = desk.press(fill.unsaved(fill.build_pallets(numbers, base: none, tare: none)))
   expect form.contains("Empty size 120x100x15 cm") and form.contains("Empty weight 20 kg")
   expect form.contains("Builds 6 pallets, with 0 cartons left out.")
   expect form.contains("2,808 kg, SGD 14,040.00 (+500.00).") and desk.app.list == before
@@ -56,13 +54,13 @@ test "a pallet that's far too high becomes six, and one undo brings it back" {
 
 test "a lower limit moves nothing until she builds again" {
   var desk = Desk.with_limits(240)
-  _ = desk.build("1-240")
+  _ = desk.press(fill.build_pallets("1-240"))
   before = desk.pallets()
-  _ = desk.set_limits("160 cm", "468 kg")
+  _ = desk.press(fill.limits("160 cm", "468 kg"))
   expect desk.pallets() == before
   expect desk.findings() == List.filled_by(5, at => "P{at + 1} is over the weight limit of 468 kg.")
 
-  _ = desk.build("1-240")
+  _ = desk.press(fill.build_pallets("1-240"))
   expect desk.findings() == []
   expect desk.pallets()
     == List.filled_by(6, at => "P{at + 1}: {40 * at + 1}-{40 * at + 40}; 140 cm; 468 kg")
@@ -70,9 +68,13 @@ test "a lower limit moves nothing until she builds again" {
 
 test "cartons that can't be loaded are left out, and neither they nor a gap end a pallet" {
   var desk = Desk.with_limits(20, gross: "8kg")
-  _ = desk.press("a21\rA 1\r130x40x30cm\r9kg\ra22\rA 1\r40x30x150cm\r9kg\r")
-  _ = desk.press("a23\rA 1\r40x30x25cm\r990kg\ra26-50\rA 1\r60x50x40cm\r15kg\r1aA\r\r28\r")
-  expect desk.press("b{clear}1-50{usual_pallet}").contains("3 pallets, with 3 cartons left out.")
+  _ = desk.press(fill.add_cartons("21", size: "130x40x30cm", gross: "9kg"))
+  _ = desk.press(fill.add_cartons("22", size: "40x30x150cm", gross: "9kg"))
+  _ = desk.press(fill.add_cartons("23", size: "40x30x25cm", gross: "990kg"))
+  _ = desk.press(fill.add_cartons("26-50", size: "60x50x40cm", gross: "15kg"))
+  _ = desk.press(fill.add_invoice_line("A", "28"))
+  expect desk.press(fill.unsaved(fill.build_pallets("1-50")))
+    .contains("3 pallets, with 3 cartons left out.")
 
   screen = desk.press(save)
   expect screen.contains("Built P1-P3. Left out: 21-23.")
@@ -89,22 +91,24 @@ test "cartons that can't be loaded are left out, and neither they nor a gap end 
 
 test "a pallet is filled exactly to a limit in pounds" {
   var desk = Desk.with_limits(101, "10x10x10 in", "20 lb")
-  _ = desk.set_limits("", "2040 lb")
-  _ = desk.press("b\r48x40x5.5 in\r40 lb\r")
+  _ = desk.press(fill.limits("", "2040 lb"))
+  _ = desk.press(fill.build_pallets(base: "48x40x5.5 in", tare: "40 lb"))
   expect desk.pallets() == ["P1: 1-100; 191.77 cm; 925.344 kg", "P2: 101; 39.37 cm; 27.216 kg"]
   expect desk.findings() == []
 }
 
 test "only the pallets that a build empties go, and the first new one is selected" {
   var desk = Desk.with_limits(100)
-  _ = desk.press("3p\r1-40{usual_pallet}\r120x100x161cm\r")
-  _ = desk.press("p{clear}7\r41-50{save}p{clear}3{save}1")
+  _ = desk.press(fill.add_pallet("1-40", measured: "120x100x161cm"))
+  _ = desk.press(fill.add_pallet("41-50", base: none, tare: none, number: "7"))
+  _ = desk.press(fill.add_pallet(base: none, tare: none, number: "3") + "1")
   too_high: Text = "P1 is over the height limit of 160 cm."
   is_empty: Text = "P3 is empty, so it's left out of the totals."
   expect desk.findings() == [too_high, is_empty]
   expect desk.press("b").contains("Cartons 51-100")
+  _ = desk.press(escape)
 
-  screen = desk.press("{clear}31-100{save}")
+  screen = desk.press(fill.build_pallets("31-100", base: none, tare: none))
   expect screen.contains("Built P4-P5. Update the loaded size of P1.")
   expect desk.app.tab is :pallets and screen.contains("If P4 went loose?")
   expect desk.findings() == ["P1's load has changed since it was measured.", too_high, is_empty]
@@ -118,27 +122,28 @@ test "only the pallets that a build empties go, and the first new one is selecte
 
 test "a build is refused if a chosen carton is duplicated, or a range has no cartons" {
   var desk = Desk.with_limits(50)
-  _ = desk.press("a50-60\rA 1\r40x30x25cm\r11.2kg\r")
+  _ = desk.press(fill.add_cartons("50-60", gross: "11.2kg"))
   before = copy desk.app.list
   (numbers, reason) =
     each(("1-60", "carton 50 is listed more"), ("1, 70", "carton 70 is not listed"))
-  expect desk.build(numbers).contains(reason) and desk.app.list == before
+  expect desk.press(fill.build_pallets(numbers)).contains(reason) and desk.app.list == before
 
   _ = desk.press(escape)
-  _ = desk.build("1-49")
+  _ = desk.press(fill.build_pallets("1-49"))
   expect desk.pallets() == ["P1: 1-45; 140 cm; 524 kg", "P2: 46-49; 40 cm; 64.8 kg"]
 }
 
 test "long lists are cut short, so that with every notice the new pallet and the keys are in sight" {
   // Each of 12 measured pallets has a carton that can be loaded, and one that can't.
   var desk = Desk.with_limits(1)
-  _ = desk.press("c\r\r20000 lb: 0.1\r\r\r{clear}1 lb{save}")
+  _ = desk.press(fill.carrier(breaks: "20000 lb: 0.1", step: "1 lb"))
   for number in 1000..1024 by 2 {
-    _ = desk.press("2a{number}\rA 1\r40x30x25cm\r1kg\ra{number + 1}\rA 1\r1x1x2m\r1kg\r")
-    _ = desk.press("3p\r{number}-{number + 1}{usual_pallet}\r120x100x250cm\r")
+    _ = desk.press(fill.add_cartons("{number}", size: "40x30x25cm", gross: "1kg"))
+    _ = desk.press(fill.add_cartons("{number + 1}", size: "1x1x2m", gross: "1kg"))
+    _ = desk.press(fill.add_pallet("{number}-{number + 1}", measured: "120x100x250cm"))
   }
 
-  _ = desk.build("1-2000")
+  _ = desk.press(fill.build_pallets("1-2000"))
   (desk.app.exported, desk.app.saving) = (:out_of_date, :failed("the disk is full"))
   screen = desk.press("")
   for text in [
@@ -155,7 +160,8 @@ test "long lists are cut short, so that with every notice the new pallet and the
 // test/large.py builds the same cartons onto 9,901 pallets.
 test "a build that would need 10,000 pallets is refused" {
   var desk = Desk.with_limits(999_999, "25x24x20cm", "1kg")
-  _ = desk.set_limits("115 cm", "")
+  _ = desk.press(fill.limits("115 cm", ""))
   before = copy desk.app.list
-  expect desk.build("1-999999").contains("would pass 9,999.") and desk.app.list == before
+  expect desk.press(fill.build_pallets("1-999999")).contains("would pass 9,999.")
+    and desk.app.list == before
 }

@@ -1,8 +1,6 @@
 // The keys that open each form, fill it in and save it, so that a test can name the fields that it
 // types in. An answer of none leaves a field as the form offers it.
-
-const clear = "\x15"     // Ctrl-U
-pub const save = "\x13"  // Ctrl-S
+import ./helpers { Desk, clear, save }
 
 // Takes an answer for each field, in the form's order. It saves from the last field that has one,
 // with Enter if that ends the form.
@@ -97,6 +95,54 @@ pub fn carrier(
 
 pub fn usual_carrier() -> Text { carrier(divisor: "6000", rate: "5") }
 
+// The carrier's other terms have to be in already.
+pub fn limits(height: Str, weight: Str) -> Text { carrier(max_height: height, max_weight: weight) }
+
 pub fn heading(invoice_number: Str? = none, shipper: Str? = none, consignee: Str? = none) -> Text {
   typed("h", [invoice_number, shipper, consignee])
+}
+
+fn Desk.answers(self) -> Text {
+  form = @app.form else panic("no form is open")
+  form.entries.map(entry => "{entry.field.name}={entry.text}").join(", ")
+}
+
+// The keys above type over what's in a field, so other tests don't see what that was.
+test "each form that adds something offers these fields and answers" {
+  (opening, offered) = each(
+    ("1a", "product=, description=, quantity="),
+    ("2a", "numbers=, contents=, size=, gross="),
+    ("2p", "pallet=1, load=1-10, base=, tare=, measured="),
+    ("3p", "pallet=1, load=, base=, tare=, measured="),
+    ("3a", "pallet=1, load=, base=, tare=, measured="),
+    ("2m", "moving=1-10, destination="),
+    ("1m", "moving=, destination="),
+    ("3m", "moving=, destination="),
+    ("h", "invoice_number=, shipper=, consignee="),
+    (
+      "c",
+      "divisor=, rate=, breaks=, minimum=, currency=SGD, step=0.5 kg, basis=shipment, max_height=, max_weight=",
+    ),
+  )
+
+  var desk = Desk.new()
+  _ = desk.press(add_invoice_line("A", "10") + add_cartons("1-10") + opening)
+  expect desk.answers() == offered
+}
+
+test "a new pallet is offered the next number, and the last one's empty size and weight" {
+  (opening, offered) = each(
+    ("p", "pallet=8, load=, base=120x100x15 cm, tare=20 kg, measured="),
+    ("b", "chosen=, base=120x100x15 cm, tare=20 kg"),
+  )
+
+  var desk = Desk.with_limits(10)
+  _ = desk.press(add_pallet("1-10", measured: "120x100x70cm", number: "7") + opening)
+  expect desk.answers() == offered
+}
+
+test "a first build is offered the loose cartons, but no pallet" {
+  var desk = Desk.with_limits(10)
+  _ = desk.press("b")
+  expect desk.answers() == "chosen=1-10, base=, tare="
 }

@@ -1,6 +1,7 @@
 // A clerk at a terminal that isn't there, for the tests of the screen.
 import extra/term_ui as ui
 import ./app { App }
+import ./fill
 import ./packing_list { PackingList }
 import ./shipment { Shipment }
 import ./view
@@ -24,16 +25,20 @@ pub fn Desk.press(edit self, keys: Str) -> Text {
   frame.text().lines().map(line => line.words().list().join(" ")).join("\n")
 }
 
-// The carrier's other terms have to be in already.
-pub fn Desk.set_limits(edit self, height: Str, weight: Str) -> Text {
-  @press("c\r\r\r\r\r\r\r{clear}{height}\r{clear}{weight}\r")
+// For a generated step, whose form may not open, and is closed again if it's refused.
+pub fn Desk.attempt(edit self, keys: Str) {
+  (opening, rest) = fill.opening_and_rest(keys)
+  _ = @press(opening)
+  if @app.form is not none { _ = @press(rest) }
+  if @app.form is not none { _ = @press(escape) }
 }
 
 // Loose cartons that match the invoice, at 5.00 a kg and with limits of 160 cm and 1000 kg.
 pub fn Desk.with_limits(count: Int, size: Str = "40x30x25cm", gross: Str = "11.2kg") -> Desk {
   var desk = Desk.new()
-  _ = desk.press("aA\r\r{count}\rc6000\r5{save}2a1-{count}\rA x 1\r{size}\r{gross}\r")
-  _ = desk.set_limits("160 cm", "1000 kg")
+  _ = desk.press(fill.add_invoice_line("A", "{count}") + fill.usual_carrier())
+  _ = desk.press(fill.add_cartons("1-{count}", "A x 1", size, gross))
+  _ = desk.press(fill.limits("160 cm", "1000 kg"))
   desk
 }
 

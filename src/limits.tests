@@ -1,18 +1,20 @@
-import ./helpers { Desk, clear, save }
+import ./fill
+import ./helpers { Desk, escape }
 
 fn Desk.limits(self) -> Limits? { @app.list.shipment.carrier?.limits }
 
 test "the carrier's form ends with the limits, which start empty and can be cleared" {
   var desk = Desk.new()
-  _ = desk.press("c6000\r5{save}")
+  _ = desk.press(fill.usual_carrier())
   expect desk.limits() == Limits {}
 
-  _ = desk.press("c\r\r\r\r\r\r\r63IN\r1000 kgs\r")
+  _ = desk.press(fill.limits("63IN", "1000 kgs"))
   screen = desk.press("c")
   expect screen.contains("Pallet height 63 in") and screen.contains("Pallet weight 1000 kg")
   expect screen.contains("The carrier's terms") and screen.contains("Esc cancel")
 
-  _ = desk.press("\r\r\r\r\r\r\r{clear}{save}")
+  _ = desk.press(escape)
+  _ = desk.press(fill.carrier(max_height: ""))
   expect desk.limits() == Limits { weight: units.parse_weight("1000 kg") }
 }
 
@@ -25,8 +27,8 @@ test "a limit needs its unit, and has the bounds of any side or weight" {
   )
 
   var desk = Desk.new()
-  _ = desk.press("c6000\r5{save}")
-  expect desk.set_limits(height, weight).contains(reason)
+  _ = desk.press(fill.usual_carrier())
+  expect desk.press(fill.limits(height, weight)).contains(reason)
   expect desk.session.focused_name() == field and desk.limits() == Limits {}
 }
 
@@ -35,21 +37,22 @@ const too_heavy = "P1 is over the weight limit of 1000 kg."
 
 test "a pallet that's over both limits has both warnings, and costs the same" {
   var desk = Desk.with_limits(240)
-  screen = desk.press("p\r\r120x100x15cm\r20kg{save}")
+  screen = desk.press(fill.add_pallet("1-240"))
   expect screen.contains("120x100x690 estimated") and desk.findings() == [too_high, too_heavy]
   expect screen.contains("! {too_high}\n! {too_heavy}")
   expect screen.contains("Chargeable 2,708 kg at 5.00 a kg = SGD 13,540.00")
-  expect desk.set_limits("", "").contains("Freight stays at 2,708 kg, SGD 13,540.00.")
+  expect desk.press(fill.limits("", "")).contains("Freight stays at 2,708 kg, SGD 13,540.00.")
   expect desk.findings() == []
 }
 
 test "a weight is compared as it was typed, and not as it's printed" {
   var desk = Desk.with_limits(100, "10x10x10 in", "20 lb")
-  expect desk.press("p\r\r48x40x5.5 in\r40 lb{save}").contains(" 925.344 ")
+  expect desk.press(fill.add_pallet("1-100", "48x40x5.5 in", "40 lb")).contains(" 925.344 ")
   (limit, is_over) =
     each(("2040 lb", false), ("2039.999 lb", true), ("925.329 kg", false), ("925.328 kg", true))
 
-  expect desk.set_limits("", limit).contains("P1 is over the weight limit of {limit}.") == is_over
+  expect desk.press(fill.limits("", limit)).contains("P1 is over the weight limit of {limit}.")
+    == is_over
   expect desk.findings().is_empty() == not is_over
 }
 
@@ -68,15 +71,16 @@ test "a measured height is compared as it was typed, and an estimate unrounded" 
     ("200x200x100cm", "160 cm", false),
   )
 
-  _ = desk.press("p\r\r120x100x15cm\r20kg\r{measured}\r")
-  expect desk.set_limits(limit, "").contains("P1 is over the height limit of {limit}.") == is_over
+  _ = desk.press(fill.add_pallet("1", measured: measured))
+  expect desk.press(fill.limits(limit, "")).contains("P1 is over the height limit of {limit}.")
+    == is_over
   expect desk.findings().is_empty() == not is_over
 }
 
 test "loose cartons and empty pallets get no such warning, and it doesn't stop a move" {
   var desk = Desk.with_limits(1, "1x1x2m", "1001kg")
-  _ = desk.press("p\r{clear}\r120x100x170cm\r1001kg{save}")
+  _ = desk.press(fill.add_pallet(load: "", base: "120x100x170cm", tare: "1001kg"))
   expect desk.findings() == ["P1 is empty, so it's left out of the totals."]
-  _ = desk.press("m1\r1\r")
+  _ = desk.press(fill.move_cartons("1", to: "1"))
   expect desk.findings() == [too_high, too_heavy]
 }

@@ -2,7 +2,8 @@
 import ./app { App }
 import ./cartons { Row }
 import ./export
-import ./helpers { Desk, clear, escape, save }
+import ./fill
+import ./helpers { Desk }
 import ./packing_list { PackingList }
 import ./samples
 
@@ -17,15 +18,12 @@ fn products_in(file: Str) -> List<Text> {
 
 fn Desk.products(self) -> List<Text> { products_in(@csv()) }
 
-fn Desk.pack(edit self, numbers: Str, contents: Str, gross: Str) {
-  _ = @press("2a{numbers}\r{contents}\r40x30x25 cm\r{gross}\r")
-}
-
 fn mugs_and_teapots() -> Desk {
   var desk = Desk.new()
-  _ = desk.press("aMUG\rMug\r960\raPOT\rTeapot\r120\r")
-  desk.pack("1-40", "MUG x 24", "11.2 kg")
-  desk.pack("41-50", "POT x 12", "31 lb")
+  _ = desk.press(fill.add_invoice_line("MUG", "960", description: "Mug"))
+  _ = desk.press(fill.add_invoice_line("POT", "120", description: "Teapot"))
+  _ = desk.press(fill.add_cartons("1-40", "MUG x 24", gross: "11.2 kg"))
+  _ = desk.press(fill.add_cartons("41-50", "POT x 12", gross: "31 lb"))
   desk
 }
 
@@ -48,17 +46,17 @@ test "each product has its cartons and their weight in both files, with no carri
 test "the figures follow the invoice and the cartons, and not the pallets" {
   var desk = mugs_and_teapots()
   before = desk.products()
-  _ = desk.press("p\r{clear}1-45\r120x100x15 cm\r20 kg{save}")
+  _ = desk.press(fill.add_pallet("1-45", tare: "20 kg"))
   expect desk.csv().contains("Total,,50,,588.610,20.000,608.610,") and desk.products() == before
 
-  _ = desk.press("c6000\r5{save}")
-  _ = desk.set_limits("", "200 kg")
-  expect desk.press("b{clear}1-50{save}").contains("Built P1-P4.")
+  _ = desk.press(fill.usual_carrier())
+  _ = desk.press(fill.limits("", "200 kg"))
+  expect desk.press(fill.build_pallets("1-50")).contains("Built P1-P4.")
   expect desk.products() == before
 
   // A product that's on two invoice lines has one line here.
-  _ = desk.press("1aMUG\r\r60\r")
-  desk.pack("51-55", "MUG x 12", "5750 g")
+  _ = desk.press(fill.add_invoice_line("MUG", "60"))
+  _ = desk.press(fill.add_cartons("51-55", "MUG x 12", gross: "5750 g"))
   expect desk.products()[1..] == [
     "MUG,Mug,1020,1020,45,476.750",
     "POT,Teapot,120,120,10,140.610",
@@ -66,13 +64,13 @@ test "the figures follow the invoice and the cartons, and not the pallets" {
   ]
 
   // One product isn't packed, and another isn't invoiced.
-  _ = desk.press("1aLID\rLid\r240\r")
-  desk.pack("56-63", "COSY x 50", "4.5 kg")
+  _ = desk.press(fill.add_invoice_line("LID", "240", description: "Lid"))
+  _ = desk.press(fill.add_cartons("56-63", "COSY x 50", gross: "4.5 kg"))
   expect desk.products()[3..]
     == ["LID,Lid,240,0,0,0.000", "COSY,,0,400,8,36.000", "Total,,1380,1540,63,653.360"]
 
   // Cartons that share a number each count.
-  desk.pack("50-52", "POT x 12", "31 lb")
+  _ = desk.press(fill.add_cartons("50-52", "POT x 12", gross: "31 lb"))
   expect desk.findings().has("Duplicate: cartons 50-52 are listed more than once.")
   expect desk.products()[2] == "POT,Teapot,120,156,13,182.793"
   expect desk.products().last() == "Total,,1380,1576,66,695.543"
@@ -83,10 +81,10 @@ const mixed_note: Text =
 
 test "mixed cartons share one line, whatever they hold, and duplicates each count" {
   var desk = Desk.new()
-  _ = desk.press("aA\r\r10\r")
-  desk.pack("1-2", "A x 1, B x 2", "3 kg")
-  desk.pack("2", "B x 1, C x 1", "10 lb")
-  desk.pack("3", "B x 5", "1 kg")
+  _ = desk.press(fill.add_invoice_line("A", "10"))
+  _ = desk.press(fill.add_cartons("1-2", "A x 1, B x 2", gross: "3 kg"))
+  _ = desk.press(fill.add_cartons("2", "B x 1, C x 1", gross: "10 lb"))
+  _ = desk.press(fill.add_cartons("3", "B x 5", gross: "1 kg"))
   expect desk.products()[1..] == [
     "A,,10,2,0,0.000",
     "B,,0,10,1,1.000",
@@ -108,8 +106,8 @@ test "mixed cartons share one line, whatever they hold, and duplicates each coun
 
 test "every carton number can be at the greatest weight" {
   var desk = Desk.new()
-  _ = desk.press("aA\r\r999999\r")
-  desk.pack("1-999999", "A x 1", "50000 kg")
+  _ = desk.press(fill.add_invoice_line("A", "999999"))
+  _ = desk.press(fill.add_cartons("1-999999", "A x 1", gross: "50000 kg"))
   expect desk.products()[1] == "A,,999999,999999,999999,49999950000.000"
 }
 
@@ -118,14 +116,14 @@ fn opened_with(rows: [Row]) -> Desk {
   var shipment = samples.shipment("C 1", []).regrouped(rows, [samples.pallet(1)])
   shipment.carrier = samples.airline()
   var desk = Desk { ..Desk.new(), app: App.new(PackingList.draft(shipment)) }
-  _ = desk.set_limits("", "40 kg")
+  _ = desk.press(fill.limits("", "40 kg"))
   desk
 }
 
 test "a move that puts the rows in order leaves the products in theirs" {
   var desk = opened_with(samples.rows("3-4", "A 1") + samples.rows("1-2", "B 1"))
   before = desk.products()
-  _ = desk.press("m{clear}1\r1\r")
+  _ = desk.press(fill.move_cartons("1", to: "1"))
   expect desk.app.list.shipment.rows[0].pallet == 1
   expect desk.products() == before
   expect before[1..4] == ["C,,1,0,0,0.000", "B,,0,2,2,20.000", "A,,0,2,2,20.000"]
@@ -149,10 +147,10 @@ type Regrouping = load(Range) | set_loose(Range) | add_pallet(Range) | build(Ran
 
 fn Regrouping.keys(self) -> Text {
   match self {
-    :load(range) => "m{clear}{range.text()}\r1{save}"
-    :set_loose(range) => "m{clear}{range.text()}\rloose{save}"
-    :add_pallet(range) => "p\r{clear}{range.text()}\r{clear}120x100x15cm\r{clear}20kg{save}"
-    :build(range) => "b{clear}{range.text()}\r{clear}120x100x15cm\r{clear}20kg{save}"
+    :load(range) => fill.move_cartons(range.text(), to: "1")
+    :set_loose(range) => fill.move_cartons(range.text(), to: "loose")
+    :add_pallet(range) => fill.add_pallet(range.text())
+    :build(range) => fill.build_pallets(range.text())
     :remove_pallet => "3d"
   }
 }
@@ -164,8 +162,7 @@ test "no regrouping changes the section" (packed: [(Range, Kind); 4], steps: [Re
   var desk = opened_with(rows)
   before = desk.products()
   for step in steps {
-    _ = desk.press(step.keys())
-    if desk.app.form is not none { _ = desk.press(escape) }
+    desk.attempt(step.keys())
     expect desk.products() == before
   }
 }
