@@ -4,7 +4,8 @@ import ./app { Tab }
 import ./cartons { Row }
 import ./exported
 import ./figures
-import ./helpers { Desk, clear, down, escape, save, up }
+import ./fill
+import ./helpers { Desk, down, up }
 import ./model { Deck, Goods, HeightLimit, Kind, Model, Packed, Terms, WeightLimit, loose }
 
 // There are few of each, so that steps often name the same cartons and pallets.
@@ -65,16 +66,6 @@ fn Session.select(edit self, tab: Tab, line: Int, lines: Int) -> Int? {
   to
 }
 
-// Opens a form, types over the fields that have an answer, and saves it. It's closed if it's
-// refused.
-fn Session.fill(edit self, keys: Str, answers: [Text?]) {
-  _ = @desk.press(keys)
-  if @desk.app.form is none { return }
-  typed = answers.map(answer => answer.map(text => "{clear}{text}") else "")
-  _ = @desk.press("{typed.join("\r")}{save}")
-  if @desk.app.form is not none { _ = @desk.press(escape) }
-}
-
 fn cartons_in(row: Row) -> List<Packed> {
   kind = Kind.all.first_where(
     kind => kind.contents == cartons.describe_contents(row.carton.contents)
@@ -131,12 +122,12 @@ fn Model.confirm(edit self, pallet: Int) { @measured_with[pallet] = @sizes_on(pa
 fn Session.change(edit self, step: Step) {
   match step {
     :bill(goods, quantity) => {
-      @fill("1a", [goods.code, none, "{quantity}"])
+      @desk.attempt(fill.add_invoice_line(goods.code, "{quantity}"))
       @model.invoice.push((goods, quantity))
     }
     :edit_invoice_line(line, goods, quantity) => {
       at = @select(:invoice, line, @model.invoice.size) else return
-      @fill("e", [goods.code, none, "{quantity}"])
+      @desk.attempt(fill.edit_invoice_line(goods.code, "{quantity}"))
       @model.invoice[at] = (goods, quantity)
     }
     :delete_invoice_line(line) => {
@@ -145,22 +136,24 @@ fn Session.change(edit self, step: Step) {
       @model.invoice.remove(at)
     }
     :pack(ranges, kind) => {
-      @fill("2a", [text_of(ranges), kind.contents, kind.size, kind.gross])
+      @desk.attempt(fill.add_cartons(text_of(ranges), kind.contents, kind.size, kind.gross))
       @model.pack(ranges, kind, loose)
     }
     :renumber(line, ranges) => {
       taken = @take_row(line) else return
-      @fill("e", [text_of(ranges)])
+      @desk.attempt(fill.edit_cartons(numbers: text_of(ranges)))
       @model.pack(ranges, taken[0].kind, taken[0].place)
     }
     :repack(line, kind) => {
       taken = @take_row(line) else return
-      @fill("e", [none, kind.contents, kind.size, kind.gross])
+      @desk.attempt(fill.edit_cartons(contents: kind.contents, size: kind.size, gross: kind.gross))
       @model.cartons += taken.map(carton => Packed { ..carton, kind })
     }
     :delete_row(line) => if @take_row(line) is not none { _ = @desk.press("d") }
     :add_pallet(number, ranges, deck) => {
-      @fill("3a", ["{number}", text_of(ranges), deck.base, deck.tare, deck.measured])
+      @desk.attempt(
+        fill.add_pallet(text_of(ranges), deck.base, deck.tare, deck.measured, "{number}")
+      )
       if @model.pallets.has(number) or not @model.can_move(ranges) { return }
       @model.pallets[number] = deck
       @model.move(ranges, number)
@@ -168,7 +161,7 @@ fn Session.change(edit self, step: Step) {
     }
     :reload(line, ranges) => {
       number = @select_pallet(line) else return
-      @fill("e", [text_of(ranges)])
+      @desk.attempt(fill.edit_pallet(load: text_of(ranges)))
       on_it = Set.of(@model.cartons_at(number).map(carton => carton.number))
       if not @model.can_move(ranges) { return }
       sizes = @model.sizes_on(number)
@@ -181,7 +174,7 @@ fn Session.change(edit self, step: Step) {
     }
     :swap_deck(line, deck) => {
       number = @select_pallet(line) else return
-      @fill("e", [none, deck.base, deck.tare, deck.measured])
+      @desk.attempt(fill.edit_pallet(base: deck.base, tare: deck.tare, measured: deck.measured))
       is_retyped = deck.measured != @model.pallets[number].measured
       sizes = @model.sizes_on(number)
       @model.pallets[number] = deck
@@ -194,24 +187,34 @@ fn Session.change(edit self, step: Step) {
       _ = @model.pallets.swap_remove(number)
     }
     :move(ranges, place) => {
-      @fill("m", [text_of(ranges), if place == loose { "loose" } else { "{place}" }])
+      destination = if place == loose { "loose" } else { "{place}" }
+      @desk.attempt(fill.move_cartons(text_of(ranges), to: destination))
       if @model.can_move(ranges) and (place == loose or @model.pallets.has(place)) {
         @model.move(ranges, place)
       }
     }
     :agree(terms) => {
-      @fill("c", [terms.divisor, "5.25", "45 kg: 4.10", "75", none, terms.step, terms.basis])
+      @desk.attempt(
+        fill.carrier(
+          divisor: terms.divisor,
+          rate: "5.25",
+          breaks: "45 kg: 4.10",
+          minimum: "75",
+          step: terms.step,
+          basis: terms.basis,
+        )
+      )
       @model.terms = terms
     }
     :limit(height, weight) => {
-      typed: List<Text?> = [height?.typed else "", weight?.typed else ""]
-      @fill("c\r\r\r\r\r\r\r", typed)
+      @desk.attempt(fill.limits(height?.typed else "", weight?.typed else ""))
       if @model.terms is not none {
         (@model.height_limit, @model.weight_limit) = (height, weight)
       }
     }
     :build(ranges, deck) => {
-      @fill("b", [ranges.map(typed => text_of(typed)), deck.base, deck.tare])
+      chosen = ranges.map(typed => text_of(typed))
+      @desk.attempt(fill.build_pallets(chosen, deck.base, deck.tare))
       if not @model.can_move(ranges) { return }
       numbers = if ranges is none {
         @model.cartons_at(loose).map(carton => carton.number)

@@ -1,4 +1,5 @@
 import ./cartons
+import ./fill
 import ./helpers { Desk, clear, down, escape, save, up }
 import ./packing_list { PackingList }
 import ./samples
@@ -6,30 +7,31 @@ import ./shipment { Shipment }
 
 test "an invoice line is added, edited and deleted" {
   var desk = Desk.new()
-  expect desk.press("amug-01\rStoneware mug\r1200\r").contains("MUG-01 Stoneware mug 1,200")
-  expect desk.press("alid\r\r5\r").contains("LID 5")
-  expect desk.press("{up}e{clear}cup{save}").contains("CUP Stoneware mug 1,200")
+  screen = desk.press(fill.add_invoice_line("mug-01", "1200", description: "Stoneware mug"))
+  expect screen.contains("MUG-01 Stoneware mug 1,200")
+  expect desk.press(fill.add_invoice_line("lid", "5")).contains("LID 5")
+  expect desk.press(up + fill.edit_invoice_line(product: "cup")).contains("CUP Stoneware mug 1,200")
   _ = desk.press("d")
   expect desk.app.list.shipment.invoice.map(line => line.product) == ["LID"]
 }
 
 test "a form that's refused stays open, at the field to mend" {
   var desk = Desk.new()
-  expect desk.press("atea pot\r\r5\r").contains("A product's code is one word")
+  expect desk.press(fill.add_invoice_line("tea pot", "5")).contains("A product's code is one word")
   expect desk.session.focused_name() == "product"
   expect desk.press("{clear}pot{save}").contains("POT 5")
 }
 
 test "Esc closes a form and changes nothing" {
   var desk = Desk.new()
-  _ = desk.press("amug\r\r5{escape}")
+  _ = desk.press(fill.unsaved(fill.add_invoice_line("mug", "5")) + escape)
   expect desk.app.form is none and desk.app.list.shipment.invoice.is_empty()
 }
 
 test "cartons are listed in order, in the units that they came in" {
   var desk = Desk.new()
-  _ = desk.press("2a11-20\rmug 6, lid 12\r16x12x10in\r22lb\r")
-  screen = desk.press("a1-10\rmug 24\r40x30x25cm\r12.5kg\r")
+  _ = desk.press(fill.add_cartons("11-20", "mug 6, lid 12", "16x12x10in", "22lb"))
+  screen = desk.press(fill.add_cartons("1-10", "mug 24", "40x30x25cm", "12.5kg"))
   expect screen.contains("1-10 10 MUG x 24 40x30x25 cm 12.5 kg 125")
   expect screen.contains("11-20 10 MUG x 6, LID x 12 16x12x10 in 22 lb 99.79")
   expect desk.app.list.shipment.rows.map(row => row.numbers.first) == [1, 11]
@@ -42,7 +44,8 @@ fn spare_parts(count: Size) -> Text {
 
 test "a carton of many products doesn't push the table off the screen" {
   var desk = Desk.new()
-  expect desk.press("2a1\r{spare_parts(60)}\r1x1x1m\r1kg\r").contains("1x1x1 m 1 kg 1 loose")
+  screen = desk.press(fill.add_cartons("1", spare_parts(60), "1x1x1m", "1kg"))
+  expect screen.contains("1x1x1 m 1 kg 1 loose")
 }
 
 type Products = Int where 1 <= it <= 100
@@ -56,16 +59,18 @@ test "whatever a carton holds, she sees its row and two more, the freight and th
     samples.shipment("MUG 1", samples.rows("1, 3, 5", spare_parts(products), gross: "14kg"))
   whole.carrier = samples.airline()
   var desk = Desk { app: App.new(PackingList.draft(whole)), session: ui.Session.new((80, rows)) }
-  screen = desk.press("2e{save}")
+  screen = desk.press(fill.edit_cartons())
   expect screen.count("14 kg 14 loose") == 3 and screen.contains("1: SPARE-PART-0 x 12")
   expect screen.contains("Booked as 45 kg") and screen.contains("q quit")
 }
 
 test "with every notice at once, each tab still has its table, the freight and the keys" {
   var desk = Desk.new()
-  _ = desk.press("amug\r\r1\rc139 in3/lb\r5\r900 lb: 1\r\r\r{clear}1 lb{save}")
-  _ = desk.press("2a2-9\rmug 1\r40x30x25cm\r14kg\rp\r\r120x100x15cm\r20kg\r120x100x70cm\r")
-  _ = desk.press("m9\rloose\r")
+  _ = desk.press(fill.add_invoice_line("mug", "1"))
+  _ = desk.press(fill.carrier("139 in3/lb", rate: "5", breaks: "900 lb: 1", step: "1 lb"))
+  _ = desk.press(fill.add_cartons("2-9", "mug 1", gross: "14kg"))
+  _ = desk.press(fill.add_pallet("2-9", measured: "120x100x70cm"))
+  _ = desk.press(fill.move_cartons("9", to: "loose"))
   (desk.app.exported, desk.app.saving) = (:out_of_date, :failed("the disk is full"))
   (tab, row) = each(("1", "MUG 1 8"), ("2", "14 kg 14 loose"), ("3", "P1 7 2-8"), ("4", "Gap"))
   screen = desk.press(tab)
@@ -80,70 +85,73 @@ test "with every notice at once, each tab still has its table, the freight and t
 
 test "editing a row's numbers can split it" {
   var desk = Desk.new()
-  _ = desk.press("2a1-10\rmug 24\r40x30x25cm\r12.5kg\re{clear}7-10, 1-5{save}")
+  _ = desk.press(fill.add_cartons("1-10") + fill.edit_cartons(numbers: "7-10, 1-5"))
   expect desk.app.list.shipment.rows.map(row => row.numbers.text()) == ["1-5", "7-10"]
 }
 
 test "the checks follow each change" {
   var desk = Desk.new()
-  expect desk.press("amug\r\r240\r").contains("MUG 240 0 ✗ 240 short")
-  expect desk.press("2a1-9\rmug 24\r40x30x25cm\r12kg\r").contains("✗ MUG is 24 short")
+  expect desk.press(fill.add_invoice_line("mug", "240")).contains("MUG 240 0 ✗ 240 short")
+  expect desk.press(fill.add_cartons("1-9", "mug 24")).contains("✗ MUG is 24 short")
 
-  screen = desk.press("a9\rmug 24\r40x30x25cm\r12kg\r")
+  screen = desk.press(fill.add_cartons("9", "mug 24"))
   expect screen.contains("✗ 1-9 9") and screen.contains("carton 9 is listed more than once")
-  expect desk.press("e{clear}11{save}").contains("! Gap: carton 10 is not listed.")
-  expect desk.press("e{clear}10{save}").contains("✓ Every quantity matches")
+  expect desk.press(fill.edit_cartons(numbers: "11")).contains("! Gap: carton 10 is not listed.")
+  expect desk.press(fill.edit_cartons(numbers: "10")).contains("✓ Every quantity matches")
   expect desk.press("1").contains("MUG 240 240 ✓ matched")
 }
 
 test "a code that's pasted with a no-break or a zero-width space still matches the invoice" {
   var desk = Desk.new()
   (code, contents) = each(("MUG", "MUG\u{a0}x 24"), ("MUG\u{200b}", "MUG x 24"))
-  expect desk.press("a{code}\r\r24\r2a1\r{contents}\r40x30x25cm\r4kg\r")
-    .contains("✓ Every quantity matches")
+  screen = desk.press(fill.add_invoice_line(code, "24") + fill.add_cartons("1", contents))
+  expect screen.contains("✓ Every quantity matches")
 }
 
 test "findings that don't fit are on a tab of their own" {
   var desk = Desk.new()
-  expect desk.press("2a2,4,6\rmug 1\r1x1x1m\r1kg\r")
-    .contains("Press {Tab.checks.key} to see 2 more")
+  expect desk.press(fill.add_cartons("2,4,6")).contains("Press {Tab.checks.key} to see 2 more")
   expect desk.press("{Tab.checks.key}").contains("carton 5 is not listed")
 }
 
 test "the freight is shown once the carrier's terms are in" {
   var desk = Desk.new()
-  expect desk.press("2a1-10\rmug 24\r40x30x25cm\r4kg\r").contains("Press c to enter")
+  expect desk.press(fill.add_cartons("1-10")).contains("Press c to enter")
 
-  screen = desk.press("c6000\r5.2\r45kg: 4.1, 55kg: 3.6\r75{save}")
+  screen =
+    desk.press(fill.carrier("6000", rate: "5.2", breaks: "45kg: 4.1, 55kg: 3.6", minimum: "75"))
   expect screen.contains("Actual 40 kg") and screen.contains("By volume 50 kg")
   expect screen.contains("Chargeable 50 kg at 4.10 a kg = SGD 205.00")
   expect screen.contains("Booked as 55 kg, it would cost only SGD 198.00.")
-  expect desk.press("c{save}").contains("Freight stays at 50 kg, SGD 205.00.")
+  expect desk.press(fill.carrier()).contains("Freight stays at 50 kg, SGD 205.00.")
 }
 
 test "the screen says when the minimum applies, and when each piece is compared" {
   var desk = Desk.new()
-  _ = desk.press("2a1\rmug 24\r40x30x25cm\r4kg\r")
-  expect desk.press("c6000\r5\r\r75\r\r\r{clear}piece{save}")
+  _ = desk.press(fill.add_cartons("1"))
+  expect desk.press(fill.carrier("6000", rate: "5", minimum: "75", basis: "piece"))
     .contains("Chargeable 5 kg piece by piece, at the minimum of SGD 75.00")
 }
 
 test "a break that's between two steps is priced as the carrier would bill it" {
   // 100 lb is 45.359 kg, which is billed as 46 kg.
   var desk = Desk.new()
-  _ = desk.press("2a1\rmug 24\r40x30x25cm\r45kg\r")
-  screen = desk.press("c6000\r5\r100 lb: 4.95\r\r\r{clear}1kg{save}")
+  _ = desk.press(fill.add_cartons("1", gross: "45kg"))
+  screen = desk.press(fill.carrier("6000", rate: "5", breaks: "100 lb: 4.95", step: "1kg"))
   expect screen.contains("Chargeable 45 kg at 5.00 a kg = SGD 225.00")
   expect not screen.contains("Booked as")
-  expect desk.press("c\r\r{clear}100 lb: 4{save}")
+  expect desk.press(fill.carrier(breaks: "100 lb: 4"))
     .contains("Booked as 100 lb, it would cost only SGD 184.00.")
-  expect desk.press("e\r\r\r{clear}100 lb{save}").contains("46 kg at 4.00 a kg = SGD 184.00")
+  expect desk.press(fill.edit_cartons(gross: "100 lb")).contains("46 kg at 4.00 a kg = SGD 184.00")
 }
 
 test "a form shows its effect on the freight before it's saved" {
   var desk = Desk.new()
-  _ = desk.press("c6000\r5{save}2a1-10\rmug 24\r40x30x25cm\r4kg\r")
-  expect desk.press("e\r\r{clear}40x30x21cm").contains("Freight: 50 → 42 kg, SGD 210.00 (-40.00).")
+  _ = desk.press(fill.usual_carrier() + fill.add_cartons("1-10"))
+  screen = desk.press(fill.unsaved(fill.edit_cartons(size: "40x30x21cm")))
+  expect screen.contains("Freight: 50 → 42 kg, SGD 210.00 (-40.00).")
+
+  // She goes on to the weight.
   expect desk.press("\r{clear}6kg").contains("Freight: 50 → 60 kg, SGD 300.00 (+50.00).")
   expect desk.press(escape).contains("Chargeable 50 kg")
 }
@@ -151,7 +159,8 @@ test "a form shows its effect on the freight before it's saved" {
 // 18 cartons that weigh 72 kg and count as 90 kg by volume, at 5.00 a kg.
 fn desk_with_cartons() -> Desk {
   var desk = Desk.new()
-  _ = desk.press("amug\r\r432\rc6000\r5{save}2a1-18\rmug 24\r40x30x25cm\r4kg\r")
+  _ = desk.press(fill.add_invoice_line("mug", "432") + fill.usual_carrier())
+  _ = desk.press(fill.add_cartons("1-18", "mug 24"))
   desk
 }
 
@@ -163,16 +172,17 @@ fn places(desk: Desk) -> Text {
 
 test "regrouping cartons changes the freight" {
   var desk = desk_with_cartons()
-  screen = desk.press("p\r\r120x100x15cm\r20kg\r\r")
+  screen = desk.press(fill.add_pallet("1-18"))
   expect screen.contains("P1 18 1-18 120x100x65 estimated 92 130")
   expect screen.contains("Freight: 90 → 130 kg, SGD 650.00 (+200.00).")
   expect screen.contains("If P1 went loose? Freight: 130 → 90 kg")
 
-  expect desk.press("m10-18\rloose").contains("Freight: 130 → 125 kg")
+  form = desk.press(fill.unsaved(fill.move_cartons("10-18", to: "loose")))
+  expect form.contains("Freight: 130 → 125 kg")
   expect desk.press("\r").contains("Loose cartons: 10-18")
-  _ = desk.press("p\r5-12{save}")
+  _ = desk.press(fill.add_pallet("5-12"))
   expect places(desk) == "1-4 P1, 5-12 P2, 13-18 loose"
-  _ = desk.press("e{clear}1-6{save}")
+  _ = desk.press(fill.edit_pallet(load: "1-6"))
   expect places(desk) == "1-6 P2, 7-18 loose"
   expect desk.press("").contains("! P1 is empty")
   _ = desk.press("d")
@@ -181,27 +191,29 @@ test "regrouping cartons changes the freight" {
 
 test "a move is refused if its cartons or its pallet don't exist" {
   var desk = desk_with_cartons()
-  expect desk.press("m\r7\r").contains("There's no pallet 7")
+  expect desk.press(fill.move_cartons(none, to: "7")).contains("There's no pallet 7")
+
+  // She mends the pallet, and goes back up to the cartons.
   expect desk.press("{clear}loose{up}{clear}19-20{save}").contains("cartons 19-20 are not listed")
 }
 
 test "retyping a pallet's cartons in another order doesn't fetch a duplicate" {
   var desk = desk_with_cartons()
-  _ = desk.press("p\r{clear}1-9\r120x100x15cm\r20kg\r\r2a3\rlid 1\r1x1x1m\r1kg\r")
-  _ = desk.press("3e{clear}6-9, 1-5{save}")
+  _ = desk.press(fill.add_pallet("1-9") + fill.add_cartons("3", "lid 1", "1x1x1m", "1kg"))
+  _ = desk.press(fill.edit_pallet(load: "6-9, 1-5"))
   expect places(desk) == "1-9 P1, 3 loose, 10-18 loose"
 }
 
 test "two pallets can't have one number" {
   var desk = desk_with_cartons()
-  expect desk.press("p\r\r120x100x15cm\r20kg\r\rp{clear}p1{save}")
-    .contains("There's already a pallet 1")
+  _ = desk.press(fill.add_pallet())
+  expect desk.press(fill.add_pallet(number: "p1")).contains("There's already a pallet 1")
 }
 
 test "an edited row stays on its pallet, and a measured size that can't be right is flagged" {
   var desk = desk_with_cartons()
-  expect desk.press("p\r\r120x100x15cm\r20kg\r120x100x70cm\r").contains("120x100x70 measured")
-  expect desk.press("2e{clear}1-30{save}").contains("P1's loaded size is too small")
+  expect desk.press(fill.add_pallet(measured: "120x100x70cm")).contains("120x100x70 measured")
+  expect desk.press(fill.edit_cartons(numbers: "1-30")).contains("P1's loaded size is too small")
   expect places(desk) == "1-30 P1"
 }
 
@@ -209,29 +221,35 @@ test "a loaded size that leaves out the pallet itself is flagged" {
   // The 18 cartons stand 50 cm high, on a pallet that adds 15 cm.
   var desk = desk_with_cartons()
   (load, measured) = each(("1-18", "120x100x50cm"), ("1-3", "120x100x10cm"))
-  expect desk.press("p\r{clear}{load}\r120x100x15cm\r20kg\r{measured}\r")
-    .contains("P1's loaded size is too small")
+  screen = desk.press(fill.add_pallet(load, measured: measured))
+  expect screen.contains("P1's loaded size is too small")
 }
 
 test "she's reminded when a measured pallet's load changes" {
   var desk = desk_with_cartons()
-  expect not desk.press("p\r\r120x100x15cm\r20kg\r120x100x70cm\r").contains("Update")
-  expect desk.press("m10-18\rloose\r")
+  expect not desk.press(fill.add_pallet(measured: "120x100x70cm")).contains("Update")
+  expect desk.press(fill.move_cartons("10-18", to: "loose"))
     .contains("Update the loaded size of P1. Freight: 140 → 185 kg")
 }
 
 test "she's reminded when the pallet is edited too, or its new load has the same volume" {
   var desk = desk_with_cartons()
-  _ = desk.press("a19\rmug 1\r20x20x75cm\r4kg\rp\r{clear}1-9\r120x100x15cm\r20kg\r120x100x95cm\r")
-  answers = each("{clear}1-18\r\r{clear}21kg", "\r{clear}120x80x15cm", "{clear}1-8, 19")
-  expect desk.press("e{answers}{save}").contains("Update the loaded size of P1.")
+  _ = desk.press(fill.add_cartons("19", "mug 1", "20x20x75cm"))
+  _ = desk.press(fill.add_pallet("1-9", measured: "120x100x95cm"))
+  keys = each(
+    fill.edit_pallet(load: "1-18", tare: "21kg"),
+    fill.edit_pallet(base: "120x80x15cm"),
+    fill.edit_pallet(load: "1-8, 19"),
+  )
+  expect desk.press(keys).contains("Update the loaded size of P1.")
 }
 
 test "a list is marked final only when it matches" {
   var desk = desk_with_cartons()
-  screen = desk.press("e{clear}1-17{save}f")
+  screen = desk.press(fill.edit_cartons(numbers: "1-17") + "f")
   expect screen.contains("can't be final") and screen.contains("DRAFT, 1 to fix")
-  expect desk.press("2e{clear}2-19{save}f").contains("The list is final, with 1 warning.")
+  _ = desk.press(fill.edit_cartons(numbers: "2-19"))
+  expect desk.press("f").contains("The list is final, with 1 warning.")
   expect desk.press("").contains("FINAL")
 }
 
@@ -247,7 +265,7 @@ test "a final list can't be changed until it's reopened" {
 test "undo goes back a change at a time, and marking a list final is one" {
   var desk = desk_with_cartons()
   before = copy desk.app.list
-  _ = desk.press("p\r\r120x100x15cm\r20kg\r\r")
+  _ = desk.press(fill.add_pallet("1-18"))
   expect desk.press("2d").contains("Press u to undo")
   expect desk.press("ufu").contains("DRAFT, ready") and places(desk) == "1-18 P1"
   expect desk.press("u").contains("Undone. Freight: 130 → 90 kg") and desk.app.list == before
@@ -256,8 +274,11 @@ test "undo goes back a change at a time, and marking a list final is one" {
 
 test "undo goes back through the last 100 changes, and no further" {
   var desk = Desk.new()
-  _ = desk.press("amug\r\r1\r")
-  for quantity in 2..=103 { _ = desk.press("e\r\r{clear}{quantity}\r") }
+  _ = desk.press(fill.add_invoice_line("mug", "1"))
+  for quantity in 2..=103 {
+    _ = desk.press(fill.edit_invoice_line(quantity: "{quantity}"))
+  }
+
   expect desk.press("u".repeat(100)).contains("Undone.")
   expect desk.press("u").contains("There's nothing to undo.")
   expect desk.app.list.shipment.invoice.map(line => line.quantity) == [3]
@@ -265,7 +286,8 @@ test "undo goes back through the last 100 changes, and no further" {
 
 test "the pallets' table shows a measured pallet's own figures, and none for an empty one" {
   var desk = desk_with_cartons()
-  screen = desk.press("p\r{clear}1-5, 8\r120x100x15cm\r20kg\r120x100x45cm\rp{save}")
+  _ = desk.press(fill.add_pallet("1-5, 8", measured: "120x100x45cm"))
+  screen = desk.press(fill.add_pallet(load: ""))
   expect screen.contains("P1 6 1-5, 8 120x100x45 measured 44 90")
   expect screen.lines().any(line => line.ends_with("P2 0"))
   expect screen.contains("Loose cartons: 6-7, 9-18") and screen.contains("Chargeable 150 kg")
@@ -273,19 +295,19 @@ test "the pallets' table shows a measured pallet's own figures, and none for an 
 
 test "the invoice's number heads the screen" {
   var desk = Desk.new()
-  expect desk.press("hINV-7\rAcme\r\r").contains("INV-7 DRAFT")
+  expect desk.press(fill.heading("INV-7", shipper: "Acme", consignee: "")).contains("INV-7 DRAFT")
   expect desk.press("h").contains("Shipper Acme")
 }
 
 test "an empty table says what to do, and the keys work with Caps Lock on" {
   var desk = Desk.new()
   expect desk.press("").contains("Press a to add each line of the invoice")
-  expect not desk.press("AMUG\r\r5\r").contains("Press a to add")
+  expect not desk.press(fill.add_invoice_line("mug", "5").upper_ascii()).contains("Press a to add")
 }
 
 test "a tab keeps its selected line while she looks at another" {
   var desk = desk_with_cartons()
-  _ = desk.press("a19\rmug 1\r1x1x1m\r1kg\r1")
+  _ = desk.press(fill.add_cartons("19") + "1")
   expect desk.press("2e").contains("Edit cartons 19")
 }
 
