@@ -1,6 +1,7 @@
 // A clerk at a terminal that isn't there, for the tests of the screen.
 import extra/term_ui as ui
 import ./app { App }
+import ./cartons { Row }
 import ./fill
 import ./packing_list { PackingList }
 import ./shipment { Shipment }
@@ -43,3 +44,5 @@ pub fn Desk.with_limits(count: Int, size: Str = "40x30x25cm", gross: Str = "11.2
 }
 
 pub fn Desk.findings(self) -> List<Text> { @app.review.findings.map(finding => finding.message) }
+
+pub fn Desk.rows(self) -> [Row] { @app.list.shipment.rows }

@@ -1,8 +1,4 @@
-import ./samples
-
-fn places(rows: [Row]) -> Text {
-  rows.map(row => "{row.numbers.text()} {cartons.place_name(row.pallet)}").join(", ")
-}
+import ./samples { places }
 
 test "moving part of a row splits it, and moving it back joins it" {
   rows = samples.rows("1-20")

@@ -59,3 +59,8 @@ pub fn shipment(invoiced: Str, packed: [Row]) -> Shipment {
   for row in packed { _ = whole.add_row(row) }
   whole
 }
+
+// Says where each row is, as in "1-5 loose, 6-10 P1".
+pub fn places(rows: [Row]) -> Text {
+  rows.map(row => "{row.numbers.text()} {cartons.place_name(row.pallet)}").join(", ")
+}

@@ -1,8 +1,7 @@
-import ./cartons
 import ./fill
 import ./helpers { Desk, clear, down, escape, save, up }
 import ./packing_list { PackingList }
-import ./samples
+import ./samples { places }
 import ./shipment { Shipment }
 
 test "an invoice line is added, edited and deleted" {
@@ -164,12 +163,6 @@ fn desk_with_cartons() -> Desk {
   desk
 }
 
-fn places(desk: Desk) -> Text {
-  desk.app.list.shipment.rows
-    .map(row => "{row.numbers.text()} {cartons.place_name(row.pallet)}")
-    .join(", ")
-}
-
 test "regrouping cartons changes the freight" {
   var desk = desk_with_cartons()
   screen = desk.press(fill.add_pallet("1-18"))
@@ -181,12 +174,12 @@ test "regrouping cartons changes the freight" {
   expect form.contains("Freight: 130 → 125 kg")
   expect desk.press("\r").contains("Loose cartons: 10-18")
   _ = desk.press(fill.add_pallet("5-12"))
-  expect places(desk) == "1-4 P1, 5-12 P2, 13-18 loose"
+  expect places(desk.rows()) == "1-4 P1, 5-12 P2, 13-18 loose"
   _ = desk.press(fill.edit_pallet(load: "1-6"))
-  expect places(desk) == "1-6 P2, 7-18 loose"
+  expect places(desk.rows()) == "1-6 P2, 7-18 loose"
   expect desk.press("").contains("! P1 is empty")
   _ = desk.press("d")
-  expect places(desk) == "1-18 loose"
+  expect places(desk.rows()) == "1-18 loose"
 }
 
 test "a move is refused if its cartons or its pallet don't exist" {
@@ -201,7 +194,7 @@ test "retyping a pallet's cartons in another order doesn't fetch a duplicate" {
   var desk = desk_with_cartons()
   _ = desk.press(fill.add_pallet("1-9") + fill.add_cartons("3", "lid 1", "1x1x1m", "1kg"))
   _ = desk.press(fill.edit_pallet(load: "6-9, 1-5"))
-  expect places(desk) == "1-9 P1, 3 loose, 10-18 loose"
+  expect places(desk.rows()) == "1-9 P1, 3 loose, 10-18 loose"
 }
 
 test "two pallets can't have one number" {
@@ -214,7 +207,7 @@ test "an edited row stays on its pallet, and a measured size that can't be right
   var desk = desk_with_cartons()
   expect desk.press(fill.add_pallet(measured: "120x100x70cm")).contains("120x100x70 measured")
   expect desk.press(fill.edit_cartons(numbers: "1-30")).contains("P1's loaded size is too small")
-  expect places(desk) == "1-30 P1"
+  expect places(desk.rows()) == "1-30 P1"
 }
 
 test "a loaded size that leaves out the pallet itself is flagged" {
@@ -267,7 +260,7 @@ test "undo goes back a change at a time, and marking a list final is one" {
   before = copy desk.app.list
   _ = desk.press(fill.add_pallet("1-18"))
   expect desk.press("2d").contains("Press u to undo")
-  expect desk.press("ufu").contains("DRAFT, ready") and places(desk) == "1-18 P1"
+  expect desk.press("ufu").contains("DRAFT, ready") and places(desk.rows()) == "1-18 P1"
   expect desk.press("u").contains("Undone. Freight: 130 → 90 kg") and desk.app.list == before
   expect desk.press("uuuu").contains("There's nothing to undo.")
 }
