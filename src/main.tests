@@ -1,8 +1,11 @@
 // These tests run the real main on a simulated machine, with a terminal and a disk.
 import extra/tui
 import server/scenarios { HostProcess, becomes_true, run_command, start_command }
+import ./fill
+import ./helpers { down }
 
-const add_mugs = "amug\r\r1200\r"
+const add_mugs: Text = fill.add_invoice_line("mug", "1200")
+const pack_mugs: Text = fill.add_cartons("1-50", "mug 24", gross: "4kg")
 
 fn on_machine(scene: fn()) { scenarios.run(main, autostart: false, scene) }
 
@@ -56,7 +59,7 @@ test "whatever fails while a change is saved, the file has the list from before 
     program = start()
     press(program, add_mugs, "1,200")
     exit_code = simulate(() => {
-      program.type_text("alid\r\r3400\rq")
+      program.type_text(fill.add_invoice_line("lid", "3400") + "q")
       program.wait_for_exit(20m)
     })
 
@@ -74,7 +77,7 @@ test "whatever fails while a change is saved, the file has the list from before 
 test "an undone change stays undone, and a final list stays final" with scenarios {
   on_machine(() => {
     program = start()
-    press(program, "{add_mugs}2a1-50\rmug 24\r40x30x25cm\r4kg\rff", "a draft again")
+    press(program, "{add_mugs}{pack_mugs}ff", "a draft again")
     press(program, "u", "Undone")
     scenarios.power_loss()
     expect shows(start(), "FINAL")
@@ -85,7 +88,7 @@ test "a second run on the same shipment is turned away" with scenarios {
   on_machine(() => {
     first = start()
     second = start_command("job", has_terminal: true)
-    second.type_text("alid\r\r5\r")
+    second.type_text(fill.add_invoice_line("lid", "5"))
     press(first, add_mugs, "1,200")
     expect second.wait_for_exit(5s) == 1
     saved = scenarios.read_file("job/shipment.json") else panic("it wasn't saved")
@@ -133,7 +136,7 @@ test "x exports the list, and says if it couldn't" with scenarios {
   on_machine(() => {
     program = start()
     press(program, "{add_mugs}x", "Exported a draft")
-    press(program, "2a1-50\rmug 24\r40x30x25cm\r4kg\rfx", "Exported the final list")
+    press(program, "{pack_mugs}fx", "Exported the final list")
     for name in ["job/packing-list.csv", "job/packing-list.txt"] {
       exported = scenarios.read_file(name) else panic("it wasn't written")
       expect exported.contains("(FINAL)") and exported.contains("200.000")
@@ -148,10 +151,11 @@ test "a measured size that's out of date is warned of after a restart, and in th
     with scenarios {
   on_machine(() => {
     first = start()
-    press(first, "aA\r\r40\rc6000\r5\x132a1-40\rA x 1\r40x30x25cm\r5kg\r", "200 kg")
-    press(first, "p\r\r120x100x15cm\r20kg\r120x100x140cm\r", "280 kg")
+    first.type_text(fill.add_invoice_line("A", "40") + fill.usual_carrier())
+    press(first, fill.add_cartons("1-40", gross: "5kg"), "200 kg")
+    press(first, fill.add_pallet("1-40", measured: "120x100x140cm"), "280 kg")
     expect shows(first, "Every quantity matches")
-    first.type_text("m6-40\rloose\rq")
+    first.type_text(fill.move_cartons("6-40", to: "loose") + "q")
     expect first.wait_for_exit(5s) == 0
 
     program = start()
@@ -168,7 +172,7 @@ test "a measured size that's out of date is warned of after a restart, and in th
 }
 
 const exports: List<Text> = ["job/packing-list.csv", "job/packing-list.txt"]
-const ready_list = "{add_mugs}c6000\r5\x132a1-50\rmug 24\r40x30x25cm\r4kg\r"
+const ready_list: Text = add_mugs + fill.usual_carrier() + pack_mugs
 
 fn exported() -> List<Text?> { exports.map(name => scenarios.read_file(name)) }
 
@@ -196,9 +200,9 @@ test "she's told while the export differs from the list, and only x writes it" w
     expect shows(first, "Every quantity matches")
 
     // The export has no prices.
-    expect is_out_of_date_after(first, "c\r\x156\x13")
+    expect is_out_of_date_after(first, fill.carrier(rate: "6"))
     expect not is_out_of_date_after(first, "f") and shows(first, "FINAL")
-    expect is_out_of_date_after(first, "f2e\r\r\r\x156kg\r")
+    expect is_out_of_date_after(first, "f" + fill.edit_cartons(gross: "6kg"))
     quit(first)
 
     program = start()
@@ -278,8 +282,10 @@ test "a pallet that's over the limits is warned of after a restart, and in the e
     with scenarios {
   on_machine(() => {
     first = start()
-    press(first, "aA\r\r240\r2a1-240\rA x 1\r40x30x25cm\r11.2kg\r", "2,688 kg")
-    press(first, "c6000\r5\r\r\r\r\r\r160cm\r1000kg\rp\r\r120x100x15cm\r20kg\x13", "2,708 kg")
+    first.type_text(fill.add_invoice_line("A", "240"))
+    press(first, fill.add_cartons("1-240", gross: "11.2kg"), "2,688 kg")
+    first.type_text(fill.carrier("6000", rate: "5", max_height: "160cm", max_weight: "1000kg"))
+    press(first, fill.add_pallet("1-240"), "2,708 kg")
     quit(first)
 
     program = start()
@@ -299,14 +305,16 @@ test "the README's walk-through does what it says" with scenarios {
   on_machine(() => {
     scenarios.write_file("job/shipment.json", example)
     program = start()
+    program.type_text("2" + down.repeat(3) + fill.edit_cartons(numbers: "51-60"))
+    press(program, down + fill.edit_cartons(numbers: "61-68"), "Every quantity matches")
+    program.type_text(fill.move_cartons("37-40", to: "1"))
+    press(program, fill.limits("160 cm", "400 kg"), "P1 is over the weight limit")
     press(
       program,
-      "2\x1b[B\x1b[B\x1b[Be\x1551-60\x13\x1b[Be\x1561-68\x13",
-      "Every quantity matches",
+      fill.unsaved(fill.build_pallets("1-68", base: none, tare: none)),
+      "Builds 3 pallets",
     )
-    press(program, "m\x1537-40\r1\rc\r\r\r\r\r\r\r160 cm\r400 kg\r", "P1 is over the weight limit")
-    press(program, "b\x151-68", "Builds 3 pallets")
-    press(program, "\x13", "Built P1-P3.")
+    press(program, helpers.save, "Built P1-P3.")
     press(program, "f", "The list is final.")
     press(program, "x", "Exported the final list")
   })
@@ -317,12 +325,10 @@ test "the mended example gives customs its 68 cartons, whichever product was typ
   on_machine(() => {
     scenarios.write_file("job/shipment.json", example)
     program = start()
-    contents = each("", "\r\x15LID-03 x 24, MUG-01 x 6")
-    press(
-      program,
-      "2\x1b[B\x1b[B\x1b[Be\x1551-60{contents}\x13\x1b[Be\x1561-68\x13fx",
-      "Exported the final list",
-    )
+    contents: Str? = each(none, "LID-03 x 24, MUG-01 x 6")
+    program.type_text("2" + down.repeat(3) + fill.edit_cartons("51-60", contents))
+    program.type_text(down + fill.edit_cartons("61-68"))
+    press(program, "fx", "Exported the final list")
 
     lines = (exported()[0] else panic("it wasn't written")).lines().map(line => "{line}")
     expect lines[(lines.find("Products") else panic("there's no such section")) + 2..][..7] == [
@@ -339,8 +345,6 @@ test "the mended example gives customs its 68 cartons, whichever product was typ
 
 const saved_file = "job/shipment.json"
 const changed_outside = "Not saved: the file was changed outside this program"
-
-fn add_cartons(numbers: Str) -> Text { "2a{numbers}\rA x 1\r40x30x25cm\r4kg\r" }
 
 fn move_file_away() {
   scenarios.main_host().edit_disk(disk => { _ = disk.files.swap_remove(saved_file) })
@@ -360,11 +364,11 @@ test "a shipment that's replaced while it's open is left alone, until it's moved
     with scenarios {
   on_machine(() => {
     program = start()
-    press(program, add_cartons("1-5"), "20 kg")
+    press(program, fill.add_cartons("1-5"), "20 kg")
     own = scenarios.read_file_bytes(saved_file) else panic("it wasn't saved")
     other: List<u8> = each(copy example, copy "not a shipment".bytes)
     scenarios.write_file(saved_file, other)
-    press(program, add_cartons("6"), changed_outside)
+    press(program, fill.add_cartons("6"), changed_outside)
     scenarios.wait(10s)
     expect shows(program, changed_outside) and scenarios.read_file_bytes(saved_file) == other
 
@@ -388,11 +392,11 @@ test "a shipment that's replaced while it's open is left alone, until it's moved
 test "a file that's replaced by a copy of itself is saved over as usual" with scenarios {
   on_machine(() => {
     program = start()
-    press(program, add_cartons("1-5"), "20 kg")
+    press(program, fill.add_cartons("1-5"), "20 kg")
     own = scenarios.read_file_bytes(saved_file) else panic("it wasn't saved")
     move_file_away()
     scenarios.write_file(saved_file, own)
-    press(program, add_cartons("6"), "24 kg")
+    press(program, fill.add_cartons("6"), "24 kg")
     expect saved_cartons() == "1-5, 6-6" and not screen_of(program).contains("Not saved")
   })
 }
@@ -401,12 +405,12 @@ test "a file that can't be opened is left alone too, and so is a folder in its p
     with scenarios {
   on_machine(() => {
     program = start()
-    press(program, add_cartons("1-5"), "20 kg")
+    press(program, fill.add_cartons("1-5"), "20 kg")
     move_file_away()
     name = each("job/shipment.json", "job/shipment.json/notes")
     scenarios.write_file(name, "private")
     scenarios.main_host().edit_disk(disk => disk.denied.push(name))
-    press(program, add_cartons("6"), changed_outside)
+    press(program, fill.add_cartons("6"), changed_outside)
     scenarios.main_host().edit_disk(disk => disk.denied.clear())
     expect scenarios.read_file(name) == "private"
   })
@@ -416,13 +420,13 @@ test "a save that fails at any point isn't taken for an outside change, and is m
     with scenarios {
   on_machine(() => {
     program = start()
-    press(program, add_cartons("1-5"), "20 kg")
+    press(program, fill.add_cartons("1-5"), "20 kg")
     (passing, is_followed) = (each(0..=40), each(false, true))
     scenarios.main_host().edit_disk(disk => disk.failing_calls.push(passing))
-    press(program, add_cartons("6"), "24 kg")
+    press(program, fill.add_cartons("6"), "24 kg")
     if passing == 40 { expect not screen_of(program).contains("Not saved") }  // So none was missed.
     scenarios.main_host().edit_disk(disk => disk.failing_calls.clear())
-    if is_followed { press(program, add_cartons("7"), "28 kg") }
+    if is_followed { press(program, fill.add_cartons("7"), "28 kg") }
     scenarios.wait(3s)
     expect not program.terminal_output().contains("outside")
     expect not screen_of(program).contains("Not saved")
@@ -434,9 +438,9 @@ test "a save that fails at any point isn't taken for an outside change, and is m
 test "a replacement is seen even if it comes while a slow disk is taking the save" with scenarios {
   on_machine(() => {
     program = start()
-    press(program, add_cartons("1-5"), "20 kg")
+    press(program, fill.add_cartons("1-5"), "20 kg")
     scenarios.set_disk_fault(:slow(3s))
-    program.type_text(add_cartons("6"))
+    program.type_text(fill.add_cartons("6"))
     scenarios.wait(1s)
     scenarios.write_file(saved_file, "a backup")
     expect shows(program, changed_outside) and scenarios.read_file(saved_file) == "a backup"

@@ -43,7 +43,6 @@ with open("job/shipment.json", "w") as file:
     json.dump({"is_final": False, "shipment": {"invoice": invoice, "rows": rows, "pallets": pallets}}, file)
 
 
-
 def run(keys, seconds=120, once_open=lambda: None, exit_code=0):
     """Types the keys and then q, and returns all that was drawn."""
     keyboard, terminal = pty.openpty()
@@ -72,13 +71,29 @@ def run(keys, seconds=120, once_open=lambda: None, exit_code=0):
     return screen
 
 
+FIELDS = {
+    "c": "divisor rate breaks minimum currency step basis max_height max_weight",
+    "m": "numbers to",
+    "b": "numbers base tare",
+}
+CLEAR, SAVE = "\x15", "\x13"  # Ctrl-U and Ctrl-S
+
+
+def fill(opening, **answers):
+    """The keys that open a form, type over the fields that are named, and save it."""
+    fields = FIELDS[opening].split()
+    visited = fields[: max(map(fields.index, answers)) + 1]
+    typed = [CLEAR + answers[field] if field in answers else "" for field in visited]
+    return (opening + "\r".join(typed) + SAVE).encode()
+
+
 def exported():
     with open("job/packing-list.csv", encoding="utf-8-sig", newline="") as file:
         return list(csv.reader(file))
 
 
 # Enter the costliest terms, take some cartons off their pallets, mark it final and export.
-run(b"c1 cm3/kg\r10000000\x13" + b"3m101-300\rloose\r" + b"fx")
+run(fill("c", divisor="1 cm3/kg", rate="10000000") + b"3" + fill("m", numbers="101-300", to="loose") + b"fx")
 lines = exported()
 assert lines[0] == ["PACKING LIST (FINAL)"], lines[0]
 
@@ -114,7 +129,7 @@ assert not os.path.isfile("job/shipment.json")
 os.replace("kept.json", "job/shipment.json")
 
 # Reopen it, and bill each piece in pounds. Every one of them is charged by its volume.
-run(b"fc\x15139 in3/lb\r\r\r\r\r\x151 lb\r\x15piece\x13x")
+run(b"f" + fill("c", divisor="139 in3/lb", step="1 lb", basis="piece") + b"x")
 loads = [0] * PALLETS
 for row in rows:
     loads[row["pallet"] - 1] += row["numbers"]["last"] - row["numbers"]["first"] + 1
@@ -149,21 +164,21 @@ def small_cartons(first, last, sides, unit):
 
 def build(height, weight):
     """Builds the loose cartons, within ten seconds. Returns the rows that were saved."""
-    terms = b"c\x156000\r\x155" + b"\r" * 6 + b"\x15%s\r\x15%s\r" % (height, weight)
-    run(terms + b"b\r120x100x15 cm\r20 kg\r", seconds=10)
+    terms = fill("c", divisor="6000", rate="5", max_height=height, max_weight=weight)
+    run(terms + fill("b", base="120x100x15 cm", tare="20 kg"), seconds=10)
     with open("job/shipment.json") as file:
         saved = json.load(file)["shipment"]["rows"]
     return [(row["numbers"]["first"], row["numbers"]["last"], row.get("pallet")) for row in saved]
 
 
 start_again([small_cartons(1, CARTONS, (25, 24, 20), "kilogram")])
-assert build(b"", b"121 kg") == [(at * 101 + 1, min(at * 101 + 101, CARTONS), at + 1) for at in range(9901)]
+assert build("", "121 kg") == [(at * 101 + 1, min(at * 101 + 101, CARTONS), at + 1) for at in range(9901)]
 
 # They can be opened, built again from where they are, and exported.
-run(b"b1-999999\x13x")
+run(fill("b", numbers="1-999999") + b"x")
 assert ["P9901", "No. 999901-999999", "99"] in [line[:3] for line in exported()]
 
 # Thousands of rows, of many heights, can all go on one pallet.
 ranges = [(first, min(first + PER_ROW - 1, CARTONS)) for first in range(1, CARTONS + 1, PER_ROW)]
 start_again([small_cartons(*numbers, (1, 1, 1 + at % 10), "gram") for at, numbers in enumerate(ranges)])
-assert build(b"20 m", b"") == [(*numbers, 1) for numbers in ranges]
+assert build("20 m", "") == [(*numbers, 1) for numbers in ranges]
