@@ -1,8 +1,8 @@
 // The state of the interface, and what the clerk can do to it. Nothing here draws or uses a port.
-import ./forms { FieldError, Form }
+import ./forms { Change, FieldError, Form }
+import ./notices
 import ./packing_list { PackingList }
 import ./review { Review }
-import ./shipment { Shipment }
 
 const undo_steps = 100
 
@@ -49,14 +49,14 @@ pub fn App.new(take list: PackingList) -> App {
 }
 
 // Every change to the shipment goes through here.
-fn App.commit(edit self, take shipment: Shipment) {
-  claim if old @list.is_final { @list == old @list } else { @list.shipment == shipment }
+fn App.commit(edit self, take change: Change) {
+  claim if old @list.is_final { @list == old @list } else { @list.shipment == change.shipment }
   claim @list == old @list or @saving is :due
   claim @list == old @list or @exported is :unjudged
 
   if @list.is_final { return @refuse_as_final() }
-  @notice = review.effect(@list.shipment, shipment)
-  if shipment != @list.shipment { @advance_to(PackingList.draft(shipment)) }
+  @notice = notices.report(@list.shipment, change)
+  if change.shipment != @list.shipment { @advance_to(PackingList.draft(change.shipment)) }
 }
 
 fn App.advance_to(edit self, take list: PackingList) {
@@ -78,7 +78,7 @@ pub fn App.undo(edit self) {
     return
   }
 
-  @notice = "Undone. {review.freight_effect(@list.shipment, list.shipment)}"
+  @notice = "Undone. {notices.freight_effect(@list.shipment, list.shipment)}"
   @switch_to(list)
 }
 
@@ -168,7 +168,7 @@ pub fn App.delete_selected(edit self) {
     else => return
   }
 
-  @commit(shipment)
+  @commit(Change { shipment })
   if not @list.is_final { @notice = "Deleted. Press u to undo. {@notice}" }
 }
 
@@ -179,21 +179,20 @@ pub fn App.submit(edit self) {
     return
   }
 
+  if change.refusal() is some(error) {
+    @form_error = error
+    return
+  }
+
   if form.purpose is :new_pallet | :build { @show_tab(:pallets) }
   if change.line is some(line) { @selected = line }
-  @commit(change.shipment)
-  if change.notice is some(notice) { @notice = notice }
+  @commit(change)
   @form = none
 }
 
 // Says what saving the form would do to the freight, once all of its fields can be read.
 pub fn App.preview(self) -> Text {
   form = @form else return ""
-  if form.purpose is :build {
-    build = form.build(@list.shipment) catch _ { return "" }
-    return build.preview(@list.shipment)
-  }
-
   change = form.change_to(@list.shipment) catch _ { return "" }
-  review.effect(@list.shipment, change.shipment)
+  notices.preview(@list.shipment, change)
 }

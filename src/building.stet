@@ -2,11 +2,9 @@
 part proofs/building
 
 import ./cartons { PalletNumber, Row, max_pallet_number }
-import ./figures
 import ./numbering
 import ./pallets { Pallet }
 import ./regroup { Listing, are_parts_of, times_anywhere, times_found }
-import ./review
 import ./shipment { Shipment, is_grouping }
 import ./spans { Span, covers }
 import ./stacking { Load, Stacker, is_queue, times_loaded }
@@ -163,29 +161,10 @@ fn add_pallets(edit rows: List<Row>, edit pallets: List<Pallet>, loads: [Load], 
 // Where the first new pallet is in the pallets' table.
 pub fn Build.first_line(self) -> Int { @shipment.pallets.size - @loads.size }
 
-// Longer lists are cut short, so that the notice leaves room for the rest of the screen.
-const left_out_width = 44
-const reminder_width = 24
+// What she's told of a build: the pallets that it adds, and the cartons that it leaves out.
+pub data Summary { pallets: List<PalletNumber>, left_out: List<Row> }
 
-pub fn Build.preview(self, before: Shipment) -> Text {
-  built = @loads.size.with_noun("pallet", "pallets")
-  skipped = cartons.count(@left_out).with_noun("carton", "cartons")
-  "Builds {built}, with {skipped} left out.\n{review.effect(before, @shipment, reminder_width)}"
-}
-
-pub fn Build.report(self, before: Shipment) -> Text {
-  require @loads.size > 0
-
-  names = @shipment.pallets[@first_line()..].map(pallet => cartons.place_name(pallet.number))
-  var report = if @loads.size == 1 {
-    "Built {names[0]}."
-  } else {
-    "Built {names[0]}-{names[@loads.size - 1]}."
-  }
-
-  if not @left_out.is_empty() {
-    report += " Left out: {figures.cut_short(cartons.describe_numbers(@left_out), left_out_width)}."
-  }
-
-  "{report} {review.effect(before, @shipment, reminder_width)}"
+pub fn Build.summary(self) -> Summary {
+  added = @shipment.pallets[@first_line()..]
+  Summary { pallets: added.map(pallet => pallet.number), left_out: @left_out }
 }

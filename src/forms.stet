@@ -1,6 +1,6 @@
 // The forms that the clerk fills in: their fields, and what each does to the shipment.
 import unicode
-import ./building { Build }
+import ./building
 import ./cartons { Carton, PalletNumber, Row }
 import ./freight { Carrier }
 import ./invoice { InvoiceLine }
@@ -58,9 +58,20 @@ pub data Entry { field: Field, text: Text = "" }
 pub data Form { title: Text, purpose: Purpose, entries: List<Entry> }
 pub data FieldError { field: Field, message: Text }
 
-// The shipment after a form is saved, the line of its table to select, and anything to say in place
-// of the usual notice.
-pub data Change { shipment: Shipment, line: Size? = none, notice: Text? = none }
+// The shipment after a form is saved, the line of its table to select, and any build that led to
+// it.
+pub data Change { shipment: Shipment, line: Size? = none, build: building.Summary? = none }
+
+// A build that loads nothing can't be saved. It's still worked out as a change, so that its preview
+// can say how many cartons would be left out.
+pub fn Change.refusal(self) -> FieldError? {
+  build = try @build
+  if not build.pallets.is_empty() { return none }
+  FieldError {
+    field: :chosen,
+    message: "Every carton would be left out. Alone on this pallet, each would break a limit or overhang.",
+  }
+}
 
 fn blank(fields: [Field]) -> List<Entry> { fields.map(field => Entry { field }) }
 
@@ -203,7 +214,7 @@ fn Form.read_optional<T: Owned>(self, field: Field, parse: fn(Str) -> T fails Re
   if @text(field).is_empty() { none } else { @read(field, parse) }
 }
 
-// Returns what saving this form would do.
+// Returns what saving this form would do, unless the change then has a `refusal`.
 pub fn Form.change_to(self, shipment: Shipment) -> Change {
   claim if succeeds and @purpose is :move { @asks_for_move(shipment, result.shipment) }
   claim if succeeds and @purpose is :build { @moves_only_chosen(shipment, result.shipment) }
@@ -331,32 +342,20 @@ spec fn Form.moves_only_chosen(self, before: Shipment, after: Shipment) -> Bool 
   regroup.moves_only(before.rows, after.rows, ranges)
 }
 
-pub fn Form.build(self, shipment: Shipment) -> Build {
-  claim if succeeds { @moves_only_chosen(shipment, result.shipment) }
+fn Form.put_build(self, edit change: Change) {
+  claim if succeeds { @moves_only_chosen(old change.shipment, change.shipment) }
 
-  ranges = @read(:chosen, text => parse_listed(text, shipment))
+  ranges = @read(:chosen, text => parse_listed(text, change.shipment))
 
   // These are the ranges that the claim reads. Without this step, the proof takes a long search.
   prove identical(ranges, spans.parse(@text(:chosen)))
 
   (base, tare) = (@read(:base, units.parse_dimensions), @read(:tare, units.parse_weight))
-  building.build(shipment, ranges, base, tare) catch refusal {
+  build = building.build(change.shipment, ranges, base, tare) catch refusal {
     fail FieldError { field: :chosen, message: refusal.message }
   }
-}
 
-fn Form.put_build(self, edit change: Change) {
-  claim if succeeds { @moves_only_chosen(old change.shipment, change.shipment) }
-
-  build = @build(change.shipment)
-  if build.loads.is_empty() {
-    fail FieldError {
-      field: :chosen,
-      message: "Every carton would be left out. Alone on this pallet, each would break a limit or overhang.",
-    }
-  }
-
-  change.notice = build.report(change.shipment)
+  change.build = build.summary()
   change.line = build.first_line()
   change.shipment = build.shipment
 }

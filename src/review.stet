@@ -202,36 +202,3 @@ pub fn verdict(tally: Tally) -> Text {
   difference = figures.count((tally.packed - tally.invoiced).abs())
   if tally.packed < tally.invoiced { "{difference} short" } else { "{difference} over" }
 }
-
-// Says what a change does to the freight, and warns of measurements that it leaves out of date.
-pub fn effect(before: Shipment, after: Shipment, names_width: Size? = none) -> Text {
-  stale = after.pallets.filter(pallet => needs_reminder(pallet, before, after))
-  names = stale.map(pallet => cartons.place_name(pallet.number)).join(", ")
-  shown = figures.cut_short(names, names_width else names.size)
-  reminder = if stale.is_empty() { "" } else { "Update the loaded size of {shown}. " }
-  reminder + freight_effect(before, after)
-}
-
-// Says whether a change gave this pallet a new load, which its measured size doesn't belong to.
-fn needs_reminder(pallet: Pallet, before: Shipment, after: Shipment) -> Bool {
-  if pallet.measured is none { return false }
-  was = before.pallets.first_where(other => other.number == pallet.number) else return false
-  load = after.rows_at(pallet.number)
-  is_size_stale(pallet, load) and pallet.shape(load) != was.shape(before.rows_at(pallet.number))
-}
-
-// Says what a change does to the freight, or nothing if there's no carrier.
-pub fn freight_effect(before: Shipment, after: Shipment) -> Text {
-  (some(carrier), some(now)) = (after.carrier, after.quote()) else return ""
-  weight = "{figures.kilograms(now.chargeable)} kg"
-  cost = "{carrier.currency} {figures.money(now.charge)}"
-  if before.carrier?.currency != carrier.currency { return "Freight: {weight}, {cost}." }
-
-  was = before.quote() else panic("it has a carrier")
-  if (was.chargeable, was.charge) == (now.chargeable, now.charge) {
-    return "Freight stays at {weight}, {cost}."
-  }
-
-  difference = "{if now.charge < was.charge { "-" } else { "+" }}{figures.money((now.charge - was.charge).abs())}"
-  "Freight: {figures.kilograms(was.chargeable)} → {weight}, {cost} ({difference})."
-}

@@ -4,6 +4,7 @@ import ./app { App }
 import ./cartons { Row }
 import ./figures
 import ./freight { Carrier }
+import ./notices
 import ./review { Finding, LoadedPallet }
 import ./styles
 
@@ -117,7 +118,7 @@ pub fn pallet_table(app: App) -> Size {
   if pallets.get(selected) is some(loaded) and app.list.shipment.carrier is not none {
     var without = copy app.list.shipment
     without.unload(loaded.pallet.number)
-    effect = review.freight_effect(app.list.shipment, without)
+    effect = notices.freight_effect(app.list.shipment, without)
     ui.label(
       "If {cartons.place_name(loaded.pallet.number)} went loose? {effect}",
       style: styles.muted,
