@@ -20,6 +20,13 @@ pub fn place_name(pallet: PalletNumber?) -> Text {
   if pallet is some(number) { "P{number}" } else { "loose" }
 }
 
+pub spec fn count_of(row: Row) -> Int { row.numbers.last - row.numbers.first + 1 }
+
+// A row's weight is its count of cartons times the weight of one, whatever they hold.
+pub spec fn weight_of(row: Row) -> Int { count_of(row) * row.carton.gross.grams() }
+
+pub spec fn exact_weight_of(row: Row) -> Int { count_of(row) * row.carton.gross.picograms() }
+
 pub fn Row.weight(self) -> Grams { i128(@numbers.count()) * @carton.gross.grams() }
 
 pub fn Row.volume(self) -> CubicCentimeters { @carton.size.volume() * @numbers.count() }

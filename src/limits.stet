@@ -1,7 +1,6 @@
 // How high and how heavy a loaded pallet the carrier will take.
 import ./cartons { Row, fits_in_memory }
-import ./pallets { Pallet }
-import ./shipment { exact_loaded_weight }
+import ./pallets { Pallet, exact_loaded_weight }
 import ./units { Length, Weight, exact_side }
 
 // Both include the pallet itself. Where one is none, there's no limit.

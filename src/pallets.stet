@@ -1,6 +1,6 @@
 // A pallet, and its size and weight once it's loaded.
 import ./boxes { ExactBox, RoundedBox }
-import ./cartons { PalletNumber, Row }
+import ./cartons { PalletNumber, Row, exact_weight_of }
 import ./estimating
 import ./units { Attoliters, Dimensions, Picograms, Weight, exact_side }
 
@@ -28,6 +28,10 @@ pub fn Pallet.exact_box(self, load: [Row]) -> ExactBox {
 pub fn Pallet.rounded_box(self, load: [Row]) -> RoundedBox { @exact_box(load).rounded() }
 
 pub fn Pallet.attoliters(self, load: [Row]) -> Attoliters { @exact_box(load).attoliters() }
+
+pub spec fn exact_loaded_weight(pallet: Pallet, load: [Row]) -> Int {
+  load.sum(row => exact_weight_of(row)) + pallet.tare.picograms()
+}
 
 pub fn Pallet.picograms(self, load: [Row]) -> Picograms {
   load.sum(row => row.carton.gross.picograms() * row.numbers.count()) + @tare.picograms()

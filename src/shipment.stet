@@ -2,7 +2,7 @@
 part proofs/shipment
 
 import json { Json }
-import ./cartons { PalletNumber, Row, fits_in_memory }
+import ./cartons { PalletNumber, Row, count_of, exact_weight_of, fits_in_memory, weight_of }
 import ./freight {
   Carrier, Pieces, Quote, billed, billed_one_by_one, is_chargeable, is_price, is_volume_weight,
   volume_in, weight_in,
@@ -11,7 +11,7 @@ import ./invoice { InvoiceLine }
 import ./limits { Limits }
 import ./measuring { is_measured_with }
 import ./numbering { times_listed }
-import ./pallets { Pallet }
+import ./pallets { Pallet, exact_loaded_weight }
 import ./regroup
 import ./spans { Span }
 import ./units {
@@ -165,11 +165,6 @@ pub fn Shipment.loads(self) -> List<List<Row>> {
   @pallets.map(pallet => by_number.get(pallet.number) else [])
 }
 
-spec fn count_of(row: Row) -> Int { row.numbers.last - row.numbers.first + 1 }
-
-// A row's weight is its count of cartons times the weight of one, whatever they hold.
-spec fn weight_of(row: Row) -> Int { count_of(row) * row.carton.gross.grams() }
-
 spec fn tare_if_used(pallet: Pallet, rows: [Row]) -> Int {
   if rows.any(row => row.pallet == pallet.number) { pallet.tare.grams() } else { 0 }
 }
@@ -217,18 +212,12 @@ pub spec fn loaded_weight(pallet: Pallet, load: [Row]) -> Int {
 // The weights and volumes above are as they're printed. The freight comes from these, in which
 // nothing that was typed is rounded.
 
-spec fn exact_weight_of(row: Row) -> Int { count_of(row) * row.carton.gross.picograms() }
-
 spec fn exact_tare_if_used(pallet: Pallet, rows: [Row]) -> Int {
   if rows.any(row => row.pallet == pallet.number) { pallet.tare.picograms() } else { 0 }
 }
 
 spec fn Shipment.exact_weight(self) -> Int {
   @rows.sum(row => exact_weight_of(row)) + @pallets.sum(pallet => exact_tare_if_used(pallet, @rows))
-}
-
-pub spec fn exact_loaded_weight(pallet: Pallet, load: [Row]) -> Int {
-  load.sum(row => exact_weight_of(row)) + pallet.tare.picograms()
 }
 
 pub spec fn exact_loaded_volume(pallet: Pallet, load: [Row]) -> Int {
