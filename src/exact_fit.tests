@@ -1,5 +1,6 @@
 // Pallets that their cartons fill exactly, in any units. Their true size needs no estimating.
 import ./building
+import ./consignment
 import ./freight { Carrier }
 import ./limits { Limits }
 import ./pallets { Pallet }
@@ -85,7 +86,7 @@ test "an exact fit is estimated, charged and built at its true size, even at the
   measured =
     block.shipment(Pallet { ..block.pallet(), measured: block.true_size() }, block.height())
   expect Review.of(whole).findings == []
-  expect whole.quote() == measured.quote()
+  expect consignment.quote_for(whole) == consignment.quote_for(measured)
   expect Review.of(whole).volume == Review.of(measured).volume
   expect built(whole).shipment == whole
 }

@@ -1,6 +1,7 @@
 // What the screen says of a change, in its form's preview and once it's made.
 import ./building { Summary }
 import ./cartons { place_name }
+import ./consignment
 import ./figures
 import ./forms { Change }
 import ./measuring { is_size_stale }
@@ -68,12 +69,12 @@ fn needs_reminder(pallet: Pallet, before: Shipment, after: Shipment) -> Bool {
 
 // Says what a change does to the freight, or nothing if there's no carrier.
 pub fn freight_effect(before: Shipment, after: Shipment) -> Text {
-  (some(carrier), some(now)) = (after.carrier, after.quote()) else return ""
+  (some(carrier), some(now)) = (after.carrier, consignment.quote_for(after)) else return ""
   weight = "{figures.kilograms(now.chargeable)} kg"
   cost = "{carrier.currency} {figures.money(now.charge)}"
   if before.carrier?.currency != carrier.currency { return "Freight: {weight}, {cost}." }
 
-  was = before.quote() else panic("it has a carrier")
+  was = consignment.quote_for(before) else panic("it has a carrier")
   if (was.chargeable, was.charge) == (now.chargeable, now.charge) {
     return "Freight stays at {weight}, {cost}."
   }

@@ -1,6 +1,9 @@
 // All that's worked out from a shipment, and what the clerk should be told about it.
 import ./boxes { RoundedBox }
 import ./cartons { Row, fits_in_memory }
+import ./consignment {
+  exact_loaded_volume, is_quoted_by, loaded_volume, loaded_weight, shipped_volume, shipped_weight,
+}
 import ./figures
 import ./freight { Pieces, Quote }
 import ./limits { Limits }
@@ -9,7 +12,7 @@ import ./numbering { Numbering }
 import ./packing_list { is_ready }
 import ./pallets { Pallet }
 import ./reconcile { Tally }
-import ./shipment { Shipment, exact_loaded_volume, loaded_volume, loaded_weight }
+import ./shipment { Shipment }
 import ./units { CubicCentimeters, Grams, rounded_volume }
 
 // An error keeps the list from being final, and a warning doesn't.
@@ -54,7 +57,7 @@ fn LoadedPallet.of(pallet: Pallet, load: [Row], allowed: Limits) -> LoadedPallet
     is_size_stale: is_size_stale(pallet, load),
     broken_limits: if load.is_empty() { Limits {} } else { allowed.broken_by(pallet, load) },
     box: pallet.rounded_box(load),
-    piece: shipment.loaded_piece(pallet, load),
+    piece: consignment.loaded_piece(pallet, load),
   }
 }
 
@@ -69,8 +72,8 @@ pub data Review {
 }
 
 pub fn Review.of(shipment: Shipment) -> Review {
-  claim result.weight == shipment.shipped_weight() and result.volume == shipment.shipped_volume()
-  claim shipment.is_quoted_by(result.quote)
+  claim result.weight == shipped_weight(shipment) and result.volume == shipped_volume(shipment)
+  claim is_quoted_by(shipment, result.quote)
   claim result.tallies == reconcile.tally(shipment.invoice, shipment.rows)
   claim result.numbering == numbering.check(shipment.rows)
   claim result.pallets.size == shipment.pallets.size and every at, pallet in shipment.pallets {
@@ -100,7 +103,7 @@ pub fn Review.of(shipment: Shipment) -> Review {
     }
   }
 
-  (pieces, loads) = (shipment.pieces(), shipment.loads())
+  (pieces, loads) = (consignment.pieces_of(shipment), shipment.loads())
   var review = Review {
     tallies: reconcile.tally(shipment.invoice, shipment.rows),
     numbering: numbering.check(shipment.rows),
@@ -110,7 +113,7 @@ pub fn Review.of(shipment: Shipment) -> Review {
     ),
     weight: freight.total_weight(pieces),
     volume: freight.total_volume(pieces),
-    quote: shipment.quote(),
+    quote: consignment.quote_for(shipment),
   }
 
   prove if review.numbering.duplicates.first() is some(span) {

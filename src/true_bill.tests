@@ -2,6 +2,7 @@
 // estimate, it uses none of the program's arithmetic.
 import big { Integer }
 import ./cartons { Carton, PalletNumber, Row }
+import ./consignment
 import ./freight { Break, Carrier, Divisor }
 import ./pallets { Pallet }
 import ./samples
@@ -109,7 +110,8 @@ fn cents_for(billed: Integer, carrier: Carrier) -> i128 {
 }
 
 fn expect_true_bill(shipment: Shipment) {
-  (some(carrier), some(quote)) = (shipment.carrier, shipment.quote()) else panic("it has terms")
+  (some(carrier), some(quote)) =
+    (shipment.carrier, consignment.quote_for(shipment)) else panic("it has terms")
   pieces = handed_over(shipment)
   billed = match carrier.basis {
     :shipment => together(pieces).billed(carrier)

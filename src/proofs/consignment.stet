@@ -1,23 +1,26 @@
 // Why the pieces that the carrier is handed count each carton and each pallet once.
-part of shipment
+part of consignment
 
 // Says whether the pieces come to the loose cartons and the first `done` pallets.
-spec fn Shipment.adds_up_to(self, pieces: [Pieces], done: Int) -> Bool {
-  require 0 <= done <= @pallets.size
+spec fn adds_up_to(shipment: Shipment, pieces: [Pieces], done: Int) -> Bool {
+  require 0 <= done <= shipment.pallets.size
 
   pieces.sum(alike => alike.weight * alike.count)
-      == weight_so_far(@rows, @pallets[..done])
-        + @pallets[..done].sum(pallet => tare_if_used(pallet, @rows))
+      == weight_so_far(shipment.rows, shipment.pallets[..done])
+        + shipment.pallets[..done].sum(pallet => tare_if_used(pallet, shipment.rows))
     and pieces.sum(alike => alike.volume * alike.count)
-      == @loose_volume() + @pallets[..done].sum(pallet => @volume_if_used(pallet))
+      == loose_volume(shipment)
+        + shipment.pallets[..done].sum(pallet => volume_if_used(shipment, pallet))
     and weight_in(pieces)
-      == exact_weight_so_far(@rows, @pallets[..done])
-        + @pallets[..done].sum(pallet => exact_tare_if_used(pallet, @rows))
+      == exact_weight_so_far(shipment.rows, shipment.pallets[..done])
+        + shipment.pallets[..done].sum(pallet => exact_tare_if_used(pallet, shipment.rows))
     and volume_in(pieces)
-      == @exact_loose_volume() + @pallets[..done].sum(pallet => @exact_volume_if_used(pallet))
-    and if @carrier is some(carrier) {
+      == exact_loose_volume(shipment)
+        + shipment.pallets[..done].sum(pallet => exact_volume_if_used(shipment, pallet))
+    and if shipment.carrier is some(carrier) {
       billed_one_by_one(pieces, carrier)
-        == @billed_loose(carrier) + @pallets[..done].sum(pallet => @billed_if_used(pallet, carrier))
+        == billed_loose(shipment, carrier)
+          + shipment.pallets[..done].sum(pallet => billed_if_used(shipment, pallet, carrier))
     }
 }
 
@@ -62,20 +65,20 @@ proof fn loose_rows_add_up(shipment: Shipment, pieces: [Pieces]) {
       and pieces[i].exact_volume == exact_volume_of(loose[i].carton.size)
   }
 
-  claim shipment.adds_up_to(pieces, 0)
+  claim adds_up_to(shipment, pieces, 0)
 
   prove pieces.sum(alike => alike.weight * alike.count) == loose.sum(row => weight_of(row))
   prove weight_in(pieces) == loose.sum(row => exact_weight_of(row))
-  prove volume_in(pieces) == shipment.exact_loose_volume()
+  prove volume_in(pieces) == exact_loose_volume(shipment)
   prove if shipment.carrier is some(carrier) {
-    billed_one_by_one(pieces, carrier) == shipment.billed_loose(carrier)
+    billed_one_by_one(pieces, carrier) == billed_loose(shipment, carrier)
   }
 }
 
 proof fn empty_pallet_adds_nothing(shipment: Shipment, pieces: [Pieces], at: Int) {
-  require 0 <= at < shipment.pallets.size, shipment.adds_up_to(pieces, at)
+  require 0 <= at < shipment.pallets.size, adds_up_to(shipment, pieces, at)
   require shipment.load_of(shipment.pallets[at]).size == 0
-  claim shipment.adds_up_to(pieces, at + 1)
+  claim adds_up_to(shipment, pieces, at + 1)
 
   one_more_pallet(shipment.rows, shipment.pallets, at)
   prove tare_if_used(shipment.pallets[at], shipment.rows) == 0
@@ -83,7 +86,7 @@ proof fn empty_pallet_adds_nothing(shipment: Shipment, pieces: [Pieces], at: Int
 }
 
 proof fn loaded_pallet_adds_a_piece(shipment: Shipment, pieces: [Pieces], at: Int, piece: Pieces) {
-  require 0 <= at < shipment.pallets.size, shipment.adds_up_to(pieces, at)
+  require 0 <= at < shipment.pallets.size, adds_up_to(shipment, pieces, at)
 
   spec pallet = shipment.pallets[at]
   spec load = shipment.load_of(pallet)
@@ -93,15 +96,15 @@ proof fn loaded_pallet_adds_a_piece(shipment: Shipment, pieces: [Pieces], at: In
   require piece.exact_weight == exact_loaded_weight(pallet, load)
   require piece.exact_volume == exact_loaded_volume(pallet, load)
 
-  claim shipment.adds_up_to(pieces + [piece], at + 1)
+  claim adds_up_to(shipment, pieces + [piece], at + 1)
 
   one_more_pallet(shipment.rows, shipment.pallets, at)
   prove tare_if_used(pallet, shipment.rows) == pallet.tare.grams()
-  prove piece.volume * piece.count == shipment.volume_if_used(pallet)
+  prove piece.volume * piece.count == volume_if_used(shipment, pallet)
   prove exact_tare_if_used(pallet, shipment.rows) == pallet.tare.picograms()
-  prove piece.exact_volume * piece.count == shipment.exact_volume_if_used(pallet)
+  prove piece.exact_volume * piece.count == exact_volume_if_used(shipment, pallet)
   prove if shipment.carrier is some(carrier) {
     billed(piece.exact_weight, piece.exact_volume, carrier) * piece.count
-      == shipment.billed_if_used(pallet, carrier)
+      == billed_if_used(shipment, pallet, carrier)
   }
 }
