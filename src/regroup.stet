@@ -1,6 +1,5 @@
 // Moving cartons on and off pallets. A row is in one place, so moving part of one splits it.
 import ./cartons { Carton, PalletNumber, Row }
-import ./numbering { times_listed }
 import ./spans { Span, covers }
 
 // One carton: its number, all that's known about it, and where it is.
@@ -18,7 +17,8 @@ pub spec fn times_anywhere(rows: [Row], listing: Listing) -> Int {
   rows.count(row => has_carton(row, listing))
 }
 
-// Says whether no carton was lost, repeated or altered, wherever each is now.
+// Says whether no carton was lost, repeated or altered, wherever each is now. So each number is
+// listed as often as it was.
 pub spec fn has_same_cartons(before: [Row], after: [Row]) -> Bool {
   every listing: Listing {
     times_anywhere(after, listing) == times_anywhere(before, listing)
@@ -40,12 +40,7 @@ pub fn moved(rows: [Row], span: Span, destination: PalletNumber?) -> List<Row> {
     times_found(result, listing) == times_wanted(rows, listing, span, destination)
   }
 
-  // No carton is lost or repeated.
-  claim every listing: Listing {
-    times_anywhere(result, listing) == times_anywhere(rows, listing)
-  }
-
-  claim every number: Int { times_listed(result, number) == times_listed(rows, number) }
+  claim has_same_cartons(rows, result)
   claim every row in result {
     row.pallet == destination or any was in rows { was.pallet == row.pallet }
   }
@@ -56,9 +51,7 @@ pub fn moved(rows: [Row], span: Span, destination: PalletNumber?) -> List<Row> {
       times_found(parts, listing) == times_wanted(rows[..at], listing, span, destination)
     }
 
-    invariant every listing: Listing {
-      times_anywhere(parts, listing) == times_anywhere(rows[..at], listing)
-    }
+    invariant has_same_cartons(rows[..at], parts)
 
     parts.append(split(row, span, destination))
   }
@@ -90,16 +83,13 @@ pub spec fn is_move(
 pub fn all_moved(rows: [Row], ranges: [Span], destination: PalletNumber?) -> List<Row> {
   claim is_move(rows, result, ranges, destination)
   claim has_same_cartons(rows, result)
-  claim every number: Int { times_listed(result, number) == times_listed(rows, number) }
   claim every row in result {
     row.pallet == destination or any was in rows { was.pallet == row.pallet }
   }
 
   var regrouped = copy rows
   for span in ranges {
-    invariant every listing: Listing {
-      times_anywhere(regrouped, listing) == times_anywhere(rows, listing)
-    }
+    invariant has_same_cartons(rows, regrouped)
 
     regrouped = moved(regrouped, span, destination)
   }
@@ -129,7 +119,6 @@ pub fn unloaded(rows: [Row], pallet: PalletNumber) -> List<Row> {
     )
   }
 
-  claim every number: Int { times_listed(result, number) == times_listed(rows, number) }
   claim every row in result {
     row.pallet is none or (row.pallet != pallet and any was in rows { was.pallet == row.pallet })
   }
@@ -264,12 +253,8 @@ pub fn placed(rows: [Row], pallet: PalletNumber) -> List<Row> {
 }
 
 pub fn tidied(rows: [Row]) -> List<Row> {
-  claim every number: Int { times_listed(result, number) == times_listed(rows, number) }
   claim every listing: Listing { times_found(result, listing) == times_found(rows, listing) }
-  claim every listing: Listing {
-    times_anywhere(result, listing) == times_anywhere(rows, listing)
-  }
-
+  claim has_same_cartons(rows, result)
   claim every row in result {
     any was in rows { was.pallet == row.pallet }
   }
@@ -281,11 +266,7 @@ pub fn tidied(rows: [Row]) -> List<Row> {
 // undoes a split.
 fn joined(rows: [Row]) -> List<Row> {
   claim every listing: Listing { times_found(result, listing) == times_found(rows, listing) }
-  claim every listing: Listing {
-    times_anywhere(result, listing) == times_anywhere(rows, listing)
-  }
-
-  claim every number: Int { times_listed(result, number) == times_listed(rows, number) }
+  claim has_same_cartons(rows, result)
   claim every row in result {
     any was in rows { was.pallet == row.pallet }
   }

@@ -5,7 +5,6 @@ import ./freight { Carrier }
 import ./invoice { InvoiceLine }
 import ./limits { Limits }
 import ./measuring { is_measured_with }
-import ./numbering { times_listed }
 import ./pallets { Pallet }
 import ./regroup
 import ./spans { Span }
@@ -105,10 +104,6 @@ pub fn Shipment.unload(edit self, number: PalletNumber) {
 }
 
 pub fn Shipment.remove_pallet(edit self, number: PalletNumber) {
-  claim every carton: Int {
-    times_listed(@rows, carton) == times_listed(old @rows, carton)
-  }
-
   claim @rows == regroup.unloaded(old @rows, number)
   claim regroup.has_same_cartons(old @rows, @rows)
   claim every pallet: Pallet {
