@@ -23,10 +23,12 @@ type Step =
   | edit_invoice_line(Line, Goods, Number)
   | delete_invoice_line(Line)
   | pack(Ranges, Kind)
+  | pack_backward(Range)
   | renumber(Line, Ranges)
   | repack(Line, Kind)
   | delete_row(Line)
-  | add_pallet(PalletNumber, Ranges?, Deck)
+  // With no number, she leaves the one that the form starts with.
+  | add_pallet(PalletNumber?, Ranges?, Deck)
   | reload(Line, Ranges?)
   | swap_deck(Line, Deck)
   | delete_pallet(Line)
@@ -35,6 +37,10 @@ type Step =
   | limit(HeightLimit?, WeightLimit?)
   // With no ranges, she leaves the loose cartons that the form starts with.
   | build(Ranges?, Deck)
+  | show_tab(Tab)
+  | next_line
+  // She presses d wherever the earlier steps have left her.
+  | delete_selected
   | toggle_final
   | undo
 
@@ -57,10 +63,16 @@ fn text_of(ranges: Ranges?) -> Text {
 // The clerk, what her shipment should be, and what undo should go back to.
 data Session { desk: Desk, model: Model = Model {}, earlier: List<Model> = [] }
 
-// Selects a line, counting round again past the table's end. Returns none if it has no lines.
+// Selects a line, counting round again past the table's end. If it has no lines, this checks that
+// there's nothing to edit, and returns none.
 fn Session.select(edit self, tab: Tab, line: Int, lines: Int) -> Int? {
-  if lines == 0 { return none }
   _ = @desk.press("{tab.key}")
+  if lines == 0 {
+    _ = @desk.press("e")
+    expect @desk.app.form is none
+    return none
+  }
+
   (from, to) = (@desk.app.selected, line % lines)
   _ = @desk.press(up.repeat(max(from - to, 0)) + down.repeat(max(to - from, 0)))
   to
@@ -81,8 +93,8 @@ fn cartons_in(row: Row) -> List<Packed> {
 
 // Selects a row, takes its cartons out of the model, and returns them.
 fn Session.take_row(edit self, line: Int) -> List<Packed>? {
-  at = try @select(:cartons, line, @desk.app.list.shipment.rows.size)
-  taken = cartons_in(@desk.app.list.shipment.rows[at])
+  at = try @select(:cartons, line, @desk.rows().size)
+  taken = cartons_in(@desk.rows()[at])
   for carton in taken {
     @model.cartons.remove(@model.cartons.find(carton) else panic("it's listed"))
   }
@@ -118,6 +130,22 @@ fn Model.unload(edit self, pallet: Int) {
 
 fn Model.confirm(edit self, pallet: Int) { @measured_with[pallet] = @sizes_on(pallet) }
 
+// Presses d, and takes the selected line out of the model, if there is one.
+fn Session.delete_selected(edit self) {
+  at = @desk.app.selected
+  match @desk.app.tab {
+    :invoice => if not @model.invoice.is_empty() { @model.invoice.remove(at) }
+    :cartons => { _ = @take_row(at) }
+    :pallets => if @select_pallet(at) is some(number) {
+      @model.unload(number)
+      _ = @model.pallets.swap_remove(number)
+    }
+    :checks => {}
+  }
+
+  _ = @desk.press("d")
+}
+
 // Types a change, and makes it in the model.
 fn Session.change(edit self, step: Step) {
   match step {
@@ -131,13 +159,16 @@ fn Session.change(edit self, step: Step) {
       @model.invoice[at] = (goods, quantity)
     }
     :delete_invoice_line(line) => {
-      at = @select(:invoice, line, @model.invoice.size) else return
-      _ = @desk.press("d")
-      @model.invoice.remove(at)
+      _ = @select(:invoice, line, @model.invoice.size)
+      @delete_selected()
     }
     :pack(ranges, kind) => {
       @desk.attempt(fill.add_cartons(text_of(ranges), kind.contents, kind.size, kind.gross))
       @model.pack(ranges, kind, loose)
+    }
+    :pack_backward(range) => {
+      backward = "{range.first + range.extra + 1}-{range.first}"
+      @desk.attempt(fill.add_cartons(backward))
     }
     :renumber(line, ranges) => {
       taken = @take_row(line) else return
@@ -149,11 +180,14 @@ fn Session.change(edit self, step: Step) {
       @desk.attempt(fill.edit_cartons(contents: kind.contents, size: kind.size, gross: kind.gross))
       @model.cartons += taken.map(carton => Packed { ..carton, kind })
     }
-    :delete_row(line) => if @take_row(line) is not none { _ = @desk.press("d") }
-    :add_pallet(number, ranges, deck) => {
-      @desk.attempt(
-        fill.add_pallet(text_of(ranges), deck.base, deck.tare, deck.measured, "{number}")
-      )
+    :delete_row(line) => {
+      _ = @select(:cartons, line, @desk.rows().size)
+      @delete_selected()
+    }
+    :add_pallet(chosen, ranges, deck) => {
+      typed = chosen.map(number => "{number}")
+      @desk.attempt(fill.add_pallet(text_of(ranges), deck.base, deck.tare, deck.measured, typed))
+      number: Int = chosen else ((@model.pallets.keys().max() else 0) + 1)
       if @model.pallets.has(number) or not @model.can_move(ranges) { return }
       @model.pallets[number] = deck
       @model.move(ranges, number)
@@ -181,10 +215,8 @@ fn Session.change(edit self, step: Step) {
       if is_retyped or @model.sizes_on(number) == sizes { @model.confirm(number) }
     }
     :delete_pallet(line) => {
-      number = @select_pallet(line) else return
-      _ = @desk.press("d")
-      @model.unload(number)
-      _ = @model.pallets.swap_remove(number)
+      _ = @select_pallet(line)
+      @delete_selected()
     }
     :move(ranges, place) => {
       destination = if place == loose { "loose" } else { "{place}" }
@@ -225,6 +257,9 @@ fn Session.change(edit self, step: Step) {
       // A wrapped deck is a wooden one that's been measured.
       @model.build(numbers, if deck is :wrapped { :wooden } else { deck })
     }
+    :show_tab(tab) => { _ = @desk.press("{tab.key}") }
+    :next_line => { _ = @desk.press(down) }
+    :delete_selected => @delete_selected()
     :toggle_final | :undo => panic("that changes no line")
   }
 }
@@ -300,6 +335,8 @@ fn Session.expect_same_figures(edit self) {
   expect screen.contains("DRAFT, ready") == (@model.is_ready() and not @model.is_final)
 
   total = @model.total()
+  expect @desk.app.review.weight == total.grams
+  expect @desk.app.review.quote?.actual == @model.terms.map(_ => i128(total.grams))
   (weight, volume) = (figures.kilograms(total.grams), figures.cubic_meters(total.volume))
   terms = @model.terms else {
     expect screen.contains("Actual weight {weight} kg, volume {volume} m³.")
@@ -358,6 +395,7 @@ test "each kind of step does what the plain version does, and undo takes it back
   start = started(:courier)
   several = Ranges { ..from(7, 0), second: Range { first: 2, extra: 2 } }
   var steps: List<Step> = [:pack(several, :of_lids), :add_pallet(2, several, :plastic)]
+  steps += [:pack_backward(several.first), :add_pallet(none, several, :wooden), :delete_selected]
   for place in 0..=3 { steps.push(:move(several, place)) }
   for line in 0..=5 {
     steps += [:renumber(line, several), :repack(line, :heavier), :delete_row(line)]
@@ -373,6 +411,15 @@ test "each kind of step does what the plain version does, and undo takes it back
     session.play([step])
     session.play([:undo])
   }
+}
+
+// Generated sessions seldom empty a table, or undo all that they began with.
+test "she can delete on any tab until nothing's left, and undo back to a new shipment" {
+  var session = started(:airline)
+  session.play([:show_tab(each(Tab.all)), :next_line])
+  session.play(List.filled(7, Step.delete_selected))
+  session.play(List.filled(session.earlier.size + 1, Step.undo))
+  expect session.model == Model {}
 }
 
 // Generated sessions seldom have one number in two places while its pallet is edited.

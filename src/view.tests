@@ -1,5 +1,5 @@
 import ./fill
-import ./helpers { Desk, clear, down, escape, save, up }
+import ./helpers { Desk, clear, escape, save, up }
 import ./packing_list { PackingList }
 import ./samples { places }
 import ./shipment { Shipment }
@@ -302,85 +302,6 @@ test "a tab keeps its selected line while she looks at another" {
   var desk = desk_with_cartons()
   _ = desk.press(fill.add_cartons("19") + "1")
   expect desk.press("2e").contains("Edit cartons 19")
-}
-
-type Small = Int where 1 <= it <= 6
-
-type Step =
-  | tab(Tab)
-  | next_line
-  | bill(Small)
-  | pack(Small, Small)
-  | renumber(Small)
-  | new_pallet(Small)
-  | move(Small, Small)
-  | delete
-  | undo
-  | mark_final
-
-fn keys_for(step: Step) -> Text {
-  match step {
-    :tab(tab) => "{tab.key}"
-    :next_line => down
-    :bill(_) => "1a"
-    :pack(_, _) => "2a"
-    :renumber(_) => "2e"
-    :new_pallet(_) => "p"
-    :move(_, _) => "m"
-    :delete => "d"
-    :undo => "u"
-    :mark_final => "f"
-  }
-}
-
-fn answers_for(step: Step) -> Text {
-  match step {
-    :bill(quantity) => "mug\r\r{quantity}"
-    :pack(first, last) => "{first}-{last}\rmug 1\r40x30x25cm\r4kg"
-    :renumber(number) => "{clear}{number}"
-    :new_pallet(last) => "\r{clear}1-{last}\r{clear}120x100x15cm\r{clear}20kg"
-    :move(number, place) => "{clear}{number}\r{if place > 2 { "loose" } else { "{place}" }}"
-    else => ""
-  }
-}
-
-// Lists each carton's number, one at a time.
-fn carton_numbers(shipment: Shipment) -> List<Int> {
-  var numbers = List<Int>()
-  for row in shipment.rows {
-    for number in row.numbers.first..=row.numbers.last { numbers.push(number) }
-  }
-
-  numbers.sorted()
-}
-
-test "whatever she does, regrouping keeps every carton and a final list matches" (
-  steps: List<Step>,
-) {
-  var desk = Desk.new()
-  _ = desk.press("c6000\r5{save}amug\r\r3\r2a1-3\rmug 1\r40x30x25cm\r4kg\r")
-  for step in steps.first_items(20) {
-    before = carton_numbers(desk.app.list.shipment)
-    is_regrouping =
-      step is :new_pallet(_) | :move(_, _) or (step is :delete and desk.app.tab is :pallets)
-    _ = desk.press(keys_for(step))
-    if desk.app.form is not none { _ = desk.press("{answers_for(step)}{save}") }
-    if desk.app.form is not none { _ = desk.press(escape) }
-
-    shipment = desk.app.list.shipment
-    numbers = carton_numbers(shipment)
-    if is_regrouping { expect numbers == before }
-    pallets_used = Set.of(shipment.rows.filter_map(row => row.pallet)).size
-    weight = numbers.size * 4_000 + pallets_used * 20_000
-    expect desk.app.review.weight == weight
-
-    // Undo can go back to before the carrier was entered.
-    expect desk.app.review.quote?.actual == shipment.carrier.map(_ => i128(weight))
-    if desk.app.list.is_final {
-      expect numbers.size == shipment.invoice.sum(line => line.quantity)
-      expect Set.of(numbers).size == numbers.size
-    }
-  }
 }
 
 test "any shipment can be shown and edited on a screen of any size" (
