@@ -1,6 +1,6 @@
 // Finding the gaps and duplicates in the carton numbers.
 import ./cartons { Row }
-import ./spans { Span }
+import ./spans { Span, covers }
 
 pub data Numbering { gaps: List<Span>, duplicates: List<Span> }
 
@@ -8,18 +8,14 @@ pub spec fn times_listed(rows: [Row], number: Int) -> Int {
   rows.count(row => row.numbers.first <= number <= row.numbers.last)
 }
 
-spec fn is_flagged(flagged: [Span], number: Int) -> Bool {
-  any span in flagged { span.first <= number <= span.last }
-}
-
 pub fn check(rows: [Row]) -> Numbering {
   claim every number: Int {
-    is_flagged(result.duplicates, number) == (times_listed(rows, number) > 1)
+    covers(result.duplicates, number) == (times_listed(rows, number) > 1)
   }
 
   // Numbering starts at 1, and nothing is known to be missing after the last carton.
   claim every number: Int {
-    is_flagged(result.gaps, number)
+    covers(result.gaps, number)
       == (number >= 1
         and times_listed(rows, number) == 0
         and any row in rows { row.numbers.last > number })
@@ -38,7 +34,7 @@ pub spec fn is_in_order(rows: [Row]) -> Bool {
 fn find_gaps(rows: [Row]) -> List<Span> {
   proved require is_in_order(rows)
   claim every number: Int {
-    is_flagged(result, number)
+    covers(result, number)
       == (number >= 1
         and times_listed(rows, number) == 0
         and any row in rows { row.numbers.last > number })
@@ -49,7 +45,7 @@ fn find_gaps(rows: [Row]) -> List<Span> {
     invariant every earlier in rows[..at] { earlier.numbers.last <= highest }
     invariant highest == 0 or any earlier in rows[..at] { earlier.numbers.last == highest }
     invariant every number: Int {
-      is_flagged(gaps, number) == (1 <= number <= highest and times_listed(rows[..at], number) == 0)
+      covers(gaps, number) == (1 <= number <= highest and times_listed(rows[..at], number) == 0)
     }
 
     if row.numbers.first > highest + 1 {
@@ -64,9 +60,7 @@ fn find_gaps(rows: [Row]) -> List<Span> {
 
 fn find_duplicates(rows: [Row]) -> List<Span> {
   proved require is_in_order(rows)
-  claim every number: Int {
-    is_flagged(result, number) == (times_listed(rows, number) > 1)
-  }
+  claim every number: Int { covers(result, number) == (times_listed(rows, number) > 1) }
 
   var duplicates = List<Span>(), highest = 0
   for at, row in rows {
@@ -76,7 +70,7 @@ fn find_duplicates(rows: [Row]) -> List<Span> {
     // The earlier rows start no later than this one, so one of them covers all from here to
     // `highest`.
     invariant every number: Int {
-      is_flagged(duplicates, number) == (times_listed(rows[..at], number) > 1)
+      covers(duplicates, number) == (times_listed(rows[..at], number) > 1)
     }
 
     if row.numbers.first <= highest {
@@ -92,8 +86,7 @@ fn find_duplicates(rows: [Row]) -> List<Span> {
 // Adds a span, as part of the last one if it starts inside that or right after it.
 fn flag(edit flagged: List<Span>, span: Span) {
   claim every number: Int {
-    is_flagged(flagged, number)
-      == (is_flagged(old flagged, number) or span.first <= number <= span.last)
+    covers(flagged, number) == (covers(old flagged, number) or span.first <= number <= span.last)
   }
 
   if flagged.last() is some(previous) and previous.first <= span.first <= previous.last + 1 {

@@ -1,7 +1,7 @@
 // Each product's cartons and gross weight, which a customs entry asks for.
 part proofs/packages
 
-import ./cartons { Carton, Item, Row }
+import ./cartons { Carton, Item, Row, count_of }
 import ./reconcile { packed_total }
 import ./regroup { has_same_cartons }
 import ./units { Grams }
@@ -10,7 +10,7 @@ pub data Packages { count: Int = 0, weight: Grams = 0 }
 
 // Adds up an amount for each carton, wherever it is.
 spec fn over_cartons(rows: [Row], amount: fn(Carton) -> Int) -> Int {
-  rows.sum(row => (row.numbers.last - row.numbers.first + 1) * amount(row.carton))
+  rows.sum(row => (count_of(row)) * amount(row.carton))
 }
 
 // Says whether a carton holds just this product, or for none, whether it holds several.

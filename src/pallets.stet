@@ -1,6 +1,6 @@
 // A pallet, and its size and weight once it's loaded.
 import ./boxes { ExactBox, RoundedBox }
-import ./cartons { PalletNumber, Row, exact_weight_of }
+import ./cartons { PalletNumber, Row, count_of, exact_weight_of }
 import ./estimating
 import ./units { Attoliters, Dimensions, Picograms, Weight, exact_side }
 
@@ -38,11 +38,7 @@ pub fn Pallet.picograms(self, load: [Row]) -> Picograms {
 }
 
 spec fn count_of_size(load: [Row], size: RoundedBox) -> Int {
-  load.sum(row => if RoundedBox.of(row.carton.size) == size {
-    row.numbers.last - row.numbers.first + 1
-  } else {
-    0
-  })
+  load.sum(row => if RoundedBox.of(row.carton.size) == size { count_of(row) } else { 0 })
 }
 
 pub spec fn LoadShape.describes(self, pallet: Pallet, load: [Row]) -> Bool {

@@ -1,5 +1,5 @@
 // Comparing what's packed with what's invoiced.
-import ./cartons { Item, Row }
+import ./cartons { Item, Row, count_of }
 import ./invoice { InvoiceLine }
 
 // One product's totals, over all of its invoice lines and all of its cartons.
@@ -10,9 +10,7 @@ pub spec fn invoiced_total(lines: [InvoiceLine], product: Text) -> Int {
 }
 
 pub spec fn packed_total(rows: [Row], product: Text) -> Int {
-  rows.sum(
-    row => in_cartons(row.carton.contents, row.numbers.last - row.numbers.first + 1, product)
-  )
+  rows.sum(row => in_cartons(row.carton.contents, count_of(row), product))
 }
 
 pub spec fn in_cartons(contents: [Item], count: Int, product: Text) -> Int {

@@ -1,6 +1,6 @@
 // All that's worked out from a shipment, and what the clerk should be told about it.
 import ./boxes { RoundedBox }
-import ./cartons { Row, fits_in_memory }
+import ./cartons { Row, count_of, fits_in_memory }
 import ./consignment {
   exact_loaded_volume, is_quoted_by, loaded_volume, loaded_weight, shipped_volume, shipped_weight,
 }
@@ -35,7 +35,7 @@ spec fn LoadedPallet.describes(self, pallet: Pallet, load: [Row], allowed: Limit
   require fits_in_memory(load)
 
   @pallet == pallet
-    and @carton_count == load.sum(row => row.numbers.last - row.numbers.first + 1)
+    and @carton_count == load.sum(row => count_of(row))
     and @piece.weight == loaded_weight(pallet, load)
     and @piece.volume == loaded_volume(pallet, load)
     and @piece.exact_volume == exact_loaded_volume(pallet, load)

@@ -67,6 +67,6 @@ proof fn packed_by_carton(rows: [Row], product: Text) {
 
   if rows.last() is some(row) {
     packed_by_carton(rows[..rows.size - 1], product)
-    quantity_scales(row.carton.contents, row.numbers.last - row.numbers.first + 1, product)
+    quantity_scales(row.carton.contents, count_of(row), product)
   }
 }
