@@ -205,13 +205,13 @@ fn product_section(shipment: Shipment) -> Section {
   // Products that aren't invoiced come in the rows' order. A file that was edited by hand can have
   // those out of order until a move sorts them, and a move mustn't change this section.
   tallies = reconcile.tally(shipment.invoice, shipment.rows.sorted_by(row => row.numbers.first))
-  by_product = packages.by_product(shipment.rows)
+  by_group = packages.by_group(shipment.rows)
   var lines = List<List<Text>>()
   for product, tally in tallies {
     described = shipment.invoice.first_where(
       line => line.product == product and not line.description.is_empty()
     )
-    packed_in = by_product.get(product) else Packages {}
+    packed_in = by_group.get(:only(product)) else Packages {}
     lines.push([
       product,
       described?.description else "",
@@ -222,11 +222,11 @@ fn product_section(shipment: Shipment) -> Section {
     ])
   }
 
-  if by_product.get(none) is some(mixed) {
+  if by_group.get(:mixed) is some(mixed) {
     lines.push(["Mixed cartons", "", "", "", "{mixed.count}", kilograms(mixed.weight)])
   }
 
-  (all_tallies, all_packages) = (tallies.values(), by_product.values())
+  (all_tallies, all_packages) = (tallies.values(), by_group.values())
   lines.push([
     "Total",
     "",
@@ -246,7 +246,7 @@ fn product_section(shipment: Shipment) -> Section {
       :number("Gross kg"),
     ],
     lines,
-    note: if by_product.has(none) { mixed_note } else { none },
+    note: if by_group.has(:mixed) { mixed_note } else { none },
   }
 }
 

@@ -6,6 +6,9 @@ import ./reconcile { packed_total }
 import ./regroup { has_same_cartons }
 import ./units { Grams }
 
+// Each carton is counted once: under the one product that it holds, or with the mixed cartons.
+pub type Group = only(Text) | mixed
+
 pub data Packages { count: Int = 0, weight: Grams = 0 }
 
 // Adds up an amount for each carton, wherever it is.
@@ -13,30 +16,30 @@ spec fn over_cartons(rows: [Row], amount: fn(Carton) -> Int) -> Int {
   rows.sum(row => (count_of(row)) * amount(row.carton))
 }
 
-// Says whether a carton holds just this product, or for none, whether it holds several.
-spec fn belongs_to(carton: Carton, product: Text?) -> Bool {
-  code = product else return carton.contents.any(item => item.product != carton.contents[0].product)
-  carton.contents.all(item => item.product == code)
+spec fn belongs_to(carton: Carton, group: Group) -> Bool {
+  match group {
+    :only(product) => carton.contents.all(item => item.product == product)
+    :mixed => carton.contents.any(item => item.product != carton.contents[0].product)
+  }
 }
 
-spec fn count_for(carton: Carton, product: Text?) -> Int {
-  if belongs_to(carton, product) { 1 } else { 0 }
+spec fn count_for(carton: Carton, group: Group) -> Int {
+  if belongs_to(carton, group) { 1 } else { 0 }
 }
 
-spec fn weight_for(carton: Carton, product: Text?) -> Int {
-  if belongs_to(carton, product) { carton.gross.grams() } else { 0 }
+spec fn weight_for(carton: Carton, group: Group) -> Int {
+  if belongs_to(carton, group) { carton.gross.grams() } else { 0 }
 }
 
-spec fn packages_of(found: Map<Text?, Packages>, product: Text?) -> Packages {
-  found.get(product) else Packages {}
+spec fn packages_of(found: Map<Group, Packages>, group: Group) -> Packages {
+  found.get(group) else Packages {}
 }
 
-// A product has the cartons that hold nothing else. Those that hold several are under none.
-pub fn by_product(rows: [Row]) -> Map<Text?, Packages> {
-  claim every product: Text? {
-    packages_of(result, product).count == over_cartons(rows, carton => count_for(carton, product))
-      and packages_of(result, product).weight
-        == over_cartons(rows, carton => weight_for(carton, product))
+pub fn by_group(rows: [Row]) -> Map<Group, Packages> {
+  claim every group: Group {
+    packages_of(result, group).count == over_cartons(rows, carton => count_for(carton, group))
+      and packages_of(result, group).weight
+        == over_cartons(rows, carton => weight_for(carton, group))
   }
 
   // Customs is never told of more or fewer cartons than there are, or of another weight.
@@ -44,20 +47,20 @@ pub fn by_product(rows: [Row]) -> Map<Text?, Packages> {
   claim result.values().sum(packages => packages.weight)
     == over_cartons(rows, carton => carton.gross.grams())
 
-  var found = Map<Text?, Packages>()
+  var found = Map<Group, Packages>()
   for at, row in rows {
-    invariant every product: Text? {
-      packages_of(found, product).count
-          == over_cartons(rows[..at], carton => count_for(carton, product))
-        and packages_of(found, product).weight
-          == over_cartons(rows[..at], carton => weight_for(carton, product))
+    invariant every group: Group {
+      packages_of(found, group).count
+          == over_cartons(rows[..at], carton => count_for(carton, group))
+        and packages_of(found, group).weight
+          == over_cartons(rows[..at], carton => weight_for(carton, group))
     }
 
     invariant found.values().sum(packages => packages.count) == over_cartons(rows[..at], _ => 1)
     invariant found.values().sum(packages => packages.weight)
       == over_cartons(rows[..at], carton => carton.gross.grams())
 
-    edit packages = found.get_or_insert(only_product(row.carton), Packages {})
+    edit packages = found.get_or_insert(group_of(row.carton), Packages {})
     packages.count += row.numbers.count()
     packages.weight += row.weight()
   }
@@ -66,24 +69,25 @@ pub fn by_product(rows: [Row]) -> Map<Text?, Packages> {
 }
 
 // A file that was edited by hand may name a product twice in one carton.
-fn only_product(carton: Carton) -> Text? {
-  claim every product: Text? { belongs_to(carton, product) == (product == result) }
+fn group_of(carton: Carton) -> Group {
+  claim every group: Group { belongs_to(carton, group) == (group == result) }
 
   first = carton.contents[0].product
-  if carton.contents.all(item => item.product == first) { first } else { none }
+  if carton.contents.all(item => item.product == first) { :only(first) } else { :mixed }
 }
 
 // A move, a build and any change to a pallet each claim to leave the same cartons.
 pub proof fn regrouping_changes_no_product(before: [Row], after: [Row], product: Text) {
   require has_same_cartons(before, after)
-  claim packages_of(by_product(before), product) == packages_of(by_product(after), product)
-  claim packages_of(by_product(before), none) == packages_of(by_product(after), none)
+  claim packages_of(by_group(before), :only(product))
+    == packages_of(by_group(after), :only(product))
+  claim packages_of(by_group(before), :mixed) == packages_of(by_group(after), :mixed)
   claim packed_total(before, product) == packed_total(after, product)
 
-  same_sums(before, after, carton => count_for(carton, product))
-  same_sums(before, after, carton => weight_for(carton, product))
-  same_sums(before, after, carton => count_for(carton, none))
-  same_sums(before, after, carton => weight_for(carton, none))
+  same_sums(before, after, carton => count_for(carton, :only(product)))
+  same_sums(before, after, carton => weight_for(carton, :only(product)))
+  same_sums(before, after, carton => count_for(carton, :mixed))
+  same_sums(before, after, carton => weight_for(carton, :mixed))
   same_sums(before, after, carton => quantity_in(carton.contents, product))
 
   // A packed quantity is such a sum too.
