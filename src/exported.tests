@@ -73,8 +73,8 @@ fn shipped_lines(model: Model) -> List<Text> {
     here = model.cartons_at(place)
     if here.is_empty() { continue }
     which = "{place_name(place)}|No. {model.numbers_at(place)}|{here.size}"
-    if place != loose and model.loaded(place) is some(load) {
-      lines.push("{which}|{loaded_size(model, place)}|{weights(here, load.grams, load.volume)}")
+    if place != loose and model.loaded(place) is some(bulk) {
+      lines.push("{which}|{loaded_size(model, place)}|{weights(here, bulk.grams, bulk.volume)}")
     } else {
       lines.push("{which}||{weights(here, grams_of(here), volume_of(here))}")
     }

@@ -18,8 +18,8 @@ pub table Kind | contents: Str | size: Str | gross: Str | mugs: Int | lids: Int 
 }
 
 // The table's grams and cm³ are as they're printed. These are what the carrier goes by.
-fn Kind.load(self) -> Load {
-  Load {
+fn Kind.bulk(self) -> Bulk {
+  Bulk {
     grams: @grams,
     volume: @volume,
     picograms: match self {
@@ -74,7 +74,9 @@ pub table Goods | code: Str {
 pub const loose = 0
 
 pub data Packed { number: Int, kind: Kind, place: Int }
-pub data Load { grams: Int, volume: Int, picograms: i128, cubic_micrometers: i128 }
+
+// A weight and a volume, both as they're printed and exactly.
+pub data Bulk { grams: Int, volume: Int, picograms: i128, cubic_micrometers: i128 }
 
 pub data Model {
   invoice: List<(Goods, Int)> = [],
@@ -141,15 +143,15 @@ fn Deck.height_with(self, on_it: [Packed]) -> Int {
 
 fn Deck.picograms_with(self, on_it: [Packed]) -> i128 {
   (if self is :plastic { 11 * pound / 2 } else { @grams * gram })
-    + on_it.sum(carton => carton.kind.load().picograms)
+    + on_it.sum(carton => carton.kind.bulk().picograms)
 }
 
 // Returns none if the pallet is empty.
-pub fn Model.loaded(self, number: Int) -> Load? {
+pub fn Model.loaded(self, number: Int) -> Bulk? {
   (deck, on_it) = (@pallets[number], @cartons_at(number))
   if on_it.is_empty() { return none }
   height = deck.height_with(on_it)
-  Load {
+  Bulk {
     grams: deck.grams + on_it.sum(carton => carton.kind.grams),
     volume: if deck is :wrapped { wrapped_volume } else { (deck.area * height).ceil_div(100) },
     picograms: deck.picograms_with(on_it),
@@ -212,17 +214,17 @@ pub fn Model.build(edit self, numbers: [Int], deck: Deck) {
   }
 }
 
-fn Model.loads(self) -> List<Load> {
-  @cartons_at(loose).map(carton => carton.kind.load())
+fn Model.pieces(self) -> List<Bulk> {
+  @cartons_at(loose).map(carton => carton.kind.bulk())
     + @pallets.keys().filter_map(number => @loaded(number))
 }
 
-pub fn Model.total(self) -> Load {
-  Load {
-    grams: @loads().sum(load => load.grams),
-    volume: @loads().sum(load => load.volume),
-    picograms: @loads().sum(load => load.picograms),
-    cubic_micrometers: @loads().sum(load => load.cubic_micrometers),
+pub fn Model.total(self) -> Bulk {
+  Bulk {
+    grams: @pieces().sum(bulk => bulk.grams),
+    volume: @pieces().sum(bulk => bulk.volume),
+    picograms: @pieces().sum(bulk => bulk.picograms),
+    cubic_micrometers: @pieces().sum(bulk => bulk.cubic_micrometers),
   }
 }
 
@@ -238,15 +240,15 @@ fn Terms.exchange(self) -> (i128, i128) {
 
 fn nearest(amount: i128, unit: i128) -> Int { Int((2 * amount + unit) / (2 * unit)) }
 
-pub fn Terms.by_volume(self, load: Load) -> Int {
+pub fn Terms.by_volume(self, bulk: Bulk) -> Int {
   (space, weight) = @exchange()
-  nearest(load.cubic_micrometers * weight, space * gram)
+  nearest(bulk.cubic_micrometers * weight, space * gram)
 }
 
-fn Terms.billed(self, load: Load) -> i128 {
+fn Terms.billed(self, bulk: Bulk) -> i128 {
   (space, weight) = @exchange()
   var billed: i128 = 0
-  while billed < load.picograms or billed * space < load.cubic_micrometers * weight {
+  while billed < bulk.picograms or billed * space < bulk.cubic_micrometers * weight {
     billed += @step_picograms
   }
 
@@ -254,7 +256,7 @@ fn Terms.billed(self, load: Load) -> i128 {
 }
 
 fn Model.billed(self, terms: Terms) -> i128 {
-  if terms is :airline { terms.billed(@total()) } else { @loads().sum(load => terms.billed(load)) }
+  if terms is :airline { terms.billed(@total()) } else { @pieces().sum(bulk => terms.billed(bulk)) }
 }
 
 pub fn Model.chargeable(self, terms: Terms) -> Int { nearest(@billed(terms), gram) }
