@@ -84,7 +84,7 @@ spec fn unfilled(bottom: ExactBox, height: Int, stacks: [Stack]) -> Int {
     - stacks.sum(stack => stack.exact_volume())
 }
 
-// Raises the footprint by each layer of cartons.
+// Raises `bottom`, the footprint, by each layer of cartons. `deck` is the empty pallet.
 fn stacked(stacks: [Stack], deck: ExactBox, bottom: ExactBox) -> ExactBox {
   proved require is_tallest_first(stacks), bottom.height <= max_exact_side
   proved require lies_within(deck, bottom)
@@ -115,7 +115,7 @@ data Layer { free: Int = 0, places: Int = 1 } where 0 <= free < places <= max_pe
 
 // Fills out this layer and stacks the rest of the cartons above it. Returns the layers that adds.
 fn Layer.add(edit self, count: Int, per_layer: Int) -> Int {
-  require 1 <= count <= 999_999, 1 <= per_layer <= max_per_layer
+  require 1 <= count <= max_carton_number, 1 <= per_layer <= max_per_layer
   claim 0 <= result <= count and @places == per_layer
   claim (old self).has_share_for(count + @free - result * per_layer, per_layer)
 

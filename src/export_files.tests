@@ -50,7 +50,7 @@ test "a measured size that's out of date is warned of after a restart, and in th
       expect (scenarios.read_file(name) else panic("it wasn't written")).contains(warning)
     }
 
-    press(program, "fm6-40\r1\r", "Every quantity matches")
+    press(program, "f" + fill.move_cartons("6-40", to: "1"), "Every quantity matches")
   })
 }
 

@@ -1,4 +1,5 @@
-// What the screen says of a change, in its form's preview and once it's made.
+// What the screen says of a change, in its form's preview and once it's made. A key's fixed reply,
+// such as "Undone.", is with its action in app.stet.
 import ./building { Summary }
 import ./cartons { place_name }
 import ./consignment

@@ -133,7 +133,7 @@ fn History.own(self) -> List<u8> { @versions[@versions.size - 1] }
 
 fn History.change(edit self, program: HostProcess) {
   (@changes, @is_unsaved) = (@changes + 1, true)
-  program.type_text("aNEW-{@changes}\r\r1\r")
+  program.type_text(fill.add_invoice_line("NEW-{@changes}", "1"))
   scenarios.wait(500ms)
 }
 
