@@ -3,7 +3,7 @@
 import server/scenarios { run_command, start_command }
 import ./fill
 import ./helpers { down }
-import ./machine { add_mugs, example, press, start }
+import ./machine { add_mugs, example, press, shows, start }
 
 // This can't be with the other helpers in machine.tests, since main is private to its module.
 pub fn on_machine(scene: fn()) { scenarios.run(main, autostart: false, scene) }
@@ -40,16 +40,26 @@ test "the README's walk-through does what it says" with scenarios {
   on_machine(() => {
     scenarios.write_file("job/shipment.json", example)
     program = start()
-    program.type_text("2" + down.repeat(3) + fill.edit_cartons(numbers: "51-60"))
+    expect shows(program, "DRAFT, 2 to fix")
+    expect shows(program, "688.5 kg at 3.60 a kg = SGD 2,478.60")
+
+    program.type_text("2" + down.repeat(3))
+    press(program, fill.edit_cartons(numbers: "51-60"), "DRAFT, 1 to fix")
+
     press(program, down + fill.edit_cartons(numbers: "61-68"), "Every quantity matches")
-    program.type_text(fill.move_cartons("37-40", to: "1"))
-    press(program, fill.limits("160 cm", "400 kg"), "P1 is over the weight limit")
-    press(
-      program,
-      fill.unsaved(fill.build_pallets("1-68", base: none, tare: none)),
-      "Builds 3 pallets",
-    )
-    press(program, helpers.save, "Built P1-P3.")
+    expect shows(program, "DRAFT, ready") and shows(program, "594.877 kg")
+    expect shows(program, "Freight: 688.5 → 693 kg, SGD 2,494.80 (+16.20).")
+
+    press(program, fill.move_cartons("37-40", to: "1"), "Freight stays at 693 kg, SGD 2,494.80.")
+    expect shows(program, "624.877 kg") and shows(program, "692.61 kg")
+
+    press(program, fill.limits("160 cm", "400 kg"), "P1 is over the weight limit of 400 kg.")
+
+    build = fill.build_pallets("1-68", base: none, tare: none)
+    press(program, fill.unsaved(build), "Builds 3 pallets, with 0 cartons left out.")
+    press(program, helpers.save, "Built P1-P3. Freight: 693 → 763 kg, SGD 2,746.80 (+252.00).")
+    expect shows(program, "762.88 kg") and shows(program, "732.61 kg")
+
     press(program, "f", "The list is final.")
     press(program, "x", "Exported the final list")
   })
