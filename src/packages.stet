@@ -13,7 +13,7 @@ pub data Packages { count: Int = 0, weight: Grams = 0 }
 
 // Adds up an amount for each carton, wherever it is.
 spec fn over_cartons(rows: [Row], amount: fn(Carton) -> Int) -> Int {
-  rows.sum(row => (count_of(row)) * amount(row.carton))
+  rows.sum(row => count_of(row) * amount(row.carton))
 }
 
 spec fn belongs_to(carton: Carton, group: Group) -> Bool {
