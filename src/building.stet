@@ -146,6 +146,8 @@ fn add_pallets(edit rows: List<Row>, edit pallets: List<Pallet>, loads: [Load], 
     invariant every pallet in pallets { pallet.number <= highest + at }
     invariant is_grouping(rows, pallets)
     invariant has_new_pallets(rows, pallets, loads[..at], empty)
+
+    // The rows have gained just the cartons of the loads so far.
     invariant adds_cartons(old rows, rows, loads[..at])
 
     number: PalletNumber = highest + 1 + at

@@ -96,6 +96,8 @@ fn stacked(stacks: [Stack], deck: ExactBox, bottom: ExactBox) -> ExactBox {
   for at, stack in stacks {
     // The height can't overflow, even if each carton takes a layer of its own.
     invariant bottom.height <= height <= bottom.height + at * max_carton_number * max_exact_side
+
+    // The cartons so far fit, and so would any that fill out the top layer.
     invariant has_room(bottom, height, top, stacks[..at])
 
     spec before = top
