@@ -222,40 +222,42 @@ pub fn Form.change_to(self, shipment: Shipment) -> Change {
     regroup.has_same_cartons(shipment.rows, result.shipment.rows)
   }
 
-  var change = Change { shipment }
   match @purpose {
-    :invoice_line(index) => @put_invoice_line(edit change, index)
-    :cartons(index) => @put_cartons(edit change, index)
-    :carrier => change.shipment.carrier = @read_carrier()
-    :new_pallet =>
-      @put_pallet(edit change, @read(:pallet, text => parse_free_pallet(text, shipment)))
-    :pallet(number) => @put_pallet(edit change, number)
-    :move => @move(edit change.shipment)
-    :build => @put_build(edit change)
-    :details => change.shipment.details = Details {
-      invoice_number: @text(:invoice_number),
-      shipper: @text(:shipper),
-      consignee: @text(:consignee),
-    }
+    :invoice_line(index) => @put_invoice_line(shipment, index)
+    :cartons(index) => @put_cartons(shipment, index)
+    :carrier => @put_carrier(shipment)
+    :new_pallet => @put_pallet(shipment, @read(:pallet, text => parse_free_pallet(text, shipment)))
+    :pallet(number) => @put_pallet(shipment, number)
+    :move => @move(shipment)
+    :build => @build(shipment)
+    :details => @put_details(shipment)
   }
-
-  change
 }
 
-fn Form.put_invoice_line(self, edit change: Change, index: Size?) {
+fn Form.put_details(self, take shipment: Shipment) -> Change {
+  shipment.details = Details {
+    invoice_number: @text(:invoice_number),
+    shipper: @text(:shipper),
+    consignee: @text(:consignee),
+  }
+
+  Change { shipment }
+}
+
+fn Form.put_invoice_line(self, take shipment: Shipment, index: Size?) -> Change {
   line = InvoiceLine {
     product: @read(:product, invoice.parse_product),
     description: @text(:description),
     quantity: @read(:quantity, invoice.parse_quantity),
   }
 
-  edit lines = change.shipment.invoice
-  change.line = index else lines.size
-  if index is some(at) { lines[at] = line } else { lines.push(line) }
+  selected = index else shipment.invoice.size
+  if index is some(at) { shipment.invoice[at] = line } else { shipment.invoice.push(line) }
+  Change { shipment, line: selected }
 }
 
 // Each range that's typed becomes a row. New rows stand loose, and edited ones stay where they are.
-fn Form.put_cartons(self, edit change: Change, index: Size?) {
+fn Form.put_cartons(self, take shipment: Shipment, index: Size?) -> Change {
   ranges = @read(:numbers, spans.parse)
   carton = Carton {
     contents: @read(:contents, cartons.parse_contents),
@@ -263,17 +265,18 @@ fn Form.put_cartons(self, edit change: Change, index: Size?) {
     gross: @read(:gross, units.parse_weight),
   }
 
-  pallet = if index is some(at) { change.shipment.rows[at].pallet } else { none }
-  if index is some(at) { change.shipment.remove_row(at) }
+  pallet = if index is some(at) { shipment.rows[at].pallet } else { none }
+  if index is some(at) { shipment.remove_row(at) }
+  var line: Size? = none
 
   // allow(slow-guard): the pallet's number is looked up once for each range that was typed.
-  for numbers in ranges {
-    change.line = change.shipment.add_row(Row { numbers, carton, pallet })
-  }
+  for numbers in ranges { line = shipment.add_row(Row { numbers, carton, pallet }) }
+
+  Change { shipment, line }
 }
 
-fn Form.read_carrier(self) -> Carrier {
-  Carrier {
+fn Form.put_carrier(self, take shipment: Shipment) -> Change {
+  shipment.carrier = Carrier {
     divisor: @read(:divisor, terms.parse_divisor),
     rate: @read(:rate, terms.parse_rate),
     breaks: @read(:breaks, terms.parse_breaks),
@@ -286,12 +289,15 @@ fn Form.read_carrier(self) -> Carrier {
       weight: @read_optional(:max_weight, units.parse_weight),
     },
   }
+
+  Change { shipment }
 }
 
-fn Form.put_pallet(self, edit change: Change, number: PalletNumber) {
-  claim regroup.has_same_cartons(old change.shipment.rows, change.shipment.rows)
+fn Form.put_pallet(self, take shipment: Shipment, number: PalletNumber) -> Change {
+  claim if succeeds {
+    regroup.has_same_cartons(old shipment.rows, result.shipment.rows)
+  }
 
-  edit shipment = change.shipment
   load = if @text(:load).is_empty() {
     []
   } else {
@@ -308,7 +314,6 @@ fn Form.put_pallet(self, edit change: Change, number: PalletNumber) {
   }
 
   line = shipment.put_pallet(pallet)
-  change.line = line
 
   // Loading the same numbers again would also fetch any duplicates of them from elsewhere.
   on_it = shipment.rows_at(number)
@@ -320,6 +325,7 @@ fn Form.put_pallet(self, edit change: Change, number: PalletNumber) {
   // A size that's kept is confirmed only if this form leaves the load as it was.
   is_same_load = was.map(before => before.shape(on_it)) == pallet.shape(shipment.rows_at(number))
   if pallet.measured != was?.measured or is_same_load { shipment.confirm_size(line) }
+  Change { shipment, line }
 }
 
 // Says whether the move that's typed in this form is all that has happened to the cartons.
@@ -329,12 +335,13 @@ spec fn Form.asks_for_move(self, before: Shipment, after: Shipment) -> Bool {
   regroup.is_move(before.rows, after.rows, ranges, destination)
 }
 
-fn Form.move(self, edit shipment: Shipment) {
-  claim if succeeds { @asks_for_move(old shipment, shipment) }
+fn Form.move(self, take shipment: Shipment) -> Change {
+  claim if succeeds { @asks_for_move(old shipment, result.shipment) }
 
   ranges = @read(:moving, text => parse_listed(text, shipment))
   destination = @read(:destination, text => parse_place(text, shipment))
   shipment.move(ranges, destination)
+  Change { shipment }
 }
 
 spec fn Form.moves_only_chosen(self, before: Shipment, after: Shipment) -> Bool {
@@ -342,22 +349,21 @@ spec fn Form.moves_only_chosen(self, before: Shipment, after: Shipment) -> Bool 
   regroup.moves_only(before.rows, after.rows, ranges)
 }
 
-fn Form.put_build(self, edit change: Change) {
-  claim if succeeds { @moves_only_chosen(old change.shipment, change.shipment) }
+fn Form.build(self, shipment: Shipment) -> Change {
+  claim if succeeds { @moves_only_chosen(shipment, result.shipment) }
 
-  ranges = @read(:chosen, text => parse_listed(text, change.shipment))
+  ranges = @read(:chosen, text => parse_listed(text, shipment))
 
   // These are the ranges that the claim reads. Without this step, the proof takes a long search.
   prove identical(ranges, spans.parse(@text(:chosen)))
 
   (base, tare) = (@read(:base, units.parse_dimensions), @read(:tare, units.parse_weight))
-  build = building.build(change.shipment, ranges, base, tare) catch refusal {
+  build = building.build(shipment, ranges, base, tare) catch refusal {
     fail FieldError { field: :chosen, message: refusal.message }
   }
 
-  change.build = build.summary()
-  change.line = build.first_line()
-  change.shipment = build.shipment
+  (line, summary) = (build.first_line(), build.summary())
+  Change { shipment: build.shipment, line, build: summary }
 }
 
 // A range may cross a gap, but one with no cartons at all is a slip.
