@@ -48,7 +48,8 @@ spec fn is_tallest_first(stacks: [Stack]) -> Bool {
   every i in 1..stacks.size { stacks[i].box.height <= stacks[i - 1].box.height }
 }
 
-fn tallest_first(load: [Row]) -> List<Stack> {
+// It's inline because every pallet is estimated again at each key.
+inline fn tallest_first(load: [Row]) -> List<Stack> {
   claim result.sum(stack => stack.exact_volume())
     == load.sum(row => exact_volume_of(row.carton.size) * row.numbers.count())
   claim is_tallest_first(result)
@@ -103,7 +104,8 @@ fn stacked(stacks: [Stack], deck: ExactBox, bottom: ExactBox) -> ExactBox {
     spec before = top
     layers = top.add(stack.count, cartons_per_layer(deck.covering(stack.box), stack.box))
     proof stacking_keeps_room(bottom, height, before, top, stacks, at, layers)
-    height += stack.box.height * layers
+    added: Int = Int(stack.box.height) * layers  // This is quicker than in 128 bits.
+    height += added
   }
 
   ExactBox { ..bottom, height }
