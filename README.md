@@ -41,8 +41,8 @@ saves at the last.
    is above the actual 732.61 kg, and the screen says "Built P1-P3. Freight: 693 → 763 kg,
    SGD 2,746.80 (+252.00)."
 6. **Finish the list.** Press f to mark it final, x to export it, and q to quit. The list is in
-   tmp/tableware, as packing-list.csv and packing-list.txt. It has 68 cartons, which weigh 672.610 kg
-   without their pallets.
+   tmp/tableware, as packing-list.csv and packing-list.txt. It has 68 cartons, which weigh
+   672.610 kg without their pallets.
 
 ## Your own shipment
 
